@@ -1,0 +1,29 @@
+// The regions that share a chamber.
+
+// These two limits keep every product that the methods compare inside an i128.
+pub const max_population = 1_000_000_000_000
+pub const max_seats = 1_000_000
+
+pub type Population = Int where 1 <= it <= max_population
+pub type Seats = Int where 0 <= it <= max_seats
+
+pub data Region { name: Text, population: Population, minimum: Seats = 0 }
+
+// `reserved` is the number of seats that the minimums take.
+pub type Census {
+  pub readonly regions: List<Region>,
+  pub readonly population: Population,
+  pub readonly reserved: Int,
+}
+  claim @regions.size > 0
+  claim @population == @regions.sum(region => region.population)
+  claim @reserved == @regions.sum(region => region.minimum)
+
+// Returns none if there are no regions, or too many people in all.
+pub fn Census.of(take regions: List<Region>) -> Census? {
+  claim if result is some(made) { made.regions == regions }
+
+  population = try Population.of(regions.sum(region => i128(region.population)))
+  reserved = regions.sum(region => Int(region.minimum))
+  Census { regions, population, reserved }
+}

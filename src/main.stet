@@ -1,0 +1,53 @@
+// seats FILE
+//
+// Charts how a chamber's seats would be shared among the regions in FILE, at every size.
+import cli
+import io
+import screen_io { ScreenIo }
+import system
+import terminal
+import extra/term_ui as ui
+import ./census { Census, Seats }
+import ./census_file { BadFile }
+import ./view
+
+// Charts how a chamber's seats would be shared among regions, at every size. FILE is a CSV file
+// with the columns region, population and, if you like, minimum.
+data Options {
+  file: cli.File,
+  minimum: Seats = 0,  // the minimum for each region that has none in FILE
+}
+
+Options is cli.Cli { file as "FILE", minimum as "--minimum SEATS" }
+
+// How long the program has to finish after a signal such as SIGTERM.
+const time_to_stop = 5s
+
+// Takes over the terminal, runs the view until it ends, and then puts the terminal back.
+fn run_on_screen(census: Census) -> ui.Ending {
+  (ending, received) = terminal.full_screen(time_to_stop, screen => with ScreenIo = screen.io() {
+    ui.run_without_undo((edit provider) => with ui.View = edit provider { view.show(census) })
+  })
+
+  // If a signal stopped the program, it exits by that signal once main has returned.
+  if received is some(signal) { Signals.exit_with_signal(signal) }
+  ending
+}
+
+fn main() -> u8 {
+  options = cli.read<Options>("seats") catch e { return cli.report(e) }
+  path = options.file.path()
+  text = io.read_text(path) catch e { return io.report(1, "seats: {e}") }
+  census = census_file.parse(text, options.minimum) catch BadFile(bad) {
+    return io.report(1, "seats: {path}: {system.unquoted_line(bad.message)}")
+  }
+
+  ending = run_on_screen(census) catch e {
+    return io.report(1, "seats: can't use the terminal: {e}")
+  }
+
+  match ending {
+    :quit => 0
+    :interrupted => 130  // as a shell reports Ctrl-C
+  }
+}
