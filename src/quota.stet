@@ -1,0 +1,57 @@
+// Quotas: the fractions of seats that the regions would get if seats could be split.
+import ./census { Census, Population, Region, Seats }
+
+// So many seats for so many people. A region's quota is its population at this rate, or its minimum
+// if that's more.
+pub data Rate { seats: Seats, people: Population }
+
+// The quota, multiplied by `rate.people` to make it a whole number.
+pub spec fn scaled_quota(region: Region, rate: Rate) -> Int {
+  max(region.minimum * rate.people, region.population * rate.seats)
+}
+
+// Returns the rate at which the quotas add up to `size`.
+pub fn fair_rate(census: Census, size: Seats) -> Rate {
+  require census.reserved <= size
+  claim census.regions.sum(region => scaled_quota(region, result)) == size * result.people
+
+  // Raising some regions to their minimums leaves less for the others, which may bring more of them
+  // below theirs.
+  var rate = Rate { seats: size, people: census.population }
+  loop {
+    raised = census.regions.sum(region => seats_set_aside(region, rate))
+    sharing = census.regions.sum(region => people_sharing(region, rate))
+    if rate.seats == size - raised and rate.people == sharing {
+      proof quotas_add_up(census.regions, rate)
+      return rate
+    }
+
+    rate = Rate { seats: size - raised, people: sharing }
+  }
+}
+
+// Returns the region's quota, rounded down.
+pub fn whole_quota(region: Region, rate: Rate) -> Int {
+  claim result >= region.minimum
+  claim result * rate.people <= scaled_quota(region, rate) < (result + 1) * rate.people
+
+  max(region.minimum, region.population * rate.seats / rate.people)
+}
+
+fn is_below_minimum(region: Region, rate: Rate) -> Bool {
+  region.population * rate.seats < region.minimum * rate.people
+}
+
+fn seats_set_aside(region: Region, rate: Rate) -> Int {
+  if is_below_minimum(region, rate) { region.minimum } else { 0 }
+}
+
+fn people_sharing(region: Region, rate: Rate) -> Int {
+  if is_below_minimum(region, rate) { 0 } else { region.population }
+}
+
+proof fn quotas_add_up(regions: [Region], rate: Rate) {
+  claim regions.sum(region => scaled_quota(region, rate))
+    == rate.people * regions.sum(region => seats_set_aside(region, rate))
+      + rate.seats * regions.sum(region => people_sharing(region, rate))
+}

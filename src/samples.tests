@@ -1,0 +1,22 @@
+// Censuses for tests.
+import ./census { Census, Region }
+
+// Names the regions A, B, C and so on. Those past the end of `minimums` have none.
+pub fn census_of(populations: [Int], minimums: [Int] = []) -> Census {
+  regions = List.filled_by(populations.size, i => Region {
+    name: "{Char(u8(65 + i))}",
+    population: populations[i],
+    minimum: minimums.get(i) else 0,
+  })
+
+  Census.of(regions) else panic("that isn't a census")
+}
+
+// Populations this small often tie.
+type SmallPopulation = Int where 1 <= it <= 12
+type SmallMinimum = Int where 0 <= it <= 3
+pub type SmallRows = List<(SmallPopulation, SmallMinimum)> where 1 <= it.size <= 6
+
+pub fn small_census(rows: SmallRows) -> Census {
+  census_of(rows.map(row => Int(row.0)), rows.map(row => Int(row.1)))
+}
