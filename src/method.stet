@@ -20,6 +20,8 @@ type Denominator = Int where 0 <= it <= 2 * max_seats * (max_seats + 1)
 pub data Bid { numerator: Numerator, denominator: Denominator }
   where denominator > 0 or numerator > 0
 
+pub fn Bid.highest() -> Bid { Bid { numerator: max_numerator, denominator: 0 } }
+
 pub fn Bid.beats(self, other: Bid) -> Bool {
   claim never panics
 
@@ -45,6 +47,19 @@ pub fn Method.bid(self, rate: Rate, population: Population, held: Seats) -> Bid 
     // The divisor is the harmonic mean of `held` and `held + 1`.
     :dean => Bid { numerator: people * (2 * held + 1), denominator: 2 * held * (held + 1) }
     :adams => Bid { numerator: people, denominator: held }
+  }
+}
+
+// Returns the bid that's worth exactly one seat at this rate.
+pub fn Method.price(self, rate: Rate) -> Bid {
+  claim never panics
+
+  people = i128(rate.people)
+  match self {
+    :remainders => Bid { numerator: people, denominator: 1 }
+    :huntington_hill => Bid { numerator: people * people, denominator: rate.seats * rate.seats }
+    :sainte_lague => Bid { numerator: people, denominator: 2 * rate.seats }
+    :dhondt | :dean | :adams => Bid { numerator: people, denominator: rate.seats }
   }
 }
 
