@@ -15,6 +15,15 @@ pub fn Share.at_most(self) -> Int {
 // `shares` is in the order of the census. `open` is the number of seats that are tied for.
 pub data Allocation { contest: Contest, shares: List<Share>, open: Size }
 
+pub fn Allocation.tied_regions(self) -> List<Size> {
+  var places = List<Size>()
+  for i, share in @shares {
+    if share.is_tied { places.push(i) }
+  }
+
+  places
+}
+
 // Returns none if the size is impossible.
 pub fn allocate(census: Census, method: Method, size: Seats) -> Allocation? {
   claim (result is none) == (size < census.regions.sum(region => region.minimum))

@@ -27,3 +27,10 @@ pub fn Census.of(take regions: List<Region>) -> Census? {
   reserved = regions.sum(region => Int(region.minimum))
   Census { regions, population, reserved }
 }
+
+// Returns none if that makes too many people in all.
+pub fn Census.with_more_people(self, index: Size, people: Size) -> Census? {
+  var regions = @regions
+  regions[index].population = try Population.of(regions[index].population + people)
+  Census.of(regions)
+}

@@ -1,0 +1,107 @@
+// Who won the last seat of a chamber, who came next, and by how many people they missed it.
+import ./allocation { Allocation, allocate }
+import ./census { Census, Seats, max_population }
+import ./method { Bid }
+
+// A miss is near if it's by no more than one in this many of the people per seat.
+pub const near_miss_ratio = 500
+
+// Regions are given by their places in the census. Several can win with level bids, if there are
+// seats for them all, and several runners-up can be level too.
+pub type LastSeat =
+  | reserved  // The minimums take every seat.
+  | won(winners: List<Size>, runners_up: List<Size>)
+  | tied(rivals: List<Size>)
+
+pub fn last_seat(census: Census, made: Allocation) -> LastSeat {
+  claim (result is :tied(_)) == (made.open > 0)
+
+  if made.open > 0 { return :tied(made.tied_regions()) }
+
+  last_bids = List.filled_by(made.shares.size, i => last_bid(census, made, i))
+  winners = foremost(last_bids, (a, b) => b.beats(a))
+  if winners.is_empty() { return :reserved }
+
+  var next_bids = List.filled_by(made.shares.size, i => {
+    some(made.contest.bid(census.regions[i], made.shares[i].seats))
+  })
+
+  for winner in winners { next_bids[winner] = none }
+  :won(winners, foremost(next_bids, (a, b) => a.beats(b)))
+}
+
+// Returns the bid that won the region its last seat, or none if it only has its minimum.
+fn last_bid(census: Census, made: Allocation, index: Size) -> Bid? {
+  region = census.regions[index]
+  held = made.shares[index].seats
+  if held > region.minimum { made.contest.bid(region, held - 1) } else { none }
+}
+
+// Returns the places of all the bids that no other comes before.
+fn foremost(bids: [Bid?], comes_before: fn(Bid, Bid) -> Bool) -> List<Size> {
+  var places = List<Size>(), leader: Bid? = none
+  for i, offered in bids {
+    bid = offered else continue
+    if leader is some(best) {
+      if comes_before(best, bid) { continue }
+      if comes_before(bid, best) { places.clear() }
+    }
+
+    leader = bid
+    places.push(i)
+  }
+
+  places
+}
+
+// `people` is the fewest more that would make the region sure of another seat, if no other region
+// changed. It's none if no number that the census has room for would do, as against a bid that
+// divides by zero.
+pub data Miss { region: Size, people: Int? }
+
+// Returns how far the runner-up fell short. Of several that are level, that's the smallest.
+pub fn runner_up_miss(census: Census, made: Allocation, size: Seats) -> Miss? {
+  region = try runner_up(census, made)
+  room = max_population - census.population
+
+  var too_few = 0, enough = min(near_miss_limit(census, size) + 1, room)
+  while not would_gain(census, made, size, region, enough) {
+    if enough == room { return Miss { region, people: none } }
+    (too_few, enough) = (enough, min(enough * 8, room))
+  }
+
+  while enough - too_few > 1 {
+    middle = (too_few + enough) / 2
+    if would_gain(census, made, size, region, middle) { enough = middle } else { too_few = middle }
+  }
+
+  Miss { region, people: enough }
+}
+
+pub fn is_near_miss(census: Census, made: Allocation, size: Seats) -> Bool {
+  region = runner_up(census, made) else return false
+  people = min(near_miss_limit(census, size), max_population - census.population)
+  would_gain(census, made, size, region, people)
+}
+
+pub fn Miss.is_near(self, census: Census, size: Seats) -> Bool {
+  @people is some(people) and people <= near_miss_limit(census, size)
+}
+
+fn near_miss_limit(census: Census, size: Seats) -> Int {
+  require size > 0
+
+  census.population / (near_miss_ratio * size)
+}
+
+fn runner_up(census: Census, made: Allocation) -> Size? {
+  :won(_, runners_up) = last_seat(census, made) else return none
+  runners_up.min_by(i => census.regions[i].population)
+}
+
+// Under largest remainders, more people in one region change every quota, so it's all done again.
+fn would_gain(census: Census, made: Allocation, size: Seats, region: Size, people: Size) -> Bool {
+  grown = census.with_more_people(region, people) else panic("the census has room for them")
+  again = allocate(grown, made.contest.method, size) else panic("the minimums haven't changed")
+  again.shares[region].seats > made.shares[region].seats
+}
