@@ -6,6 +6,7 @@ pub const max_seats = 1_000_000
 
 pub type Population = Int where 1 <= it <= max_population
 pub type Seats = Int where 0 <= it <= max_seats
+pub type ChamberSize = Int where 1 <= it <= max_seats
 
 pub data Region { name: Text, population: Population, minimum: Seats = 0 }
 

@@ -59,7 +59,7 @@ fn foremost(bids: [Bid?], comes_before: fn(Bid, Bid) -> Bool) -> List<Size> {
 // divides by zero.
 pub data Miss { region: Size, people: Int? }
 
-// Returns how far the runner-up fell short. Of several that are level, that's the smallest.
+// Returns how far the runner-up fell short.
 pub fn runner_up_miss(census: Census, made: Allocation, size: Seats) -> Miss? {
   region = try runner_up(census, made)
   room = max_population - census.population
@@ -94,7 +94,8 @@ fn near_miss_limit(census: Census, size: Seats) -> Int {
   census.population / (near_miss_ratio * size)
 }
 
-fn runner_up(census: Census, made: Allocation) -> Size? {
+// Of several that are level, returns the smallest.
+pub fn runner_up(census: Census, made: Allocation) -> Size? {
   :won(_, runners_up) = last_seat(census, made) else return none
   runners_up.min_by(i => census.regions[i].population)
 }

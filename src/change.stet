@@ -1,0 +1,34 @@
+// What happens to a region when the chamber grows by one seat.
+import ./allocation { Allocation, Share, allocate }
+import ./census { Census, ChamberSize }
+
+// `may_lose` is a loss that depends on how a tie is settled, at either size.
+pub type Change = gains | keeps | may_lose | loses
+
+pub fn change(before: Share, after: Share) -> Change {
+  // A loss is only called certain if no way of settling the ties avoids it.
+  claim (result is :loses) == (after.at_most() < before.seats)
+  claim result.is_reversal() == (after.seats < before.seats or after.at_most() < before.at_most())
+
+  if after.at_most() < before.seats { return :loses }
+  if after.seats < before.seats or after.at_most() < before.at_most() { return :may_lose }
+  if after.seats > before.seats { :gains } else { :keeps }
+}
+
+pub fn Change.is_reversal(self) -> Bool { self is :loses | :may_lose }
+
+// Returns what the seat that made the chamber this size did to each region. At the first possible
+// size there's nothing to compare with, so nothing changes.
+pub fn changes(census: Census, made: Allocation, size: ChamberSize) -> List<Change> {
+  before = allocate(census, made.contest.method, size - 1)
+    else return List.filled(made.shares.size, Change.keeps)
+  List.filled_by(made.shares.size, i => change(before.shares[i], made.shares[i]))
+}
+
+expect change(Share { seats: 2 }, Share { seats: 3 }) == :gains
+expect change(Share { seats: 2 }, Share { seats: 1 }) == :loses
+expect change(Share { seats: 2 }, Share { seats: 1, is_tied: true }) == :may_lose
+expect change(Share { seats: 2, is_tied: true }, Share { seats: 2 }) == :may_lose
+expect change(Share { seats: 2, is_tied: true }, Share { seats: 3 }) == :gains
+expect change(Share { seats: 2 }, Share { seats: 2, is_tied: true }) == :keeps
+expect change(Share { seats: 2, is_tied: true }, Share { seats: 2, is_tied: true }) == :keeps

@@ -1,0 +1,51 @@
+// Looks along the axis for the nearest size at which something happens. The answer may be a million
+// sizes away, so a search goes a few at a time, and the screen stays live.
+import ./allocation { allocate }
+import ./census { Census, ChamberSize }
+import ./change { changes }
+import ./last_seat { is_near_miss, runner_up }
+import ./method { Method }
+
+// A region is given by its place in the census.
+pub type Target = reversal | tie | near_miss | gain_for(Size) | loss_for(Size)
+
+pub table Direction | step: Int {
+  smaller           | -1
+  larger            | 1
+}
+
+// `reached` is the last size that was looked at, or where the search began.
+pub data Search {
+  target: Target,
+  methods: List<Method>,
+  direction: Direction,
+  reached: ChamberSize,
+}
+
+// The region is one that it happens to, under that method.
+pub type Progress = found(method: Method, region: Size) | still_looking | no_more
+
+// Looks at up to `count` more sizes, and stops at the first that has the target.
+pub fn Search.advance(edit self, census: Census, count: Size) -> Progress {
+  for _ in 0..count {
+    @reached = ChamberSize.of(@reached + @direction.step) else return :no_more
+    for method in @methods {
+      if @target.find(census, method, @reached) is some(region) { return :found(method, region) }
+    }
+  }
+
+  :still_looking
+}
+
+// Returns the first region that this happens to at this size.
+fn Target.find(self, census: Census, method: Method, size: ChamberSize) -> Size? {
+  made = try allocate(census, method, size)
+  match self {
+    :reversal => changes(census, made, size).find_where(step => step.is_reversal())
+    :tie => made.shares.find_where(share => share.is_tied)
+    :near_miss if is_near_miss(census, made, size) => runner_up(census, made)
+    :gain_for(region) if changes(census, made, size)[region] is :gains => region
+    :loss_for(region) if changes(census, made, size)[region].is_reversal() => region
+    :near_miss | :gain_for(_) | :loss_for(_) => none
+  }
+}
