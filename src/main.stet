@@ -7,7 +7,8 @@ import screen_io { ScreenIo }
 import system
 import terminal
 import extra/term_ui as ui
-import ./census { Census, Seats }
+import ./app { App, DivisorMethod }
+import ./census { ChamberSize, Seats }
 import ./census_file { BadFile }
 import ./view
 
@@ -15,18 +16,26 @@ import ./view
 // with the columns region, population and, if you like, minimum.
 data Options {
   file: cli.File,
-  minimum: Seats = 0,  // the minimum for each region that has none in FILE
+  size: ChamberSize?,                     // the size of chamber to start at
+  method: DivisorMethod = :sainte_lague,  // the method to compare with largest remainders
+  minimum: Seats = 0,                     // the minimum for each region that has none in FILE
 }
 
-Options is cli.Cli { file as "FILE", minimum as "--minimum SEATS" }
+Options is cli.Cli {
+  file as "FILE", size as "--size SEATS", method as "--method", minimum as "--minimum SEATS"
+}
 
 // How long the program has to finish after a signal such as SIGTERM.
 const time_to_stop = 5s
 
 // Takes over the terminal, runs the view until it ends, and then puts the terminal back.
-fn run_on_screen(census: Census) -> ui.Ending {
+fn run_on_screen(edit app: App) -> ui.Ending {
+  // Without the mouse, figures can be selected and copied as usual.
+  options = ui.Options { uses_mouse: false, uses_alt: false }
   (ending, received) = terminal.full_screen(time_to_stop, screen => with ScreenIo = screen.io() {
-    ui.run_without_undo((edit provider) => with ui.View = edit provider { view.show(census) })
+    ui.run(edit app, options, (edit draft, edit provider) => with ui.View = edit provider {
+      view.show(edit draft)
+    })
   })
 
   // If a signal stopped the program, it exits by that signal once main has returned.
@@ -42,7 +51,8 @@ fn main() -> u8 {
     return io.report(1, "seats: {path}: {system.unquoted_line(bad.message)}")
   }
 
-  ending = run_on_screen(census) catch e {
+  var app = App.new(census, options.size, options.method)
+  ending = run_on_screen(edit app) catch e {
     return io.report(1, "seats: can't use the terminal: {e}")
   }
 

@@ -1,0 +1,83 @@
+// A Session runs the view with no terminal.
+import ./samples { census_of }
+
+const up = "\x1b[A"
+const down = "\x1b[B"
+const right = "\x1b[C"
+const left = "\x1b[D"
+const shift_right = "\x1b[1;2C"
+const home = "\x1b[H"
+const end = "\x1b[F"
+const page_down = "\x1b[6~"
+
+// C has two seats of ten and one of eleven, by largest remainders.
+fn paradox(size: Int) -> App {
+  App.new(census_of([600, 600, 200], [1, 1, 1]), size, :dhondt)
+}
+
+fn render(edit session: ui.Session, edit app: App) -> Frame {
+  session.render((edit provider) => with ui.View = edit provider { show(edit app) })
+}
+
+fn press(edit app: App, keys: Str) -> Frame {
+  var session = ui.Session.new((80, 24))
+  session.send_keys(keys)
+  render(edit session, edit app)
+}
+
+fn after(take app: App, keys: Str) -> App {
+  _ = press(edit app, keys)
+  app
+}
+
+// The rows of the screen, with one space between their words.
+fn rows_after(take app: App, keys: Str) -> List<Text> {
+  press(edit app, keys).text().lines().map(line => line.words().list().join(" "))
+}
+
+test "the chart has the seats of both methods, with their ties, losses and impossible sizes" {
+  rows = rows_after(paradox(4), "")
+  expect rows[1..7] == [
+    "Largest remainders",
+    "1 2 3 4 5 6 7 8 9 10 11 12 13 14 15 16",
+    "─x───x───────?───────?───────?───────────▼───────?───────?──────",
+    "A 1? x x 1 1? 2▲ 2? 3▲ 3? 4▲ 4 5▲ 5 5? 6▲ 6? 7▲",
+    "B 1? x x 1 1? 2▲ 2? 3▲ 3? 4▲ 4 5▲ 5 5? 6▲ 6? 7▲",
+    "C 1 x x 1 1 1 1 1 1 1 2▲ 1▼ 2▲ 2 2 2 2",
+  ]
+  expect rows[8] == "D'Hondt" and rows[13] == "C 1 x x 1 1 1 1 1 1 1 1 1 1? 1? 2▲ 2 2"
+}
+
+test "the arrows move along the axis and the regions, and stop at their ends" {
+  expect after(paradox(10), right + right + left).size == 11
+  expect after(paradox(10), shift_right).size == 20
+  expect after(paradox(10), home + left).size == 1
+  expect after(paradox(10), end + right).size == 1_000_000
+  expect after(paradox(10), up + down).region == 1
+  expect after(paradox(10), page_down).region == 2
+}
+
+test "m goes round the divisor methods, and v shows one panel or both" {
+  expect after(paradox(10), "m").methods() == [:remainders, :huntington_hill]
+  expect after(paradox(10), "mmmmm").methods() == [:remainders, :dhondt]
+  expect after(paradox(10), "v").methods() == [:remainders]
+  expect after(paradox(10), "vv").methods() == [:dhondt]
+  expect after(paradox(10), "vm").methods() == [:remainders, :huntington_hill]
+}
+
+test "a long list scrolls to the selected region" {
+  rows = rows_after(App.new(census_of(List.filled(26, 5)), none, :dean), page_down.repeat(3))
+  expect rows.count(row => row.starts_with("Z 1")) == 2
+    and not rows.any(row => row.starts_with("A "))
+}
+
+test "any keys can be pressed on a screen of any size" (columns: u8, rows: u8, choices: List<u8>) {
+  var app = paradox(4), session = ui.Session.new((Int(columns), Int(rows) / 4))
+  _ = render(edit session, edit app)
+  for choice in choices.first_items(20) {
+    events = session.active_events()
+    session.send_event(events[choice % events.size])
+    _ = render(edit session, edit app)
+    expect app.region < 3
+  }
+}
