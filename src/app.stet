@@ -1,5 +1,6 @@
 // Where the user is on the chart, and how they can move. This module knows nothing about the
 // screen.
+import ./balance { Measure }
 import ./census { Census, ChamberSize, max_seats }
 import ./method { Method }
 
@@ -8,6 +9,18 @@ pub type DivisorMethod = Method where it is not :remainders
 
 pub type Panels = both | remainders_only | divisor_only
 
+// From the closest view to the widest. `stride` is how many sizes a column stands for.
+pub table Zoom | stride: Int {
+  counts       | 1
+  every_size   | 1
+  every_2      | 2
+  every_5      | 5
+  every_20     | 20
+  every_100    | 100
+  every_1000   | 1000
+  every_20000  | 20_000
+}
+
 // `region` is the selected region's place in the census.
 pub data App {
   census: Frozen<Census>,
@@ -15,6 +28,8 @@ pub data App {
   divisor: DivisorMethod,
   region: Size = 0,
   panels: Panels = :both,
+  zoom: Zoom = :every_size,
+  measure: Measure = :percent,
 }
 
 // If no size is given, the chart opens at the first that could seat every region.
@@ -32,8 +47,29 @@ pub fn App.methods(self) -> List<Method> {
   }
 }
 
+// Columns are counted from 0, and each covers the sizes up to a multiple of the stride.
+pub fn App.cursor_column(self) -> Int { (@size - 1) / @zoom.stride }
+
+pub fn App.column_count(self) -> Int { max_seats / @zoom.stride }
+
+// The one size that a column shows, which is its last unless the cursor is on another.
+pub fn App.size_in_column(self, column: Int) -> ChamberSize {
+  if column == @cursor_column() { @size } else { (column + 1) * @zoom.stride }
+}
+
 // Stops at the ends of the axis.
-pub fn App.scroll(edit self, steps: Int) { @size = (@size + steps).clamp(1, max_seats) }
+pub fn App.scroll(edit self, columns: Int) {
+  @size = @size_in_column((@cursor_column() + columns).clamp(0, @column_count() - 1))
+}
+
+// Stops at the closest view and the widest.
+pub fn App.zoom_out(edit self, levels: Int) {
+  @zoom = Zoom.all[(Int(@zoom) + levels).clamp(0, Zoom.all.size - 1)]
+}
+
+pub fn App.next_measure(edit self) {
+  @measure = if @measure is :percent { :seats } else { :percent }
+}
 
 // Stops at the ends of the list.
 pub fn App.move_selection(edit self, rows: Int) {

@@ -1,14 +1,16 @@
 // One method's chart, with a row for each region and the chamber's size along the top.
-import extra/tui { Frame, Style }
+import extra/tui { Frame, Run, Style }
 import ./allocation { Allocation, Share, allocate }
 import ./app { App }
-import ./census { ChamberSize, max_seats }
+import ./balance { Balance, Shade }
+import ./census { ChamberSize }
 import ./change { Change, changes }
 import ./drawing {
   change_mark, impossible_mark, muted, plain, put_right, put_within, reversal_style, selected,
   strong, tie_mark, tie_style, window_start,
 }
 import ./method { Method }
+import ./shading
 
 // The sizes, and then a ruler that marks what happens at each.
 pub const axis_rows = 2
@@ -16,7 +18,8 @@ pub const axis_rows = 2
 // `first_region` to `end_region` are on the screen. The cells begin at column `left`.
 data Layout { name_width: Int, left: Int, cell_width: Int, first_region: Int, end_region: Int }
 
-// `made` is none, and `changes` is empty, if the size is impossible.
+// `made` is none if the size is impossible. `changes` is empty then, and in a view that skips
+// sizes, where marking some reversals would suggest that there are no others.
 data Column { size: ChamberSize, made: Allocation?, changes: List<Change> }
 
 pub fn draw(edit frame: Frame, app: App, method: Method) {
@@ -24,16 +27,18 @@ pub fn draw(edit frame: Frame, app: App, method: Method) {
   draw_labels(edit frame, app, method, layout)
 
   shown = (frame.columns - layout.left) / layout.cell_width
-  first = window_start(app.size - 1, max_seats, shown)
-  for place in 0..min(shown, max_seats - first) {
-    column = column_at(app, method, first + place + 1)
+  first = window_start(app.cursor_column(), app.column_count(), shown)
+  for place in 0..min(shown, app.column_count() - first) {
+    column = column_at(app, method, app.size_in_column(first + place))
     x = layout.left + place * layout.cell_width
-    draw_axis(edit frame, app, layout, column, x)
-    for region in layout.first_region..layout.end_region {
-      (text, style) = count_cell(column, region, layout.cell_width)
-      frame.put(x, layout.row_of(region), text, Style { ..style, reverse: column.size == app.size })
+    if app.zoom is :counts {
+      draw_counts(edit frame, app, layout, column, x)
+    } else {
+      draw_shades(edit frame, app, layout, column, x)
     }
   }
+
+  if app.zoom is not :counts { draw_scale(edit frame, app, layout, first, shown) }
 }
 
 fn lay_out(frame: Frame, app: App) -> Layout {
@@ -43,12 +48,12 @@ fn lay_out(frame: Frame, app: App) -> Layout {
   rows = max(frame.rows - axis_rows, 0)
   first_region = window_start(app.region, regions.size, rows)
 
-  // No size on the screen is more than the screen's width away from the cursor.
+  // No count on the screen is for a size more than the screen's width past the cursor.
   digits = "{app.size + frame.columns}".size
   Layout {
     name_width,
     left: name_width + digits + 3,
-    cell_width: digits + 2,
+    cell_width: if app.zoom is :counts { digits + 2 } else { 1 },
     first_region,
     end_region: min(first_region + rows, regions.size),
   }
@@ -58,6 +63,7 @@ fn Layout.row_of(self, region: Int) -> Int { axis_rows + region - @first_region 
 
 fn column_at(app: App, method: Method, size: ChamberSize) -> Column {
   made = allocate(app.census, method, size) else return Column { size, made: none, changes: [] }
+  if app.zoom.stride > 1 { return Column { size, made, changes: [] } }
   Column { size, changes: changes(app.census, made, size), made }
 }
 
@@ -82,17 +88,89 @@ fn draw_labels(edit frame: Frame, app: App, method: Method, layout: Layout) {
   }
 }
 
-fn draw_axis(edit frame: Frame, app: App, layout: Layout, column: Column, x: Int) {
+// A column of seat counts, each with marks for a tie and for a change from the size before.
+fn draw_counts(edit frame: Frame, app: App, layout: Layout, column: Column, x: Int) {
+  is_cursor = column.size == app.size
   end = x + layout.cell_width - 2
-  put_right(
-    edit frame,
-    end,
-    0,
-    "{column.size}",
-    if column.size == app.size { selected } else { muted },
-  )
+  put_right(edit frame, end, 0, "{column.size}", if is_cursor { selected } else { muted })
   frame.put(x, 1, "─".repeat(layout.cell_width), muted)
   if column.mark() is some((mark, style)) { put_right(edit frame, end, 1, mark, style) }
+
+  for region in layout.first_region..layout.end_region {
+    row = layout.row_of(region)
+    made = column.made else {
+      put_right(edit frame, end, row, impossible_mark, muted)
+      continue
+    }
+
+    share = made.shares[region]
+    marks = "{if share.is_tied { tie_mark } else { "" }}{change_mark(column.changes[region])}"
+    text = "{share.seats}".pad_start(layout.cell_width - 2) + marks
+    style = Style {
+      ..cell_style(app, column.size, region, share),
+      bold: is_cursor,
+      underline: is_cursor,
+    }
+
+    frame.put(x, row, text.pad_end(layout.cell_width), style)
+  }
+}
+
+// A column of colors, one cell wide.
+fn draw_shades(edit frame: Frame, app: App, layout: Layout, column: Column, x: Int) {
+  (mark, mark_style) = column.mark() else ("─", muted)
+  frame.put(x, 1, mark, mark_style)
+
+  for region in layout.first_region..layout.end_region {
+    cell = shade_cell(app, column, region)
+    frame.put(x, layout.row_of(region), cell.text, cell.style)
+  }
+}
+
+fn shade_cell(app: App, column: Column, region: Int) -> Run {
+  made = column.made else return Run { text: impossible_mark, style: muted }
+  share = made.shares[region]
+  style = cell_style(app, column.size, region, share)
+  if column.changes.get(region) is some(change) and change.is_reversal() {
+    return Run { text: change_mark(change), style }
+  }
+
+  if share.is_tied { return Run { text: tie_mark, style } }
+  if column.size == app.size {
+    return Run { text: if region == app.region { "●" } else { "│" }, style }
+  }
+
+  shading.swatch(shade_of(app, column.size, region, share))
+}
+
+// A tied region has no shade, since that would settle the tie.
+fn cell_style(app: App, size: ChamberSize, region: Int, share: Share) -> Style {
+  if share.is_tied {
+    shading.tie_cell
+  } else {
+    shading.text_style(shade_of(app, size, region, share))
+  }
+}
+
+fn shade_of(app: App, size: ChamberSize, region: Int, share: Share) -> Shade {
+  population = app.census.regions[region].population
+  Balance { seats: share.seats, size, population, total: app.census.population }.shade(app.measure)
+}
+
+// Numbers the cursor's column, and every tenth one that there's room for. Each number begins over
+// its column, but for the cursor's at the right edge.
+fn draw_scale(edit frame: Frame, app: App, layout: Layout, first: Int, shown: Int) {
+  cursor = "{app.size}"
+  cursor_x = min(layout.left + app.cursor_column() - first, frame.columns - cursor.size)
+  for column in first..min(first + shown, app.column_count()) {
+    if (column + 1) % 10 != 0 { continue }
+    label = "{app.size_in_column(column)}"
+    x = layout.left + column - first
+    is_clear = x + label.size < cursor_x or x > cursor_x + cursor.size
+    if is_clear and x + label.size <= frame.columns { frame.put(x, 0, label, muted) }
+  }
+
+  frame.put(cursor_x, 0, cursor, selected)
 }
 
 // The most notable thing that happens at this size, to any region, whether it's on the screen or
@@ -104,21 +182,4 @@ fn Column.mark(self) -> (Text, Style)? {
   }
 
   if made.open > 0 { (tie_mark, tie_style) } else { none }
-}
-
-// The region's seats, with marks for a tie and for a change from the size before.
-fn count_cell(column: Column, region: Int, width: Int) -> (Text, Style) {
-  made = column.made else return (impossible_mark.pad_start(width - 2).pad_end(width), muted)
-  share = made.shares[region]
-  change = column.changes[region]
-  marks = "{if share.is_tied { tie_mark } else { "" }}{change_mark(change)}"
-  style = if change.is_reversal() {
-    reversal_style
-  } else if share.is_tied {
-    tie_style
-  } else {
-    plain
-  }
-
-  ("{share.seats}".pad_start(width - 2) + marks + " ".repeat(2 - marks.char_count()), style)
 }

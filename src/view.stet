@@ -5,7 +5,7 @@ import ./app { App }
 import ./census { max_seats }
 import ./chart
 import ./drawing { muted, selected, strong }
-import ./method { Method }
+import ./shading
 
 // How far Page Up, Page Down and Shift with an arrow go.
 const long_step = 10
@@ -15,7 +15,8 @@ const long_step = 10
 pub fn show(edit app: App) {
   heading(app)
   ui.canvas((edit frame) => draw_panels(edit frame, app))
-  ui.label("←→ size  ↑↓ region  m method  q quit", style: muted)
+  ui.styled_text(shading.legend(app.measure), wraps: false)
+  ui.label("←→ size  ↑↓ region  +- zoom  m method  q quit", style: muted)
   handle_keys(edit app)
 }
 
@@ -24,7 +25,10 @@ fn heading(app: App) {
   people = app.census.population.with_noun("person", "people")
   ui.row(gap: 2, () => {
     ui.label(" {app.size.with_noun("seat", "seats")} ", style: selected)
-    ui.label("{regions}, {people}")
+    ui.label("{regions}, {people}", width: :fill)
+    if app.zoom.stride > 1 {
+      ui.label("one size in {app.zoom.stride.with_commas()}", style: muted)
+    }
   })
 }
 
@@ -52,6 +56,9 @@ fn handle_keys(edit app: App) {
   if ui.is_pressed(:down) { app.move_selection(1) }
   if ui.is_pressed(:page_up) { app.move_selection(-long_step) }
   if ui.is_pressed(:page_down) { app.move_selection(long_step) }
+  if ui.is_pressed(:char('+')) or ui.is_pressed(:char('=')) { app.zoom_out(-1) }
+  if ui.is_pressed(:char('-')) { app.zoom_out(1) }
+  if ui.is_pressed(:char('c')) { app.next_measure() }
   if ui.is_pressed(:char('m')) { app.next_divisor() }
   if ui.is_pressed(:char('v')) { app.next_panels() }
   if ui.is_pressed(:char('q')) { ui.quit() }

@@ -36,7 +36,7 @@ fn rows_after(take app: App, keys: Str) -> List<Text> {
 }
 
 test "the chart has the seats of both methods, with their ties, losses and impossible sizes" {
-  rows = rows_after(paradox(4), "")
+  rows = rows_after(paradox(4), "+")
   expect rows[1..7] == [
     "Largest remainders",
     "1 2 3 4 5 6 7 8 9 10 11 12 13 14 15 16",
@@ -46,6 +46,29 @@ test "the chart has the seats of both methods, with their ties, losses and impos
     "C 1 x x 1 1 1 1 1 1 1 2▲ 1▼ 2▲ 2 2 2 2",
   ]
   expect rows[8] == "D'Hondt" and rows[13] == "C 1 x x 1 1 1 1 1 1 1 1 1 1? 1? 2▲ 2 2"
+}
+
+test "zoomed out, the cursor keeps its size, and then moves a column at a time" {
+  expect after(paradox(13), "--").size == 13
+  expect after(paradox(13), "--" + right).size == 20
+  expect after(paradox(13), "--" + left).size == 10
+  expect after(paradox(13), "-".repeat(20) + shift_right.repeat(6)).size == 1_000_000
+}
+
+fn style_at(frame: Frame, column: Int, row: Int) -> Style {
+  frame.runs()[row].flat_map(run => List.filled(run.text.char_count(), run.style))[column]
+}
+
+test "zoomed out, colors and their glyphs show who is overrepresented" {
+  // Size 1 is in column 14. At size 3, A has a third of the seats for three sevenths of the people.
+  var app = paradox(14)
+  frame = press(edit app, "")
+  expect frame.text().lines()[4].starts_with("A          6  xx=?-? ?+-+-?●")
+  expect frame.text().lines()[6].starts_with("C          2  xx#### ==#▼#+│")
+  expect style_at(frame, 16, 4) == shading.swatch(-3).style
+  expect style_at(frame, 16, 6) == shading.swatch(4).style
+  expect style_at(frame, 17, 4) == shading.tie_cell
+  expect press(edit app, "c").text().contains("1 seat")
 }
 
 test "the arrows move along the axis and the regions, and stop at their ends" {
