@@ -11,6 +11,7 @@ pub type Panels = both | remainders_only | divisor_only
 
 // From the closest view to the widest. `stride` is how many sizes a column stands for.
 pub table Zoom | stride: Int {
+  ledger       | 1
   counts       | 1
   every_size   | 1
   every_2      | 2
@@ -71,8 +72,9 @@ pub fn App.next_measure(edit self) {
   @measure = if @measure is :percent { :seats } else { :percent }
 }
 
-// Stops at the ends of the list.
-pub fn App.move_selection(edit self, rows: Int) {
+// The rows are sizes in the ledger, and regions everywhere else. Stops at their ends.
+pub fn App.move_down(edit self, rows: Int) {
+  if @zoom is :ledger { return @scroll(rows) }
   @region = (@region + rows).clamp(0, @census.regions.size - 1)
 }
 

@@ -8,6 +8,7 @@ pub const muted = Style { dim: true }
 pub const selected = Style { bold: true, reverse: true }
 pub const reversal_style = Style { color: :red, bold: true }
 pub const tie_style = Style { color: :magenta, bold: true }
+pub const near_miss_style = Style { color: :yellow, bold: true }
 
 pub const tie_mark = "?"
 pub const impossible_mark = "x"

@@ -1,11 +1,15 @@
 // What the screen shows, and what each key does.
 import extra/term_ui as ui
 import extra/tui { Frame, Style }
+import ./allocation { allocate }
 import ./app { App }
 import ./census { max_seats }
 import ./chart
-import ./drawing { muted, selected, strong }
+import ./drawing { muted, plain, put_within, reversal_style, selected, tie_style }
+import ./ledger
+import ./method { Method }
 import ./shading
+import ./wording
 
 // How far Page Up, Page Down and Shift with an arrow go.
 const long_step = 10
@@ -15,7 +19,7 @@ const long_step = 10
 pub fn show(edit app: App) {
   heading(app)
   ui.canvas((edit frame) => draw_panels(edit frame, app))
-  ui.styled_text(shading.legend(app.measure), wraps: false)
+  ui.styled_text(legend(app), wraps: false)
   ui.label("←→ size  ↑↓ region  +- zoom  m method  q quit", style: muted)
   handle_keys(edit app)
 }
@@ -32,16 +36,52 @@ fn heading(app: App) {
   })
 }
 
-// The panels are one above the other, so that their axes line up.
+fn legend(app: App) -> List<tui.Run> {
+  if app.zoom is not :ledger { return shading.legend(app.measure) }
+  [
+    tui.Run { text: "▲ gains a seat  " },
+    tui.Run { text: "▼ loses one  ▽ may lose one, by a tie  ", style: reversal_style },
+    tui.Run { text: "near miss", style: drawing.near_miss_style },
+  ]
+}
+
+// The panels are one above the other, so that their axes line up. A chart needs a row for its
+// title, and has a blank one below it if there's room.
 fn draw_panels(edit frame: Frame, app: App) {
   methods = app.methods()
-  height = min(frame.rows / methods.size, app.census.regions.size + chart.axis_rows + 2)
+  room = frame.rows / methods.size
+  height = if app.zoom is :ledger {
+    room
+  } else {
+    min(room, app.census.regions.size + chart.axis_rows + 2)
+  }
+
   for place, method in methods {
-    frame.put(0, place * height, method.title, strong)
+    draw_title(edit frame, place * height, app, method)
     var body = Frame.new((frame.columns, height - 1))
-    chart.draw(edit body, app, method)
+    if app.zoom is :ledger {
+      ledger.draw(edit body, app, method)
+    } else {
+      chart.draw(edit body, app, method)
+    }
+
     frame.put_frame(0, place * height + 1, body)
   }
+}
+
+// The method's name, and what became of the last seat at the cursor.
+fn draw_title(edit frame: Frame, row: Int, app: App, method: Method) {
+  (summary, style) = match allocate(app.census, method, app.size) {
+    none => (wording.impossible(app.census), reversal_style)
+    some(made) => (
+      wording.last_seat_summary(app.census, made, app.size),
+      if made.open > 0 { tie_style } else { plain },
+    )
+  }
+
+  frame.put(0, row, method.title, Style { color: :cyan, bold: true })
+  column = tui.display_width(method.title) + 2
+  put_within(edit frame, column, row, frame.columns - column, summary, style)
 }
 
 fn handle_keys(edit app: App) {
@@ -52,10 +92,10 @@ fn handle_keys(edit app: App) {
 
   if ui.is_pressed(:home) { app.size = 1 }
   if ui.is_pressed(:end) { app.size = max_seats }
-  if ui.is_pressed(:up) { app.move_selection(-1) }
-  if ui.is_pressed(:down) { app.move_selection(1) }
-  if ui.is_pressed(:page_up) { app.move_selection(-long_step) }
-  if ui.is_pressed(:page_down) { app.move_selection(long_step) }
+  if ui.is_pressed(:up) { app.move_down(-1) }
+  if ui.is_pressed(:down) { app.move_down(1) }
+  if ui.is_pressed(:page_up) { app.move_down(-long_step) }
+  if ui.is_pressed(:page_down) { app.move_down(long_step) }
   if ui.is_pressed(:char('+')) or ui.is_pressed(:char('=')) { app.zoom_out(-1) }
   if ui.is_pressed(:char('-')) { app.zoom_out(1) }
   if ui.is_pressed(:char('c')) { app.next_measure() }

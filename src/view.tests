@@ -38,14 +38,44 @@ fn rows_after(take app: App, keys: Str) -> List<Text> {
 test "the chart has the seats of both methods, with their ties, losses and impossible sizes" {
   rows = rows_after(paradox(4), "+")
   expect rows[1..7] == [
-    "Largest remainders",
+    "Largest remainders 2 tie for 1 seat: A, B",
     "1 2 3 4 5 6 7 8 9 10 11 12 13 14 15 16",
     "─x───x───────?───────?───────?───────────▼───────?───────?──────",
     "A 1? x x 1 1? 2▲ 2? 3▲ 3? 4▲ 4 5▲ 5 5? 6▲ 6? 7▲",
     "B 1? x x 1 1? 2▲ 2? 3▲ 3? 4▲ 4 5▲ 5 5? 6▲ 6? 7▲",
     "C 1 x x 1 1 1 1 1 1 1 2▲ 1▼ 2▲ 2 2 2 2",
   ]
-  expect rows[8] == "D'Hondt" and rows[13] == "C 1 x x 1 1 1 1 1 1 1 1 1 1? 1? 2▲ 2 2"
+  expect rows[8].starts_with("D'Hondt") and rows[13] == "C 1 x x 1 1 1 1 1 1 1 1 1 1? 1? 2▲ 2 2"
+}
+
+test "the ledger has each seat's winner and runner-up" {
+  rows = rows_after(paradox(6), "++v")
+  expect rows[2..15] == [
+    "size last seat to runner-up people short change",
+    "1 impossible: the minimums need 3 seats",
+    "2 impossible: the minimums need 3 seats",
+    "3 the minimums take every seat",
+    "4 2 tie for 1 seat: A, B",
+    "5 A, B C 401 ▲A ▲B",
+    "6 2 tie for 1 seat: A, B",
+    "7 A, B C 176 ▲A ▲B",
+    "8 2 tie for 1 seat: A, B",
+    "9 A, B C 73 ▲A ▲B",
+    "10 C A, B 29 ▲C",
+    "11 A, B C 15 ▼C ▲A ▲B",
+    "12 C A, B 101 ▲C",
+  ]
+}
+
+test "in the ledger, the rows are sizes" {
+  moved = after(paradox(6), "++" + down + down + up)
+  expect moved.size == 7 and moved.region == 0
+}
+
+test "an impossible size is marked at every zoom" {
+  keys = each("", "+", "++", "---")
+  expect rows_after(paradox(2), keys)[1]
+    == "Largest remainders impossible: the minimums need 3 seats"
 }
 
 test "zoomed out, the cursor keeps its size, and then moves a column at a time" {

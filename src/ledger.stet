@@ -1,0 +1,118 @@
+// The closest view of one method: a row for each size, with its last seat's winner and runner-up.
+import extra/tui { Frame }
+import ./allocation { Allocation, allocate }
+import ./app { App }
+import ./census { Census, ChamberSize, max_seats }
+import ./change { Change, changes }
+import ./drawing {
+  change_mark, muted, near_miss_style, plain, put_right, put_within, reversal_style, selected,
+  tie_style, window_start,
+}
+import ./last_seat { last_seat, runner_up_miss }
+import ./method { Method }
+import ./wording
+
+// Where each column begins, or for a number, where it ends.
+data Layout {
+  size_end: Int,
+  winner: Int,
+  runner_up: Int,
+  name_width: Int,
+  miss_end: Int,
+  changes: Int,
+}
+
+pub fn draw(edit frame: Frame, app: App, method: Method) {
+  layout = lay_out(frame, app)
+  put_right(edit frame, layout.size_end, 0, "size", muted)
+  put_within(edit frame, layout.winner, 0, layout.name_width, "last seat to", muted)
+  put_within(edit frame, layout.runner_up, 0, layout.name_width, "runner-up", muted)
+  put_right(edit frame, layout.miss_end, 0, "people short", muted)
+  frame.put(layout.changes, 0, "change", muted)
+
+  shown = frame.rows - 1
+  first = window_start(app.size - 1, max_seats, shown)
+  for place in 0..min(shown, max_seats - first) {
+    size = first + place + 1
+    row = place + 1
+    put_right(
+      edit frame,
+      layout.size_end,
+      row,
+      "{size}",
+      if size == app.size { selected } else { plain },
+    )
+    made = allocate(app.census, method, size) else {
+      frame.put(layout.winner, row, wording.impossible(app.census), muted)
+      continue
+    }
+
+    draw_last_seat(edit frame, layout, row, app.census, made, size)
+    draw_changes(edit frame, layout.changes, row, app.census, changes(app.census, made, size))
+  }
+}
+
+fn lay_out(frame: Frame, app: App) -> Layout {
+  size_end = max("{app.size + frame.rows}".size, 4)
+  miss_width = max(app.census.population.with_commas().size, "people short".size)
+  name_width = min((frame.columns - size_end - miss_width) / 4 - 1, 30)
+  winner = size_end + 2
+  runner_up = winner + name_width + 1
+  miss_end = runner_up + name_width + 1 + miss_width
+  Layout { size_end, winner, runner_up, name_width, miss_end, changes: miss_end + 2 }
+}
+
+fn draw_last_seat(
+  edit frame: Frame,
+  layout: Layout,
+  row: Int,
+  census: Census,
+  made: Allocation,
+  size: ChamberSize,
+) {
+  whole_width = layout.miss_end - layout.winner
+  match last_seat(census, made) {
+    :reserved =>
+      put_within(edit frame, layout.winner, row, whole_width, wording.all_reserved, muted)
+    :tied(_) =>
+      put_within(edit frame, layout.winner, row, whole_width, wording.tie(census, made), tie_style)
+    :won(winners, runners_up) => {
+      put_within(
+        edit frame,
+        layout.winner,
+        row,
+        layout.name_width,
+        wording.names(census, winners),
+        plain,
+      )
+      miss = runner_up_miss(census, made, size) else return
+      style = if miss.is_near(census, size) { near_miss_style } else { plain }
+
+      // The number of people is for one runner-up, which is named first.
+      rivals = wording.names(census, [miss.region] + runners_up.filter(i => i != miss.region))
+      put_within(edit frame, layout.runner_up, row, layout.name_width, rivals, style)
+      people = miss.people.map(count => count.with_commas()) else "out of reach"
+      put_right(edit frame, layout.miss_end, row, people, style)
+    }
+  }
+}
+
+// Losses come first, so that they aren't what gets cut off.
+fn draw_changes(edit frame: Frame, column: Int, row: Int, census: Census, steps: [Change]) {
+  var x = column
+  for kind in [Change.loses, Change.may_lose, Change.gains] {
+    for region, step in steps {
+      if step != kind { continue }
+      text = "{change_mark(step)}{census.regions[region].name} "
+      put_within(
+        edit frame,
+        x,
+        row,
+        frame.columns - x,
+        text,
+        if step.is_reversal() { reversal_style } else { plain },
+      )
+      x += tui.display_width(text)
+    }
+  }
+}
