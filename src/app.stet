@@ -3,6 +3,11 @@
 import ./balance { Measure }
 import ./census { Census, ChamberSize, max_seats }
 import ./method { Method }
+import ./search { Direction, Search, Target }
+import ./wording
+
+// A search allocates about this many regions' seats between one look at the keyboard and the next.
+const search_batch = 50_000
 
 // Any method but largest remainders.
 pub type DivisorMethod = Method where it is not :remainders
@@ -22,7 +27,7 @@ pub table Zoom | stride: Int {
   every_20000  | 20_000
 }
 
-// `region` is the selected region's place in the census.
+// `region` is the selected region's place in the census. `notice` says how the last key turned out.
 pub data App {
   census: Frozen<Census>,
   size: ChamberSize,
@@ -31,6 +36,8 @@ pub data App {
   panels: Panels = :both,
   zoom: Zoom = :every_size,
   measure: Measure = :percent,
+  search: Search? = none,
+  notice: Text = "",
 }
 
 // If no size is given, the chart opens at the first that could seat every region.
@@ -92,4 +99,37 @@ pub fn App.next_panels(edit self) {
     :remainders_only => :divisor_only
     :divisor_only => :both
   }
+}
+
+// Begins a search of the methods on the screen. If the answer is close, this goes there at once.
+pub fn App.jump(edit self, target: Target, direction: Direction) {
+  methods = @methods().filter(method => target.can_happen_under(method))
+  if methods.is_empty() {
+    @notice = "{@divisor.title} never takes a seat away. Press v for largest remainders."
+    return
+  }
+
+  @search = Search { target, methods, direction, reached: @size }
+  @continue_search()
+}
+
+pub fn App.continue_search(edit self) {
+  var search = @search.take() else return
+  match search.advance(@census, search_batch.ceil_div(@census.regions.size)) {
+    :still_looking => @search = search
+    :no_more => @notice = wording.nothing_found(@census, search)
+    :found(method, region) => {
+      (@size, @region) = (search.reached, region)
+      @notice = wording.finding(@census, search, method, region)
+
+      // A view that skips sizes wouldn't show what was found.
+      if @zoom.stride > 1 { @zoom = :every_size }
+    }
+  }
+}
+
+// A new key drops the search, so that it can't move the cursor after the user has moved on.
+pub fn App.begin_key(edit self) {
+  @search = none
+  @notice.clear()
 }

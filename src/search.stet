@@ -9,6 +9,11 @@ import ./method { Method }
 // A region is given by its place in the census.
 pub type Target = reversal | tie | near_miss | gain_for(Size) | loss_for(Size)
 
+// A divisor method's bids don't depend on the size, so a seat that it awards is never taken back.
+pub fn Target.can_happen_under(self, method: Method) -> Bool {
+  method is :remainders or self is not :reversal | :loss_for(_)
+}
+
 pub table Direction | step: Int {
   smaller           | -1
   larger            | 1

@@ -5,9 +5,10 @@ import ./allocation { allocate }
 import ./app { App }
 import ./census { max_seats }
 import ./chart
-import ./drawing { muted, plain, put_within, reversal_style, selected, tie_style }
+import ./drawing { muted, plain, put_within, reversal_style, selected, strong, tie_style }
 import ./ledger
 import ./method { Method }
+import ./search { Target }
 import ./shading
 import ./wording
 
@@ -19,8 +20,12 @@ const long_step = 10
 pub fn show(edit app: App) {
   heading(app)
   ui.canvas((edit frame) => draw_panels(edit frame, app))
+  status_line(edit app)
   ui.styled_text(legend(app), wraps: false)
-  ui.label("←→ size  ↑↓ region  +- zoom  m method  q quit", style: muted)
+  ui.label(
+    "←→ size  ↑↓ region  +- zoom  m method  r reversal  t tie  n near miss  q quit",
+    style: muted,
+  )
   handle_keys(edit app)
 }
 
@@ -34,6 +39,15 @@ fn heading(app: App) {
       ui.label("one size in {app.zoom.stride.with_commas()}", style: muted)
     }
   })
+}
+
+fn status_line(edit app: App) {
+  if app.search is not none and ui.every("search", 1ms) { app.continue_search() }
+  if app.search is some(search) {
+    return ui.label("Searching, at {search.reached.with_noun("seat")}. Any key stops it.")
+  }
+
+  ui.label(app.notice, style: strong)
 }
 
 fn legend(app: App) -> List<tui.Run> {
@@ -85,6 +99,11 @@ fn draw_title(edit frame: Frame, row: Int, app: App, method: Method) {
 }
 
 fn handle_keys(edit app: App) {
+  ui.intercept_keys(_ => {
+    app.begin_key()
+    false
+  })
+
   for (key, step) in [(tui.Key.left, -1), (tui.Key.right, 1)] {
     if ui.is_pressed(key) { app.scroll(step) }
     if ui.is_pressed(key, mods: :shift) { app.scroll(step * long_step) }
@@ -102,4 +121,20 @@ fn handle_keys(edit app: App) {
   if ui.is_pressed(:char('m')) { app.next_divisor() }
   if ui.is_pressed(:char('v')) { app.next_panels() }
   if ui.is_pressed(:char('q')) { ui.quit() }
+  handle_jumps(edit app)
+}
+
+fn handle_jumps(edit app: App) {
+  jumps = [
+    ('r', 'R', Target.reversal),
+    ('t', 'T', Target.tie),
+    ('n', 'N', Target.near_miss),
+    ('w', 'W', Target.gain_for(app.region)),
+    ('l', 'L', Target.loss_for(app.region)),
+  ]
+
+  for (forward, back, target) in jumps {
+    if ui.is_pressed(:char(forward)) { app.jump(target, :larger) }
+    if ui.is_pressed(:char(back)) { app.jump(target, :smaller) }
+  }
 }

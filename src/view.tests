@@ -118,6 +118,45 @@ test "m goes round the divisor methods, and v shows one panel or both" {
   expect after(paradox(10), "vm").methods() == [:remainders, :huntington_hill]
 }
 
+test "r jumps to a reversal, selects the region that loses, and zooms in far enough to show it" {
+  found = after(paradox(3), "---r")
+  expect found.size == 11 and found.region == 2 and found.zoom == :every_size
+  expect rows_after(paradox(3), "r").has("Largest remainders, at 11: C loses a seat")
+  expect after(paradox(3), "rrR").size == 11
+}
+
+test "a jump that finds nothing stays put, and says so until the next key" {
+  stayed = after(paradox(9), "R")
+  expect stayed.size == 9
+    and stayed.notice == "No reversal in any smaller chamber, as far as 1 seat."
+  expect after(paradox(9), "R" + right).notice == ""
+  expect after(paradox(9), "vvr").notice.starts_with("D'Hondt never takes a seat away.")
+}
+
+test "t, n, w and l jump under the methods on the screen" {
+  expect after(paradox(9), "t").notice == "D'Hondt, at 10: 2 tie for 1 seat: A, B"
+  expect after(paradox(9), "vt").size == 13
+  expect after(paradox(9), down + down + "vvw").notice == "D'Hondt, at 14: C rises to 2 seats"
+  expect after(paradox(12), down + down + "l").size == 18
+  close = App.new(census_of([500_001, 300_000]), 1, :dhondt)
+  expect after(close, "vvn").notice == "D'Hondt, at 7: B just misses the last seat"
+}
+
+test "a long search goes on between keys, and a key stops it" {
+  is_stopped = each(false, true)
+  var app = App.new(census_of([1, 1], [30_000, 30_000]), 1, :dhondt)
+  var session = ui.Session.new((80, 24))
+  session.send_keys("t")
+  expect render(edit session, edit app).text().contains("Searching")
+  if is_stopped { session.send_keys("\x1b") }
+  for _ in 0..5 {
+    _ = render(edit session, edit app)
+    session.advance(1ms)
+  }
+
+  expect app.search is none and app.size == if is_stopped { 1 } else { 60_001 }
+}
+
 test "a long list scrolls to the selected region" {
   rows = rows_after(App.new(census_of(List.filled(26, 5)), none, :dean), page_down.repeat(3))
   expect rows.count(row => row.starts_with("Z 1")) == 2

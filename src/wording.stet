@@ -1,7 +1,10 @@
 // Results in words.
-import ./allocation { Allocation }
+import ./allocation { Allocation, allocate }
 import ./census { Census, ChamberSize }
+import ./change { changes }
 import ./last_seat { last_seat, runner_up_miss }
+import ./method { Method }
+import ./search { Search }
 
 pub const all_reserved = "the minimums take every seat"
 
@@ -37,4 +40,33 @@ pub fn last_seat_summary(census: Census, made: Allocation, size: ChamberSize) ->
       "{won}; {rival} {people.with_noun("person", "people")} short"
     }
   }
+}
+
+// Says what a search found at the size that it reached.
+pub fn finding(census: Census, search: Search, method: Method, region: Size) -> Text {
+  size = search.reached
+  made = allocate(census, method, size) else panic("a search stops at a possible size")
+  name = census.regions[region].name
+  event = match search.target {
+    :tie => tie(census, made)
+    :near_miss => "{name} just misses the last seat"
+    :gain_for(_) => "{name} rises to {made.shares[region].seats.with_noun("seat")}"
+    :reversal | :loss_for(_) if changes(census, made, size)[region] is :loses =>
+      "{name} loses a seat"
+    :reversal | :loss_for(_) => "{name} may lose a seat, by a tie"
+  }
+
+  "{method.title}, at {size.with_commas()}: {event}"
+}
+
+pub fn nothing_found(census: Census, search: Search) -> Text {
+  sought: Text = match search.target {
+    :reversal => "reversal"
+    :tie => "tie"
+    :near_miss => "near miss"
+    :gain_for(region) => "gain for {census.regions[region].name}"
+    :loss_for(region) => "loss for {census.regions[region].name}"
+  }
+
+  "No {sought} in any {search.direction.name} chamber, as far as {search.reached.with_noun("seat")}."
 }
