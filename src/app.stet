@@ -1,5 +1,6 @@
 // Where the user is on the chart, and how they can move. This module knows nothing about the
 // screen.
+import unicode
 import ./balance { Measure }
 import ./census { Census, ChamberSize, max_seats }
 import ./method { Method }
@@ -13,6 +14,9 @@ const search_batch = 50_000
 pub type DivisorMethod = Method where it is not :remainders
 
 pub type Panels = both | remainders_only | divisor_only
+
+// What the keys are for at the moment.
+pub type Mode = chart | asking_size | asking_region
 
 // From the closest view to the widest. `stride` is how many sizes a column stands for.
 pub table Zoom | stride: Int {
@@ -38,6 +42,8 @@ pub data App {
   measure: Measure = :percent,
   search: Search? = none,
   notice: Text = "",
+  mode: Mode = :chart,
+  typed: Text = "",
 }
 
 // If no size is given, the chart opens at the first that could seat every region.
@@ -132,4 +138,28 @@ pub fn App.continue_search(edit self) {
 pub fn App.begin_key(edit self) {
   @search = none
   @notice.clear()
+}
+
+pub fn App.enter(edit self, mode: Mode) {
+  @mode = mode
+  @typed.clear()
+}
+
+pub fn App.go_to_typed_size(edit self) {
+  if @typed.trim().parse_digits(10) is some(number) and ChamberSize.of(number) is some(size) {
+    @size = size
+  } else {
+    @notice = "A size is a number from 1 to {max_seats}."
+  }
+}
+
+// A whole name comes first, then the start of one, then any part. So "virginia" can find Virginia,
+// even if West Virginia is above it.
+pub fn App.select_typed_region(edit self) {
+  wanted = unicode.name_key(@typed)
+  names = @census.regions.map(region => unicode.name_key(region.name))
+  found = names.find(wanted)
+    else names.find_where(name => name.starts_with(wanted))
+    else names.find_where(name => name.contains(wanted))
+  if found is some(region) { @region = region } else { @notice = "No region is called {@typed}." }
 }

@@ -22,11 +22,34 @@ pub fn show(edit app: App) {
   ui.canvas((edit frame) => draw_panels(edit frame, app))
   status_line(edit app)
   ui.styled_text(legend(app), wraps: false)
-  ui.label(
-    "←→ size  ↑↓ region  +- zoom  m method  r reversal  t tie  n near miss  q quit",
-    style: muted,
-  )
-  handle_keys(edit app)
+  ui.intercept_keys(_ => {
+    app.begin_key()
+    false
+  })
+
+  match app.mode {
+    :chart => {
+      ui.label(
+        "←→ size  ↑↓ region  +- zoom  m method  r reversal  t tie  n near miss  q quit",
+        style: muted,
+      )
+      handle_keys(edit app)
+    }
+    :asking_size => if prompt(edit app, "Go to size:") { app.go_to_typed_size() }
+    :asking_region => if prompt(edit app, "Find region:") { app.select_typed_region() }
+  }
+}
+
+// Returns true when an answer has been typed and entered.
+fn prompt(edit app: App, question: Str) -> Bool {
+  var is_entered = false
+  ui.row(gap: 1, () => {
+    ui.label(question, style: strong)
+    is_entered = ui.text_input("answer", edit app.typed)
+  })
+
+  if is_entered or ui.is_pressed(:escape) { app.mode = :chart }
+  is_entered and not app.typed.is_blank()
 }
 
 fn heading(app: App) {
@@ -99,11 +122,6 @@ fn draw_title(edit frame: Frame, row: Int, app: App, method: Method) {
 }
 
 fn handle_keys(edit app: App) {
-  ui.intercept_keys(_ => {
-    app.begin_key()
-    false
-  })
-
   for (key, step) in [(tui.Key.left, -1), (tui.Key.right, 1)] {
     if ui.is_pressed(key) { app.scroll(step) }
     if ui.is_pressed(key, mods: :shift) { app.scroll(step * long_step) }
@@ -121,6 +139,14 @@ fn handle_keys(edit app: App) {
   if ui.is_pressed(:char('m')) { app.next_divisor() }
   if ui.is_pressed(:char('v')) { app.next_panels() }
   if ui.is_pressed(:char('q')) { ui.quit() }
+  if ui.is_pressed(:char('/')) { app.enter(:asking_region) }
+  for digit in "123456789".chars {
+    if ui.is_pressed(:char(digit)) {
+      app.enter(:asking_size)
+      app.typed.push_char(digit)
+    }
+  }
+
   handle_jumps(edit app)
 }
 

@@ -1,4 +1,5 @@
 // A Session runs the view with no terminal.
+import ./census_file
 import ./samples { census_of }
 
 const up = "\x1b[A"
@@ -155,6 +156,24 @@ test "a long search goes on between keys, and a key stops it" {
   }
 
   expect app.search is none and app.size == if is_stopped { 1 } else { 60_001 }
+}
+
+test "typing a number goes to that size" {
+  expect after(paradox(3), "650\r").size == 650
+  expect after(paradox(3), "650\x7f\r" + right).size == 66
+  expect after(paradox(3), "650\x1b").size == 3
+  refused = after(paradox(3), each("1000001\r", "12q\r", "9".repeat(30) + "\r"))
+  expect refused.size == 3 and refused.notice == "A size is a number from 1 to 1000000."
+}
+
+test "a slash finds a region by its whole name, its start or any part" {
+  text = "region,population\nWest Virginia,9\nVirginia Beach,8\nVirginia,7\nÅland,6"
+  app = App.new(census_file.parse(text, 0), none, :dean)
+  expect after(app, "/virginia\r").region == 2
+  expect after(app, "/VIR\r").region == 1
+  expect after(app, "/åland\r").region == 3
+  expect after(app, "/beach\r").region == 1
+  expect after(app, "/Kent\r").notice == "No region is called Kent."
 }
 
 test "a long list scrolls to the selected region" {
