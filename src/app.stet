@@ -16,7 +16,7 @@ pub type DivisorMethod = Method where it is not :remainders
 pub type Panels = both | remainders_only | divisor_only
 
 // What the keys are for at the moment.
-pub type Mode = chart | asking_size | asking_region
+pub type Mode = chart | asking_size | asking_region | details | help
 
 // From the closest view to the widest. `stride` is how many sizes a column stands for.
 pub table Zoom | stride: Int {

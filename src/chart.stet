@@ -67,7 +67,7 @@ fn column_at(app: App, method: Method, size: ChamberSize) -> Column {
   Column { size, changes: changes(app.census, made, size), made }
 }
 
-// Each region's name, and its seats at the cursor's size.
+// Each region's name, and its seats at the cursor's size, marked if the other method disagrees.
 fn draw_labels(edit frame: Frame, app: App, method: Method, layout: Layout) {
   regions = app.census.regions
   if layout.end_region - layout.first_region < regions.size {
@@ -76,6 +76,8 @@ fn draw_labels(edit frame: Frame, app: App, method: Method, layout: Layout) {
   }
 
   made = allocate(app.census, method, app.size)
+  other =
+    allocate(app.census, if method is :remainders { app.divisor } else { :remainders }, app.size)
   for index in layout.first_region..layout.end_region {
     row = layout.row_of(index)
     style = if index == app.region { selected } else { plain }
@@ -84,6 +86,9 @@ fn draw_labels(edit frame: Frame, app: App, method: Method, layout: Layout) {
       share = possible.shares[index]
       put_right(edit frame, layout.left - 2, row, "{share.seats}", strong)
       if share.is_tied { frame.put(layout.left - 2, row, tie_mark, tie_style) }
+      if other is some(compared) and compared.shares[index] != share {
+        frame.put(layout.left - 1, row, "≠", strong)
+      }
     }
   }
 }

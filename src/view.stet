@@ -5,6 +5,7 @@ import ./allocation { allocate }
 import ./app { App }
 import ./census { max_seats }
 import ./chart
+import ./dialogs
 import ./drawing { muted, plain, put_within, reversal_style, selected, strong, tie_style }
 import ./ledger
 import ./method { Method }
@@ -30,13 +31,15 @@ pub fn show(edit app: App) {
   match app.mode {
     :chart => {
       ui.label(
-        "←→ size  ↑↓ region  +- zoom  m method  r reversal  t tie  n near miss  q quit",
+        "←→ size  ↑↓ region  +- zoom  m method  r reversal  Enter details  ? help  q quit",
         style: muted,
       )
       handle_keys(edit app)
     }
     :asking_size => if prompt(edit app, "Go to size:") { app.go_to_typed_size() }
     :asking_region => if prompt(edit app, "Find region:") { app.select_typed_region() }
+    :details => dialogs.details(edit app)
+    :help => dialogs.help(edit app)
   }
 }
 
@@ -70,7 +73,8 @@ fn status_line(edit app: App) {
     return ui.label("Searching, at {search.reached.with_noun("seat")}. Any key stops it.")
   }
 
-  ui.label(app.notice, style: strong)
+  if not app.notice.is_empty() { return ui.label(app.notice, style: strong) }
+  ui.label(wording.region_summary(app.census, app.region, app.size))
 }
 
 fn legend(app: App) -> List<tui.Run> {
@@ -139,6 +143,8 @@ fn handle_keys(edit app: App) {
   if ui.is_pressed(:char('m')) { app.next_divisor() }
   if ui.is_pressed(:char('v')) { app.next_panels() }
   if ui.is_pressed(:char('q')) { ui.quit() }
+  if ui.is_pressed(:enter) { app.enter(:details) }
+  if ui.is_pressed(:char('?')) { app.enter(:help) }
   if ui.is_pressed(:char('/')) { app.enter(:asking_region) }
   for digit in "123456789".chars {
     if ui.is_pressed(:char(digit)) {

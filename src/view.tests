@@ -176,6 +176,30 @@ test "a slash finds a region by its whole name, its start or any part" {
   expect after(app, "/Kent\r").notice == "No region is called Kent."
 }
 
+test "Enter shows the selected region under every method, with its ties" {
+  rows = rows_after(paradox(12), down + down + "\r")
+  for wanted in [
+    "C: 200 people, exact share 1.71 seats, minimum 1",
+    "Largest remainders 2 100",
+    "D'Hondt 1 or 2 200 or 100",
+    "D'Hondt: 3 tie for 1 seat: A, B, C.",
+  ] {
+    expect rows.any(row => row.contains("│ {wanted} │"))
+  }
+
+  expect rows_after(paradox(2), "\r").any(row => row.contains("This size is impossible"))
+}
+
+test "a dialog closes without quitting" {
+  expect after(paradox(12), each("?", "\r") + each("\x1b", "\r", "q")).mode == :chart
+  expect rows_after(paradox(12), "?").any(row => row.contains("1/500"))
+}
+
+test "regions on which the methods disagree are marked" {
+  rows = rows_after(paradox(10), "+")
+  expect rows[4].starts_with("A 4 ≠") and rows[11].starts_with("A 4?≠")
+}
+
 test "a long list scrolls to the selected region" {
   rows = rows_after(App.new(census_of(List.filled(26, 5)), none, :dean), page_down.repeat(3))
   expect rows.count(row => row.starts_with("Z 1")) == 2

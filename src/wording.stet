@@ -1,6 +1,6 @@
 // Results in words.
 import ./allocation { Allocation, allocate }
-import ./census { Census, ChamberSize }
+import ./census { Census, ChamberSize, Population }
 import ./change { changes }
 import ./last_seat { last_seat, runner_up_miss }
 import ./method { Method }
@@ -10,6 +10,19 @@ pub const all_reserved = "the minimums take every seat"
 
 pub fn impossible(census: Census) -> Text {
   "impossible: the minimums need {census.reserved.with_noun("seat")}"
+}
+
+pub fn region_summary(census: Census, index: Size, size: ChamberSize) -> Text {
+  region = census.regions[index]
+  hundredths = region.population.mul_div(size * 100, census.population, :half_up)
+    else panic("a share is no more than the chamber")
+  share = "exact share {(hundredths / 100).with_commas()}.{(hundredths % 100).zero_pad(2)} seats"
+  minimum = if region.minimum > 0 { ", minimum {region.minimum.with_commas()}" } else { "" }
+  "{region.name}: {region.population.with_noun("person", "people")}, {share}{minimum}"
+}
+
+pub fn people_per_seat(population: Population, seats: Size) -> Text {
+  if seats == 0 { "no seat" } else { ((2 * population + seats) / (2 * seats)).with_commas() }
 }
 
 pub fn names(census: Census, regions: [Size]) -> Text {
