@@ -1,6 +1,5 @@
 // What happens to a region when the chamber grows by one seat.
-import ./allocation { Allocation, Share, allocate }
-import ./census { Census, ChamberSize }
+import ./allocation { Allocation, Share }
 
 // `may_lose` is a loss that depends on how a tie is settled, at either size.
 pub type Change = gains | keeps | may_lose | loses
@@ -17,12 +16,9 @@ pub fn change(before: Share, after: Share) -> Change {
 
 pub fn Change.is_reversal(self) -> Bool { self is :loses | :may_lose }
 
-// Returns what the seat that made the chamber this size did to each region. At the first possible
-// size there's nothing to compare with, so nothing changes.
-pub fn changes(census: Census, made: Allocation, size: ChamberSize) -> List<Change> {
-  before = allocate(census, made.contest.method, size - 1)
-    else return List.filled(made.shares.size, Change.keeps)
-  List.filled_by(made.shares.size, i => change(before.shares[i], made.shares[i]))
+// Returns what one more seat does to each region.
+pub fn changes(before: Allocation, after: Allocation) -> List<Change> {
+  List.filled_by(after.shares.size, i => change(before.shares[i], after.shares[i]))
 }
 
 expect change(Share { seats: 2 }, Share { seats: 3 }) == :gains

@@ -1,15 +1,16 @@
 // One method's chart, with a row for each region and the chamber's size along the top.
 import extra/tui { Frame, Run, Style }
-import ./allocation { Allocation, Share, allocate }
+import ./allocation { Allocation, Share }
 import ./app { App }
 import ./balance { Balance, Shade }
 import ./census { ChamberSize }
-import ./change { Change, changes }
+import ./change { Change }
 import ./drawing {
   change_mark, impossible_mark, muted, plain, put_right, put_within, reversal_style, selected,
   strong, tie_mark, tie_style, window_start,
 }
 import ./method { Method }
+import ./results { Results }
 import ./shading
 
 // The sizes, and then a ruler that marks what happens at each.
@@ -18,18 +19,19 @@ pub const axis_rows = 2
 // `first_region` to `end_region` are on the screen. The cells begin at column `left`.
 data Layout { name_width: Int, left: Int, cell_width: Int, first_region: Int, end_region: Int }
 
-// `made` is none if the size is impossible. `changes` is empty then, and in a view that skips
-// sizes, where marking some reversals would suggest that there are no others.
-data Column { size: ChamberSize, made: Allocation?, changes: List<Change> }
+// `made` is none if the size is impossible. `changes` is empty if there's nothing to compare with,
+// and in a view that skips sizes, where marking some reversals would suggest that there are no
+// others.
+data Column { size: ChamberSize, made: Frozen<Allocation>?, changes: List<Change> }
 
-pub fn draw(edit frame: Frame, app: App, method: Method) {
+pub fn draw(edit frame: Frame, app: App, edit results: Results, method: Method) {
   layout = lay_out(frame, app)
-  draw_labels(edit frame, app, method, layout)
+  draw_labels(edit frame, app, edit results, method, layout)
 
   shown = (frame.columns - layout.left) / layout.cell_width
   first = window_start(app.cursor_column(), app.column_count(), shown)
   for place in 0..min(shown, app.column_count() - first) {
-    column = column_at(app, method, app.size_in_column(first + place))
+    column = column_at(app, edit results, method, app.size_in_column(first + place))
     x = layout.left + place * layout.cell_width
     if app.zoom is :counts {
       draw_counts(edit frame, app, layout, column, x)
@@ -61,23 +63,23 @@ fn lay_out(frame: Frame, app: App) -> Layout {
 
 fn Layout.row_of(self, region: Int) -> Int { axis_rows + region - @first_region }
 
-fn column_at(app: App, method: Method, size: ChamberSize) -> Column {
-  made = allocate(app.census, method, size) else return Column { size, made: none, changes: [] }
+fn column_at(app: App, edit results: Results, method: Method, size: ChamberSize) -> Column {
+  made = results.allocation(method, size)
   if app.zoom.stride > 1 { return Column { size, made, changes: [] } }
-  Column { size, changes: changes(app.census, made, size), made }
+  Column { size, made, changes: results.changes(method, size) else [] }
 }
 
 // Each region's name, and its seats at the cursor's size, marked if the other method disagrees.
-fn draw_labels(edit frame: Frame, app: App, method: Method, layout: Layout) {
+fn draw_labels(edit frame: Frame, app: App, edit results: Results, method: Method, layout: Layout) {
   regions = app.census.regions
   if layout.end_region - layout.first_region < regions.size {
     range = "{layout.first_region + 1}-{layout.end_region} of {regions.size}"
     put_within(edit frame, 0, 1, layout.left - 1, range, muted)
   }
 
-  made = allocate(app.census, method, app.size)
+  made = results.allocation(method, app.size)
   other =
-    allocate(app.census, if method is :remainders { app.divisor } else { :remainders }, app.size)
+    results.allocation(if method is :remainders { app.divisor } else { :remainders }, app.size)
   for index in layout.first_region..layout.end_region {
     row = layout.row_of(index)
     style = if index == app.region { selected } else { plain }
@@ -109,7 +111,7 @@ fn draw_counts(edit frame: Frame, app: App, layout: Layout, column: Column, x: I
     }
 
     share = made.shares[region]
-    marks = "{if share.is_tied { tie_mark } else { "" }}{change_mark(column.changes[region])}"
+    marks = "{if share.is_tied { tie_mark } else { "" }}{change_mark(column.changes.get(region) else :keeps)}"
     text = "{share.seats}".pad_start(layout.cell_width - 2) + marks
     style = Style {
       ..cell_style(app, column.size, region, share),

@@ -1,11 +1,12 @@
 // The boxes that open over the chart.
 import extra/term_ui as ui
 import extra/tui { Style }
-import ./allocation { Share, allocate }
+import ./allocation { Share }
 import ./app { App }
 import ./drawing { muted, plain, strong }
 import ./last_seat { near_miss_ratio }
 import ./method { Method }
+import ./results { Results }
 import ./wording
 
 const keys: List<(Text, Text)> = [
@@ -42,7 +43,7 @@ pub fn help(edit app: App) {
 }
 
 // The answer to a member's question: what the selected region would get at this size.
-pub fn details(edit app: App) {
+pub fn details(edit app: App, edit results: Results) {
   census = app.census
   title = "{census.regions[app.region].name} in a chamber of {app.size.with_commas()}"
   ui.dialog("details", title, width: :fixed(76), () => {
@@ -51,26 +52,27 @@ pub fn details(edit app: App) {
     if app.size < census.reserved {
       ui.text("This size is {wording.impossible(census)}.")
     } else {
-      every_method(app)
+      every_method(app, edit results)
     }
 
     close_on_key(edit app)
   })
 }
 
-fn every_method(app: App) {
+fn every_method(app: App, edit results: Results) {
   table_row("", "seats", "people per seat", muted)
   population = app.census.regions[app.region].population
   var summaries = List<Text>()
   for method in Method.all {
-    made = allocate(app.census, method, app.size) else panic("the minimums fit")
+    made = results.allocation(method, app.size) else panic("the minimums fit")
     share = made.shares[app.region]
     seats = each_outcome(share, count => count.with_commas())
     people = each_outcome(share, count => wording.people_per_seat(population, count))
     is_shown = app.methods().has(method)
     table_row(method.title, seats, people, if is_shown { strong } else { plain })
     if is_shown or made.open > 0 {
-      summaries.push("{method.title}: {wording.last_seat_summary(app.census, made, app.size)}.")
+      summary = wording.last_seat_summary(app.census, made, results.miss(method, app.size))
+      summaries.push("{method.title}: {summary}.")
     }
   }
 

@@ -1,15 +1,16 @@
 // The closest view of one method: a row for each size, with its last seat's winner and runner-up.
 import extra/tui { Frame }
-import ./allocation { Allocation, allocate }
+import ./allocation { Allocation }
 import ./app { App }
 import ./census { Census, ChamberSize, max_seats }
-import ./change { Change, changes }
+import ./change { Change }
 import ./drawing {
   change_mark, muted, near_miss_style, plain, put_right, put_within, reversal_style, selected,
   tie_style, window_start,
 }
-import ./last_seat { last_seat, runner_up_miss }
+import ./last_seat { Miss, last_seat }
 import ./method { Method }
+import ./results { Results }
 import ./wording
 
 // Where each column begins, or for a number, where it ends.
@@ -22,7 +23,7 @@ data Layout {
   changes: Int,
 }
 
-pub fn draw(edit frame: Frame, app: App, method: Method) {
+pub fn draw(edit frame: Frame, app: App, edit results: Results, method: Method) {
   layout = lay_out(frame, app)
   put_right(edit frame, layout.size_end, 0, "size", muted)
   put_within(edit frame, layout.winner, 0, layout.name_width, "last seat to", muted)
@@ -35,20 +36,17 @@ pub fn draw(edit frame: Frame, app: App, method: Method) {
   for place in 0..min(shown, max_seats - first) {
     size = first + place + 1
     row = place + 1
-    put_right(
-      edit frame,
-      layout.size_end,
-      row,
-      "{size}",
-      if size == app.size { selected } else { plain },
-    )
-    made = allocate(app.census, method, size) else {
+    style = if size == app.size { selected } else { plain }
+    put_right(edit frame, layout.size_end, row, "{size}", style)
+    made = results.allocation(method, size) else {
       frame.put(layout.winner, row, wording.impossible(app.census), muted)
       continue
     }
 
-    draw_last_seat(edit frame, layout, row, app.census, made, size)
-    draw_changes(edit frame, layout.changes, row, app.census, changes(app.census, made, size))
+    draw_last_seat(edit frame, layout, row, app.census, made, size, results.miss(method, size))
+    if results.changes(method, size) is some(steps) {
+      draw_changes(edit frame, layout.changes, row, app.census, steps)
+    }
   }
 }
 
@@ -69,6 +67,7 @@ fn draw_last_seat(
   census: Census,
   made: Allocation,
   size: ChamberSize,
+  shortfall: Miss?,
 ) {
   whole_width = layout.miss_end - layout.winner
   match last_seat(census, made) {
@@ -77,15 +76,9 @@ fn draw_last_seat(
     :tied(_) =>
       put_within(edit frame, layout.winner, row, whole_width, wording.tie(census, made), tie_style)
     :won(winners, runners_up) => {
-      put_within(
-        edit frame,
-        layout.winner,
-        row,
-        layout.name_width,
-        wording.names(census, winners),
-        plain,
-      )
-      miss = runner_up_miss(census, made, size) else return
+      seated = wording.names(census, winners)
+      put_within(edit frame, layout.winner, row, layout.name_width, seated, plain)
+      miss = shortfall else return
       style = if miss.is_near(census, size) { near_miss_style } else { plain }
 
       // The number of people is for one runner-up, which is named first.
@@ -104,14 +97,8 @@ fn draw_changes(edit frame: Frame, column: Int, row: Int, census: Census, steps:
     for region, step in steps {
       if step != kind { continue }
       text = "{change_mark(step)}{census.regions[region].name} "
-      put_within(
-        edit frame,
-        x,
-        row,
-        frame.columns - x,
-        text,
-        if step.is_reversal() { reversal_style } else { plain },
-      )
+      style = if step.is_reversal() { reversal_style } else { plain }
+      put_within(edit frame, x, row, frame.columns - x, text, style)
       x += tui.display_width(text)
     }
   }

@@ -10,6 +10,7 @@ import extra/term_ui as ui
 import ./app { App, DivisorMethod }
 import ./census { ChamberSize, Seats }
 import ./census_file { BadFile }
+import ./results { Results }
 import ./view
 
 // Charts how a chamber's seats would be shared among regions, at every size. FILE is a CSV file
@@ -32,9 +33,10 @@ const time_to_stop = 5s
 fn run_on_screen(edit app: App) -> ui.Ending {
   // Without the mouse, figures can be selected and copied as usual.
   options = ui.Options { uses_mouse: false, uses_alt: false }
+  var results = Results.new(app.census)
   (ending, received) = terminal.full_screen(time_to_stop, screen => with ScreenIo = screen.io() {
-    ui.run(edit app, options, (edit draft, edit provider) => with ui.View = edit provider {
-      view.show(edit draft)
+    ui.run_without_undo(options, (edit provider) => with ui.View = edit provider {
+      view.show(edit app, edit results)
     })
   })
 

@@ -1,8 +1,8 @@
 // Looks along the axis for the nearest size at which something happens. The answer may be a million
 // sizes away, so a search goes a few at a time, and the screen stays live.
-import ./allocation { allocate }
+import ./allocation { Allocation, allocate }
 import ./census { Census, ChamberSize }
-import ./change { changes }
+import ./change { Change, changes }
 import ./last_seat { is_near_miss, runner_up }
 import ./method { Method }
 
@@ -46,11 +46,23 @@ pub fn Search.advance(edit self, census: Census, count: Size) -> Progress {
 fn Target.find(self, census: Census, method: Method, size: ChamberSize) -> Size? {
   made = try allocate(census, method, size)
   match self {
-    :reversal => changes(census, made, size).find_where(step => step.is_reversal())
+    :reversal => (try changes_at(census, made, size)).find_where(step => step.is_reversal())
     :tie => made.shares.find_where(share => share.is_tied)
-    :near_miss if is_near_miss(census, made, size) => runner_up(census, made)
-    :gain_for(region) if changes(census, made, size)[region] is :gains => region
-    :loss_for(region) if changes(census, made, size)[region].is_reversal() => region
-    :near_miss | :gain_for(_) | :loss_for(_) => none
+    :near_miss => if is_near_miss(census, made, size) { runner_up(census, made) } else { none }
+    :gain_for(region) => if (try changes_at(census, made, size))[region] is :gains {
+      region
+    } else {
+      none
+    }
+    :loss_for(region) => if (try changes_at(census, made, size))[region].is_reversal() {
+      region
+    } else {
+      none
+    }
   }
+}
+
+// Returns none at the first possible size, where there's nothing to compare with.
+pub fn changes_at(census: Census, made: Allocation, size: ChamberSize) -> List<Change>? {
+  changes(try allocate(census, made.contest.method, size - 1), made)
 }

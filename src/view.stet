@@ -1,7 +1,6 @@
 // What the screen shows, and what each key does.
 import extra/term_ui as ui
 import extra/tui { Frame, Style }
-import ./allocation { allocate }
 import ./app { App }
 import ./census { max_seats }
 import ./chart
@@ -9,6 +8,7 @@ import ./dialogs
 import ./drawing { muted, plain, put_within, reversal_style, selected, strong, tie_style }
 import ./ledger
 import ./method { Method }
+import ./results { Results }
 import ./search { Target }
 import ./shading
 import ./wording
@@ -18,9 +18,9 @@ const long_step = 10
 
 // This runs again after every key or timer, so change the state only inside a handler, such as
 // `if ui.is_pressed(…)` or `if ui.every(…)`.
-pub fn show(edit app: App) {
+pub fn show(edit app: App, edit results: Results) {
   heading(app)
-  ui.canvas((edit frame) => draw_panels(edit frame, app))
+  ui.canvas((edit frame) => draw_panels(edit frame, app, edit results))
   status_line(edit app)
   ui.styled_text(legend(app), wraps: false)
   ui.intercept_keys(_ => {
@@ -38,7 +38,7 @@ pub fn show(edit app: App) {
     }
     :asking_size => if prompt(edit app, "Go to size:") { app.go_to_typed_size() }
     :asking_region => if prompt(edit app, "Find region:") { app.select_typed_region() }
-    :details => dialogs.details(edit app)
+    :details => dialogs.details(edit app, edit results)
     :help => dialogs.help(edit app)
   }
 }
@@ -88,7 +88,8 @@ fn legend(app: App) -> List<tui.Run> {
 
 // The panels are one above the other, so that their axes line up. A chart needs a row for its
 // title, and has a blank one below it if there's room.
-fn draw_panels(edit frame: Frame, app: App) {
+fn draw_panels(edit frame: Frame, app: App, edit results: Results) {
+  results.next_frame()
   methods = app.methods()
   room = frame.rows / methods.size
   height = if app.zoom is :ledger {
@@ -98,12 +99,12 @@ fn draw_panels(edit frame: Frame, app: App) {
   }
 
   for place, method in methods {
-    draw_title(edit frame, place * height, app, method)
+    draw_title(edit frame, place * height, app, edit results, method)
     var body = Frame.new((frame.columns, height - 1))
     if app.zoom is :ledger {
-      ledger.draw(edit body, app, method)
+      ledger.draw(edit body, app, edit results, method)
     } else {
-      chart.draw(edit body, app, method)
+      chart.draw(edit body, app, edit results, method)
     }
 
     frame.put_frame(0, place * height + 1, body)
@@ -111,11 +112,11 @@ fn draw_panels(edit frame: Frame, app: App) {
 }
 
 // The method's name, and what became of the last seat at the cursor.
-fn draw_title(edit frame: Frame, row: Int, app: App, method: Method) {
-  (summary, style) = match allocate(app.census, method, app.size) {
+fn draw_title(edit frame: Frame, row: Int, app: App, edit results: Results, method: Method) {
+  (summary, style) = match results.allocation(method, app.size) {
     none => (wording.impossible(app.census), reversal_style)
     some(made) => (
-      wording.last_seat_summary(app.census, made, app.size),
+      wording.last_seat_summary(app.census, made, results.miss(method, app.size)),
       if made.open > 0 { tie_style } else { plain },
     )
   }

@@ -17,7 +17,8 @@ fn paradox(size: Int) -> App {
 }
 
 fn render(edit session: ui.Session, edit app: App) -> Frame {
-  session.render((edit provider) => with ui.View = edit provider { show(edit app) })
+  var results = Results.new(app.census)
+  session.render((edit provider) => with ui.View = edit provider { show(edit app, edit results) })
 }
 
 fn press(edit app: App, keys: Str) -> Frame {

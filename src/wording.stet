@@ -1,10 +1,9 @@
 // Results in words.
 import ./allocation { Allocation, allocate }
 import ./census { Census, ChamberSize, Population }
-import ./change { changes }
-import ./last_seat { last_seat, runner_up_miss }
+import ./last_seat { Miss, last_seat }
 import ./method { Method }
-import ./search { Search }
+import ./search { Search, changes_at }
 
 pub const all_reserved = "the minimums take every seat"
 
@@ -35,7 +34,7 @@ pub fn tie(census: Census, made: Allocation) -> Text {
   "{rivals.size.with_commas()} tie for {made.open.with_noun("seat")}: {names(census, rivals)}"
 }
 
-pub fn last_seat_summary(census: Census, made: Allocation, size: ChamberSize) -> Text {
+pub fn last_seat_summary(census: Census, made: Allocation, shortfall: Miss?) -> Text {
   match last_seat(census, made) {
     :reserved => all_reserved
     :tied(_) => tie(census, made)
@@ -47,7 +46,7 @@ pub fn last_seat_summary(census: Census, made: Allocation, size: ChamberSize) ->
       }
 
       won = "{seats} to {names(census, winners)}"
-      miss = runner_up_miss(census, made, size) else return won
+      miss = shortfall else return won
       rival = census.regions[miss.region].name
       people = miss.people else return "{won}; {rival} is next"
       "{won}; {rival} {people.with_noun("person", "people")} short"
@@ -64,9 +63,14 @@ pub fn finding(census: Census, search: Search, method: Method, region: Size) -> 
     :tie => tie(census, made)
     :near_miss => "{name} just misses the last seat"
     :gain_for(_) => "{name} rises to {made.shares[region].seats.with_noun("seat")}"
-    :reversal | :loss_for(_) if changes(census, made, size)[region] is :loses =>
-      "{name} loses a seat"
-    :reversal | :loss_for(_) => "{name} may lose a seat, by a tie"
+    :reversal | :loss_for(_) => {
+      steps = changes_at(census, made, size) else panic("a loss is from a possible size")
+      if steps[region] is :loses {
+        "{name} loses a seat"
+      } else {
+        "{name} may lose a seat, by a tie"
+      }
+    }
   }
 
   "{method.title}, at {size.with_commas()}: {event}"
