@@ -1,7 +1,7 @@
 // Looks along the axis for the nearest size at which something happens. The answer may be a million
 // sizes away, so a search goes a few at a time, and the screen stays live.
 import ./allocation { Allocation, allocate }
-import ./census { Census, ChamberSize }
+import ./census { Census, ChamberSize, max_seats }
 import ./change { Change, changes }
 import ./last_seat { is_near_miss, runner_up }
 import ./method { Method }
@@ -32,15 +32,44 @@ pub type Progress = found(method: Method, region: Size) | still_looking | no_mor
 
 // Looks at up to `count` more sizes, and stops at the first that has the target.
 pub fn Search.advance(edit self, census: Census, count: Size) -> Progress {
+  claim @target == old @target and @methods == old @methods and @direction == old @direction
+  claim if result is :found(method, region) {
+    @methods.has(method) and @target.find(census, method, @reached) == some(region)
+  }
+
+  // It moves the way that it was asked to, and nothing that it passes has the target.
+  claim (@reached - old @reached) * @direction.step >= if result is :found(_, _) { 1 } else { 0 }
+  claim every size: ChamberSize {
+    if is_between(old @reached, size, @reached)
+        and (size != @reached or result is not :found(_, _)) {
+      every method in @methods { @target.find(census, method, size) is none }
+    }
+  }
+
+  claim if result is :no_more { not 1 <= @reached + @direction.step <= max_seats }
+
+  spec start = @reached
   for _ in 0..count {
+    invariant (@reached - start) * @direction.step >= 0
+    invariant every size: ChamberSize {
+      if is_between(start, size, @reached) {
+        every method in @methods { @target.find(census, method, size) is none }
+      }
+    }
+
     @reached = ChamberSize.of(@reached + @direction.step) else return :no_more
-    for method in @methods {
+    for at, method in @methods {
+      invariant every earlier in @methods[..at] { @target.find(census, earlier, @reached) is none }
+
       if @target.find(census, method, @reached) is some(region) { return :found(method, region) }
     }
   }
 
   :still_looking
 }
+
+// Whether `size` is past `from`, and no further than `to`.
+spec fn is_between(from: Int, size: Int, to: Int) -> Bool { from < size <= to or to <= size < from }
 
 // Returns the first region that this happens to at this size.
 fn Target.find(self, census: Census, method: Method, size: ChamberSize) -> Size? {
