@@ -46,10 +46,16 @@ pub data App {
   typed: Text = "",
 }
 
-// If no size is given, the chart opens at the first that could seat every region.
-pub fn App.new(take census: Census, size: ChamberSize?, divisor: DivisorMethod) -> App {
+// If no size is given, the chart opens at the first that could seat every region. Largest
+// remainders is compared with `method`, or shown alone if that's what `method` is.
+pub fn App.new(take census: Census, size: ChamberSize?, method: Method) -> App {
   first = min(census.regions.sum(region => max(Int(region.minimum), 1)), max_seats)
-  App { census: Frozen.of(census), size: size else first, divisor }
+  App {
+    census: Frozen.of(census),
+    size: size else first,
+    divisor: if method is :remainders { :sainte_lague } else { method },
+    panels: if method is :remainders { :remainders_only } else { :both },
+  }
 }
 
 // The methods on the screen, from the top.

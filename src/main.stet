@@ -7,9 +7,10 @@ import screen_io { ScreenIo }
 import system
 import terminal
 import extra/term_ui as ui
-import ./app { App, DivisorMethod }
+import ./app { App }
 import ./census { ChamberSize, Seats }
 import ./census_file { BadFile }
+import ./method { Method }
 import ./results { Results }
 import ./view
 
@@ -17,9 +18,9 @@ import ./view
 // with the columns region, population and, if you like, minimum.
 data Options {
   file: cli.File,
-  size: ChamberSize?,                     // the size of chamber to start at
-  method: DivisorMethod = :sainte_lague,  // the method to compare with largest remainders
-  minimum: Seats = 0,                     // the minimum for each region that has none in FILE
+  size: ChamberSize?,              // the size of chamber to start at
+  method: Method = :sainte_lague,  // the method to compare with largest remainders
+  minimum: Seats = 0,              // the minimum for each region that has none in FILE
 }
 
 Options is cli.Cli {

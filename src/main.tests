@@ -54,3 +54,25 @@ test "a missing file is reported" {
   Env.arguments = ["other.csv"]
   expect main() == 1 and Log.lines.any(line => line.contains("no such file"))
 }
+
+test "the options choose the size, the method and the usual minimum" {
+  run_as_written()
+  Env.arguments = ["census.csv", "--size", "5", "--method", "adams", "--minimum", "2"]
+  Stdin.after(1s, "q")
+  expect main() == 0 and Stdout.out.contains("Adams")
+  expect Stdout.out.contains("impossible: the minimums need 6 seats")
+}
+
+test "--method remainders shows that method alone" {
+  run_as_written()
+  Env.arguments = ["census.csv", "--method", "remainders"]
+  Stdin.after(1s, "q")
+  expect main() == 0 and Stdout.out.contains("Largest remainders")
+  expect not Stdout.out.contains("Sainte")
+}
+
+test "a size that's off the axis is refused" {
+  run_as_written()
+  Env.arguments = ["census.csv", "--size", each("0", "1000001")]
+  expect main() == 2
+}
