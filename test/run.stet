@@ -1,6 +1,6 @@
 // Types into the built program, PROGRAM, on a terminal of its own, and checks what it draws.
 //
-// Keep this to starting, a key or two and quitting. Test whole screens with a ui.Session.
+// Whole screens are tested in src/view.tests. This is for the real terminal and the largest inputs.
 import exec
 import io
 import net
@@ -8,15 +8,18 @@ import settings
 import tasks
 import extra/tui
 
+const patience = 60s
+
 // Plays the program's output on `screen`, which is a terminal emulator, until that shows `text`.
 fn wait_for(terminal: net.Conn, edit screen: tui.Pane, text: Str) {
   while not screen.frame(0).text().contains(text) {
-    output = tasks.limit_waits(10s, () => terminal.next()) catch _ { none }
+    output = tasks.limit_waits(patience, () => terminal.next()) catch _ { none }
     _ = screen.push(output else panic("it didn't show {text}, but {screen.frame(0).text()}"))
   }
 }
 
-fn main() {
+// Starts the program on census.csv. At each step, waits for the text and then types the keys.
+fn play(steps: [(Str, Str)]) {
   program = settings.program("PROGRAM") else panic("PROGRAM isn't set")
   options = exec.Start {
     input: :terminal,
@@ -26,14 +29,38 @@ fn main() {
     input_permit: exec.any_input(),
   }
 
-  io.save("census.csv", "region,population\nNorth,600\nSouth,600\nIsles,200\n")
   :started(child) = exec.start("{program} census.csv", options) else panic("it didn't start")
   terminal = Exec.stream(child, :input) else panic("it has no terminal")
   var screen = tui.Pane.new(80, 24, 0)
-  wait_for(terminal, edit screen, "Isles")
-  terminal.add("q".bytes)
+  for (text, keys) in steps {
+    wait_for(terminal, edit screen, text)
+    terminal.add(keys.bytes)
+  }
 
   // Read to the end, since it can't end while the terminal's buffer is full.
-  while tasks.limit_waits(10s, () => terminal.next()) is not none {}
+  while tasks.limit_waits(patience, () => terminal.next()) is not none {}
   if not exec.wait_for_end(child) is :exited(0) { panic("it didn't end cleanly") }
+}
+
+fn main() {
+  io.save("census.csv", "region,population\nNorth,600\nSouth,600\nIsles,200\n")
+  play([("Isles", "5\rr"), ("at 11: Isles loses a seat", "++"), ("runner-up", "q")])
+
+  // A search of the whole axis, for something that two regions can never have.
+  io.save("census.csv", "region,population\nNorth,601\nSouth,398\n")
+  play([("South", "r"), ("No reversal in any larger chamber", "q")])
+
+  // The largest population in the largest chamber, among 5,000 regions.
+  var rows = "region,population,minimum\n"
+  for i in 0..5000 {
+    rows.add("Region {i},{199_997_501 + i - Int(i >= 2500)},{i % 3}\n")
+  }
+
+  io.save("census.csv", rows)
+  play([
+    ("1,000,000,000,000 people", "1000000\r------"),
+    ("one size in 20,000", "++++++++"),
+    ("runner-up", "\r"),
+    ("in a chamber of 1,000,000", "qq"),
+  ])
 }
