@@ -1,7 +1,7 @@
 // The colors for overrepresentation, and their legend.
 import extra/tui { Run, Style }
 import ./balance { Measure, Shade }
-import ./drawing { impossible_mark, muted, tie_mark }
+import ./drawing { change_mark, impossible_mark, muted, reversal_style, tie_mark }
 
 // Orange to blue, which colorblind readers can tell apart too.
 const colors: [u8; 9] = [166, 208, 215, 223, 254, 153, 117, 75, 33]
@@ -23,11 +23,11 @@ pub fn swatch(shade: Shade) -> Run {
 
 table step_labels(measure: Measure) -> [Str; 4] {
   :percent => ["1%", "3%", "10%", "25%"]
-  :seats   => ["0.1", "¼", "½", "1 seat"]
+  :seats   => ["0.1", "¼", "½", "1"]
 }
 
 pub fn legend(measure: Measure) -> List<Run> {
-  var runs: List<Run> = [Run { text: "under " }]
+  var runs: List<Run> = [Run { text: if measure is :seats { "seats under " } else { "under " } }]
   for shade in -4..=4 {
     label = if shade == 0 { "" } else { step_labels(measure)[shade.abs() - 1] }
     runs.push(swatch(shade))
@@ -36,6 +36,8 @@ pub fn legend(measure: Measure) -> List<Run> {
 
   runs + [
     Run { text: " over  " },
+    Run { text: change_mark(:loses), style: reversal_style },
+    Run { text: " loss " },
     Run { text: tie_mark, style: tie_cell },
     Run { text: " tie " },
     Run { text: impossible_mark, style: muted },

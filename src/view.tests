@@ -100,7 +100,7 @@ test "zoomed out, colors and their glyphs show who is overrepresented" {
   expect style_at(frame, 16, 4) == shading.swatch(-3).style
   expect style_at(frame, 16, 6) == shading.swatch(4).style
   expect style_at(frame, 17, 4) == shading.tie_cell
-  expect press(edit app, "c").text().contains("1 seat")
+  expect press(edit app, "c").text().contains("seats under")
 }
 
 test "the arrows move along the axis and the regions, and stop at their ends" {
@@ -205,6 +205,21 @@ test "a long list scrolls to the selected region" {
   rows = rows_after(App.new(census_of(List.filled(26, 5)), none, :dean), page_down.repeat(3))
   expect rows.count(row => row.starts_with("Z 1")) == 2
     and not rows.any(row => row.starts_with("A "))
+}
+
+test "the legend and the keys fit in 80 columns" {
+  rows = rows_after(paradox(10), each("", "c"))
+  expect rows[22].ends_with("▼ loss ? tie x impossible") and rows[23].ends_with("q quit")
+}
+
+test "every view can be drawn at the extremes of every range" {
+  populations = each([1, 1], [999_999_999_999, 1], [400_000_000_000, 1])
+  minimums = each([0, 0], [0, 999_999], [1_000_000, 1_000_000])
+  var app =
+    App.new(census_of(populations, minimums), each(1, 1_000_000), each(Method.dhondt, Method.dean))
+  for keys in ["++", "-", "-c", "------", "\r"] {
+    expect press(edit app, keys).text().contains("2 regions")
+  }
 }
 
 test "any keys can be pressed on a screen of any size" (columns: u8, rows: u8, choices: List<u8>) {
