@@ -21,3 +21,28 @@
 4. A tie for the last seat is shown as a tie. The order of the file never changes anything.
 5. A jump stops at the nearest size where adding a seat costs a region one, and skips none.
 6. A file is read as it was meant or is refused. No population or minimum is guessed at or dropped.
+
+## Other rules
+
+- The axis ends at 1,000,000 seats, and a census at a trillion people, so that exact comparisons fit
+  in 128 bits.
+- A file is refused if it has an unknown column (it might be the minimums, misspelled), a population
+  of 0, a number with separators, or two names that differ only in case.
+- Regions are listed largest first, and then by name.
+- Without `--size`, the chart opens at the first size that could give every region its minimum and
+  at least one seat.
+- A region's exact share is the size times its part of the population. It ignores minimums, so a
+  region that a minimum lifts shows as overrepresented. Shares and people per seat are rounded only
+  to be printed.
+- The last seat is the one that was won by the weakest bid. Under largest remainders that's the
+  smallest remainder to win, which needn't belong to a region that gained on the size before.
+- Level bids that all win seats aren't a tie. They're shown as joint winners.
+- The runner-up is the best losing bid from a region that isn't a winner of the last seat. Of several
+  that are level, "people short" is for the smallest.
+- "People short" is the fewest more people that would make the runner-up sure of another seat, with
+  the other regions unchanged. It's "out of reach" if no number within the census's limit would do.
+- A near miss is short by no more than 1/500 of the chamber's people per seat.
+- A reversal is a fall, from the size before, in the seats that a region is sure of or in the most
+  that it could get. A jump stops at the larger size, and selects the largest region that it affects.
+- Jumps look at the methods on the screen. Any key stops one that's still searching.
+- A view that skips sizes marks no reversals, and a jump zooms in from it to show every size.
