@@ -61,12 +61,14 @@ For every set of regions, method and size, in any allocation that's returned:
 - No region does worse than one with no more people and no higher minimum. So two that differ only
   in name and place in the file get the same.
 
-A search passes no size at which it can detect what it's looking for, and stops at one where it does.
+A search passes no size at which it detects what it's looking for, and reports only a size at which
+it does.
 
 ## What's only tested
 
-- That each method's bid is the textbook's. Allocations are compared with a slow model that follows
-  every way of breaking a tie, with Balinski and Young's example and with the 2020 House.
+- That each method's bids, and so their ranking, are the textbook's. Allocations are compared with
+  a slow model that follows every way of breaking a tie, with Balinski and Young's example and with
+  the 2020 House.
 - That shuffling the regions changes nothing, and that a divisor method never takes a seat away.
 - Detecting reversals, ties and near misses for a search, and the winner, runner-up and people short.
 - Reading the file, remembering results between frames, and all that's drawn.

@@ -102,6 +102,8 @@ fn open_ties(contest: Contest, regions: [Region], awarded: Award) -> Allocation 
     invariant shares.size == i and won >= 0 and lost >= 0
     invariant shares.sum(share => share.seats) + won == awarded.seats[..i].sum()
     invariant shares.count(share => share.is_tied) == won + lost
+
+    // Each share so far is just the seats that were won above the cutoff.
     invariant every k in 0..i { is_settled(contest, awarded.cutoff, regions[k], shares[k]) }
     invariant won > 0 or every k in 0..i { shares[k].seats == awarded.seats[k] }
     invariant lost > 0 or every k in 0..i {

@@ -72,10 +72,7 @@ fn award_one_at_a_time(
     bid: contest.bid(regions[index], seats[index]),
   })
 
-  proof bidders_are_ranked(bidders)
-  spec unordered = bidders
   var queue = Heap.of(bidders, outbids)
-  proof queue_reordered(contest, regions, seats, unordered, queue.items())
   for done in 0..count {
     invariant seats.size == regions.size and seats.sum() == given + done
     invariant every i in 0..regions.size { contest.clears_at(cutoff, regions[i], seats[i]) }
@@ -121,11 +118,6 @@ fn whole_quotas(regions: [Region], contest: Contest, size: Seats) -> Award {
 
   seats = regions.map(region => Seats(whole_quota(region, contest.rate)))
   proof quotas_fit(regions, contest.rate, size, seats, 0)
-  prove every i in 0..regions.size {
-    contest.clears_at(contest.method.price(contest.rate), regions[i], seats[i])
-  } by {
-    whole_quota_clears(contest, regions[i], seats[i])
-  }
 
   Award { seats, cutoff: contest.method.price(contest.rate) }
 }

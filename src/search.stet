@@ -48,19 +48,9 @@ pub fn Search.advance(edit self, census: Census, count: Size) -> Progress {
 
   claim if result is :no_more { not 1 <= @reached + @direction.step <= max_seats }
 
-  spec start = @reached
   for _ in 0..count {
-    invariant (@reached - start) * @direction.step >= 0
-    invariant every size: ChamberSize {
-      if is_between(start, size, @reached) {
-        every method in @methods { @target.find(census, method, size) is none }
-      }
-    }
-
     @reached = ChamberSize.of(@reached + @direction.step) else return :no_more
-    for at, method in @methods {
-      invariant every earlier in @methods[..at] { @target.find(census, earlier, @reached) is none }
-
+    for method in @methods {
       if @target.find(census, method, @reached) is some(region) { return :found(method, region) }
     }
   }

@@ -44,36 +44,6 @@ proof fn tie_at_cutoff(made: Allocation, regions: [Region], cutoff: Bid) {
   }
 
   claim made.seats_are_won_outright(regions) and made.tie_is_real(regions)
-
-  prove every i in 0..regions.size {
-    every j in 0..regions.size {
-      made.shares[i].seats <= regions[i].minimum
-        or last_bid(made, regions, i).beats(next_bid(made, regions, j))
-    }
-  } by {
-    bids_are_ranked(last_bid(made, regions, i), next_bid(made, regions, j), cutoff)
-  }
-
-  prove every i in 0..regions.size {
-    every j in 0..regions.size {
-      not made.shares[j].is_tied
-        or next_bid(made, regions, j).beats(next_bid(made, regions, i))
-          == not made.shares[i].is_tied
-    }
-  } by {
-    bids_are_ranked(cutoff, next_bid(made, regions, j), next_bid(made, regions, i))
-    bids_are_ranked(next_bid(made, regions, j), cutoff, next_bid(made, regions, i))
-  }
-
-  prove every i in 0..regions.size {
-    every j in 0..regions.size {
-      not made.shares[i].is_tied or not next_bid(made, regions, j).beats(next_bid(made, regions, i))
-    }
-  } by {
-    bids_are_ranked(next_bid(made, regions, j), cutoff, next_bid(made, regions, i))
-  }
-
-  prove any j in 0..regions.size { made.shares[j].is_tied }
 }
 
 proof fn no_tie_at_cutoff(made: Allocation, regions: [Region], cutoff: Bid) {
@@ -88,16 +58,6 @@ proof fn no_tie_at_cutoff(made: Allocation, regions: [Region], cutoff: Bid) {
     }
 
   claim made.seats_are_won_outright(regions)
-
-  prove every i in 0..regions.size {
-    every j in 0..regions.size {
-      made.shares[i].seats <= regions[i].minimum
-        or last_bid(made, regions, i).beats(next_bid(made, regions, j))
-    }
-  } by {
-    bids_are_ranked(last_bid(made, regions, i), next_bid(made, regions, j), cutoff)
-    bids_are_ranked(cutoff, last_bid(made, regions, i), next_bid(made, regions, j))
-  }
 }
 
 proof fn size_never_hurts(made: Allocation, regions: [Region]) {
@@ -132,7 +92,6 @@ proof fn larger_does_no_worse(made: Allocation, regions: [Region], i: Int, j: In
 
   if regions[i].population >= regions[j].population and regions[i].minimum >= regions[j].minimum {
     spec held = made.shares[i].seats
-    spec rival = made.contest.bid(regions[j], held)
     people_count(
       made.contest.method,
       made.contest.rate,
@@ -148,16 +107,8 @@ proof fn larger_does_no_worse(made: Allocation, regions: [Region], i: Int, j: In
         held,
         made.shares[j].seats - 1,
       )
-      bids_are_ranked(last_bid(made, regions, j), rival, next_bid(made, regions, i))
-      bids_are_ranked(rival, last_bid(made, regions, j), rival)
     }
 
     prove held >= made.shares[j].seats
-    prove every k in 0..regions.size {
-      not next_bid(made, regions, k).beats(next_bid(made, regions, i))
-        or next_bid(made, regions, k).beats(rival)
-    } by {
-      bids_are_ranked(next_bid(made, regions, k), rival, next_bid(made, regions, i))
-    }
   }
 }

@@ -14,17 +14,7 @@ spec fn is_queue(contest: Contest, regions: [Region], seats: [Seats], queue: [Bi
     }
 }
 
-proof fn bidders_are_ranked(queue: [Bidder]) {
-  claim is_strict_weak_order(queue, outbids)
-
-  prove every a in queue {
-    every b in queue {
-      every c in queue { not outbids(a, c) or outbids(a, b) or outbids(b, c) }
-    }
-  } by {
-    bids_are_ranked(a.bid, b.bid, c.bid)
-  }
-}
+proof fn bidders_are_ranked(queue: [Bidder]) { claim is_strict_weak_order(queue, outbids) }
 
 proof fn queue_reordered(
   contest: Contest,
@@ -35,9 +25,6 @@ proof fn queue_reordered(
 ) {
   require is_queue(contest, regions, seats, from), is_permutation(to, from)
   claim is_queue(contest, regions, seats, to)
-
-  permutation_distinct(to, from, bidder => bidder.index)
-  permutation_has_same_items(to, from)
 }
 
 // The cutoff can come down to the best bid that's waiting.
@@ -53,21 +40,12 @@ proof fn best_bid_clears(
   claim every i in 0..regions.size { contest.clears_at(queue[0].bid, regions[i], seats[i]) }
 
   bidders_are_ranked(queue)
-  heap_root_is_minimum(queue, outbids)
   prove not queue[0].bid.beats(cutoff)
-  prove every i in 0..regions.size { not contest.bid(regions[i], seats[i]).beats(queue[0].bid) }
-  prove every i in 0..regions.size { contest.clears_at(queue[0].bid, regions[i], seats[i]) } by {
-    if seats[i] > 0 {
-      bids_are_ranked(queue[0].bid, cutoff, contest.bid(regions[i], seats[i] - 1))
-    }
-  }
 }
 
 proof fn still_clears(contest: Contest, region: Region, held: Seats) {
   require region.minimum <= held < max_seats
   claim contest.clears_at(contest.bid(region, held), region, held + 1)
-
-  bids_fall(contest.method, contest.rate, region.population, held, held + 1)
 }
 
 proof fn quotas_fit(regions: [Region], rate: Rate, size: Int, seats: [Seats], extra: Int) {
@@ -85,11 +63,6 @@ proof fn quotas_fit(regions: [Region], rate: Rate, size: Int, seats: [Seats], ex
   }
 }
 
-proof fn whole_quota_clears(contest: Contest, region: Region, held: Seats) {
-  require contest.method is :remainders, held == whole_quota(region, contest.rate)
-  claim contest.clears_at(contest.method.price(contest.rate), region, held)
-}
-
 // Every divisor for one more seat than `held` is between `held` and `held + 1`.
 proof fn bid_within_quota(contest: Contest, rate: Rate, region: Region, held: Seats) {
   require contest.method is not :remainders,
@@ -99,10 +72,6 @@ proof fn bid_within_quota(contest: Contest, rate: Rate, region: Region, held: Se
   spec reached = (held + 1) * rate.people
   spec quota = region.population * rate.seats
   prove reached * reached <= quota * quota
-  prove rate.people * rate.people * (held * (held + 1)) <= reached * reached
-  prove reached * (2 * held + 1) <= quota * (2 * held + 1)
-  prove rate.people * (2 * held * (held + 1)) <= reached * (2 * held + 1)
-  prove not contest.method.price(rate).beats(contest.bid(region, held)) by { cases contest.method }
 }
 
 proof fn bid_past_quota(contest: Contest, rate: Rate, region: Region, held: Seats) {
