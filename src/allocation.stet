@@ -26,6 +26,8 @@ pub fn Allocation.tied_regions(self) -> List<Size> {
 
 // Returns none if the size is impossible.
 pub fn allocate(census: Census, method: Method, size: Seats) -> Allocation? {
+  claim never panics
+  claim terminates
   claim (result is none) == (size < census.regions.sum(region => region.minimum))
   claim if result is some(made) {
     made.shares.size == census.regions.size

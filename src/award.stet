@@ -48,10 +48,13 @@ fn outbids(a: Bidder, b: Bidder) -> Bool { a.bid.beats(b.bid) }
 
 pub fn award(census: Census, contest: Contest, size: Seats) -> Award {
   proved require contest.is_for(census, size)
+  claim never panics
+  claim terminates
   claim result.seats.sum() == size
   claim result.is_fair(contest, census.regions)
 
   start = head_start(census, contest, size)
+  proof parts_fit(start.seats)
   award_one_at_a_time(contest, census.regions, start, size - start.seats.sum())
 }
 
@@ -62,6 +65,9 @@ fn award_one_at_a_time(
   count: Size,
 ) -> Award {
   proved require regions.size > 0 and start.is_fair(contest, regions)
+  proved require start.seats.sum() + count <= max_seats
+  claim never panics
+  claim terminates
   claim result.seats.sum() == start.seats.sum() + count
   claim result.is_fair(contest, regions)
 
@@ -82,6 +88,7 @@ fn award_one_at_a_time(
     spec before = seats
     spec waiting = queue.items()
     proof best_bid_clears(contest, regions, seats, waiting, cutoff)
+    proof parts_fit(seats)
     cutoff = best.bid
     seats[best.index] += 1
     again = Bidder { index: best.index, bid: contest.bid(regions[best.index], seats[best.index]) }
@@ -97,6 +104,8 @@ fn award_one_at_a_time(
 // Awards all but two seats per region at once, so that a chamber of any size takes the same time.
 fn head_start(census: Census, contest: Contest, size: Seats) -> Award {
   proved require contest.is_for(census, size)
+  claim never panics
+  claim terminates
   claim result.seats.sum() <= size
   claim result.is_fair(contest, census.regions)
 
@@ -116,6 +125,7 @@ fn whole_quotas(regions: [Region], contest: Contest, size: Seats) -> Award {
   claim result.seats.sum() <= size
   claim result.is_fair(contest, regions)
 
+  proof no_quota_exceeds(regions, contest.rate, size)
   seats = regions.map(region => Seats(whole_quota(region, contest.rate)))
   proof quotas_fit(regions, contest.rate, size, seats, 0)
 
@@ -125,9 +135,12 @@ fn whole_quotas(regions: [Region], contest: Contest, size: Seats) -> Award {
 fn rounded_quotas(regions: [Region], contest: Contest, rate: Rate, size: Seats) -> Award {
   proved require contest.method is not :remainders
   proved require regions.sum(region => scaled_quota(region, rate)) == size * rate.people
+  proved require size < max_seats
+  claim never panics
   claim result.seats.sum() <= size + regions.size
   claim result.is_fair(contest, regions)
 
+  proof no_quota_exceeds(regions, rate, size)
   seats = regions.map(region => rounded_quota(region, contest, rate))
   proof quotas_fit(regions, rate, size, seats, 1)
   Award { seats, cutoff: contest.method.price(rate) }
@@ -135,6 +148,8 @@ fn rounded_quotas(regions: [Region], contest: Contest, rate: Rate, size: Seats) 
 
 fn rounded_quota(region: Region, contest: Contest, rate: Rate) -> Seats {
   proved require contest.method is not :remainders
+  proved require whole_quota(region, rate) < max_seats
+  claim never panics
   claim result <= whole_quota(region, rate) + 1
   claim contest.clears_at(contest.method.price(rate), region, result)
 

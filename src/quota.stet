@@ -1,6 +1,8 @@
 // Quotas: the fractions of seats that the regions would get if seats could be split.
 import ./census { Census, Population, Region, Seats }
 
+part proofs/quota
+
 // So many seats for so many people. A region's quota is its population at this rate, or its minimum
 // if that's more.
 pub data Rate { seats: Seats, people: Population }
@@ -13,12 +15,19 @@ pub spec fn scaled_quota(region: Region, rate: Rate) -> Int {
 // Returns the rate at which the quotas add up to `size`.
 pub fn fair_rate(census: Census, size: Seats) -> Rate {
   require census.reserved <= size
+  claim never panics
+  claim terminates
   claim census.regions.sum(region => scaled_quota(region, result)) == size * result.people
 
   // Raising some regions to their minimums leaves less for the others, which may bring more of them
   // below theirs.
   var rate = Rate { seats: size, people: census.population }
+  proof first_rate(census.regions, size, rate)
   loop {
+    invariant is_on_the_way(census.regions, size, rate)
+    decreases rate.people
+
+    proof minimums_fit(census.regions, rate)
     raised = census.regions.sum(region => seats_set_aside(region, rate))
     sharing = census.regions.sum(region => people_sharing(region, rate))
     if rate.seats == size - raised and rate.people == sharing {
@@ -26,7 +35,9 @@ pub fn fair_rate(census: Census, size: Seats) -> Rate {
       return rate
     }
 
-    rate = Rate { seats: size - raised, people: sharing }
+    next = Rate { seats: size - raised, people: sharing }
+    proof next_rate(census.regions, size, rate, next)
+    rate = next
   }
 }
 
@@ -48,10 +59,4 @@ fn seats_set_aside(region: Region, rate: Rate) -> Int {
 
 fn people_sharing(region: Region, rate: Rate) -> Int {
   if is_below_minimum(region, rate) { 0 } else { region.population }
-}
-
-proof fn quotas_add_up(regions: [Region], rate: Rate) {
-  claim regions.sum(region => scaled_quota(region, rate))
-    == rate.people * regions.sum(region => seats_set_aside(region, rate))
-      + rate.seats * regions.sum(region => people_sharing(region, rate))
 }
