@@ -48,6 +48,15 @@ pub fn allocate(census: Census, method: Method, size: Seats) -> Allocation? {
   made
 }
 
+// All that `allocate` claims of an allocation, for lemmas to start from.
+pub spec fn Allocation.is_for(self, census: Census, size: Seats) -> Bool {
+  @contest.is_for(census, size)
+    and @meets_minimums(census.regions)
+    and @seats_are_won_outright(census.regions)
+    and @tie_is_real(census.regions)
+    and @shares.sum(share => share.seats) + @open == size
+}
+
 pub spec fn Allocation.meets_minimums(self, regions: [Region]) -> Bool {
   @shares.size == regions.size
     and every i in 0..regions.size { @shares[i].seats >= regions[i].minimum }

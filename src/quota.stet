@@ -49,6 +49,41 @@ pub fn whole_quota(region: Region, rate: Rate) -> Int {
   max(region.minimum, region.population * rate.seats / rate.people)
 }
 
+// Only one rate makes the quotas add up, unless the minimums take every seat.
+pub proof fn fair_rate_is_unique(regions: [Region], size: Int, a: Rate, b: Rate) {
+  require regions.sum(region => region.minimum) < size
+  require regions.sum(region => scaled_quota(region, a)) == size * a.people
+  require regions.sum(region => scaled_quota(region, b)) == size * b.people
+  claim a.seats * b.people == b.seats * a.people
+
+  some_quota_does_not_grow(regions, a, regions, b, size)
+  some_quota_does_not_grow(regions, b, regions, a, size)
+}
+
+// The same number of seats can't give every region's people more than before.
+pub proof fn some_quota_does_not_grow(
+  before: [Region],
+  was: Rate,
+  after: [Region],
+  now: Rate,
+  size: Int,
+) {
+  require before.size == after.size,
+    every i in 0..after.size { before[i].minimum == after[i].minimum }
+  require after.sum(region => region.minimum) < size
+  require before.sum(region => scaled_quota(region, was)) == size * was.people
+  require after.sum(region => scaled_quota(region, now)) == size * now.people
+  claim any i in 0..after.size { not grows(before[i], was, after[i], now) }
+
+  if every i in 0..after.size { grows(before[i], was, after[i], now) } {
+    quotas_grow(before, was, after, now, after.size)
+  }
+}
+
+pub spec fn grows(before: Region, was: Rate, after: Region, now: Rate) -> Bool {
+  before.population * was.seats * now.people < after.population * now.seats * was.people
+}
+
 fn is_below_minimum(region: Region, rate: Rate) -> Bool {
   region.population * rate.seats < region.minimum * rate.people
 }

@@ -76,7 +76,7 @@ proof fn quotas_fit(regions: [Region], rate: Rate, size: Int, seats: [Seats], ex
 }
 
 // Every divisor for one more seat than `held` is between `held` and `held + 1`.
-proof fn bid_within_quota(contest: Contest, rate: Rate, region: Region, held: Seats) {
+pub proof fn bid_within_quota(contest: Contest, rate: Rate, region: Region, held: Seats) {
   require contest.method is not :remainders,
     (held + 1) * rate.people <= region.population * rate.seats
   claim not contest.method.price(rate).beats(contest.bid(region, held))
@@ -86,7 +86,9 @@ proof fn bid_within_quota(contest: Contest, rate: Rate, region: Region, held: Se
   prove reached * reached <= quota * quota
 }
 
-proof fn bid_past_quota(contest: Contest, rate: Rate, region: Region, held: Seats) {
-  require contest.method is not :remainders, held * rate.people > region.population * rate.seats
+pub proof fn bid_past_quota(contest: Contest, rate: Rate, region: Region, held: Seats) {
+  require contest.method is not :remainders,
+    held * rate.people >= region.population * rate.seats,
+    rate.seats > 0 or held > 0
   claim not contest.bid(region, held).beats(contest.method.price(rate))
 }

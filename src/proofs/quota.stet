@@ -82,3 +82,28 @@ proof fn next_sums(regions: [Region], rate: Rate, next: Rate) {
       <= regions.sum(region => region.minimum) * next.people
   }
 }
+
+proof fn quotas_grow(before: [Region], was: Rate, after: [Region], now: Rate, n: Int) {
+  require before.size == after.size, 0 <= n <= after.size
+  require every i in 0..after.size {
+    before[i].minimum == after[i].minimum and grows(before[i], was, after[i], now)
+  }
+
+  spec earlier = before[..n].sum(region => scaled_quota(region, was))
+  spec later = after[..n].sum(region => scaled_quota(region, now))
+  claim earlier * now.people <= later * was.people
+  claim earlier * now.people < later * was.people
+    or later == after[..n].sum(region => region.minimum) * now.people
+
+  if n > 0 {
+    quotas_grow(before, was, after, now, n - 1)
+    quota_grows(before[n - 1], was, after[n - 1], now)
+  }
+}
+
+proof fn quota_grows(before: Region, was: Rate, after: Region, now: Rate) {
+  require before.minimum == after.minimum, grows(before, was, after, now)
+  claim scaled_quota(before, was) * now.people <= scaled_quota(after, now) * was.people
+  claim scaled_quota(before, was) * now.people < scaled_quota(after, now) * was.people
+    or scaled_quota(after, now) == after.minimum * now.people
+}
