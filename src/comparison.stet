@@ -3,6 +3,7 @@ import ./allocation { Allocation, Share, allocate }
 import ./award { Contest }
 import ./census { Census, Region, Seats }
 import ./method { Method, bids_are_ranked, bids_fall }
+import ./quota { fair_rate_is_unique, scaled_quota }
 
 part proofs/comparison
 
@@ -24,6 +25,35 @@ pub proof fn divisors_take_nothing_back(
     defends_own_share(before, census, smaller, i)
     prove defends(after.contest, census.regions, before.shares, i)
     keeps_what_it_defends(after, census, larger, before.shares, i)
+  }
+}
+
+// However the regions are shuffled, each gets the same seats and is in the same ties.
+pub proof fn order_changes_nothing(
+  a: Census,
+  b: Census,
+  method: Method,
+  size: Seats,
+  i: Size,
+  j: Size,
+) {
+  require is_permutation(a.regions, b.regions)
+  require i < a.regions.size, j < b.regions.size, a.regions[i] == b.regions[j]
+  claim (allocate(a, method, size) is none) == (allocate(b, method, size) is none)
+  claim if allocate(a, method, size) is some(first) and allocate(b, method, size) is some(second) {
+    first.shares[i] == second.shares[j] and first.open == second.open
+  }
+
+  if allocate(a, method, size) is some(first) and allocate(b, method, size) is some(second) {
+    shuffled_is_no_worse(first, a, second, b, size)
+    shuffled_is_no_worse(second, b, first, a, size)
+    prove first.shares[i] == share_of(first, a.regions, a.regions[i]) by {
+      alike_share(first, a.regions, i)
+    }
+
+    prove second.shares[j] == share_of(second, b.regions, b.regions[j]) by {
+      alike_share(second, b.regions, j)
+    }
   }
 }
 

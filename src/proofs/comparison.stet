@@ -104,3 +104,138 @@ proof fn too_few_seats(shares: [Share], other: [Share], i: Int, n: Int) {
     <= other[..n].sum(share => share.seats)
       + if i < n { shares[i].at_most() - other[i].seats } else { 0 }
 }
+
+spec fn share_of(made: Allocation, regions: [Region], region: Region) -> Share {
+  at = regions.find_where(each => each == region) else return Share { seats: 0 }
+  made.shares.get(at) else Share { seats: 0 }
+}
+
+proof fn alike_share(made: Allocation, regions: [Region], i: Int) {
+  require made.size_never_hurts(regions), 0 <= i < regions.size
+  claim share_of(made, regions, regions[i]) == made.shares[i]
+}
+
+proof fn shuffled_is_no_worse(
+  made: Allocation,
+  census: Census,
+  other: Allocation,
+  shuffled: Census,
+  size: Seats,
+) {
+  require is_permutation(census.regions, shuffled.regions),
+    made.contest.method == other.contest.method
+  require made.is_for(census, size),
+    other.is_for(shuffled, size),
+    other.size_never_hurts(shuffled.regions)
+  claim every i in 0..census.regions.size {
+    is_no_worse(made.shares[i], share_of(other, shuffled.regions, census.regions[i]))
+  }
+
+  claim made.open <= other.open
+
+  spec moved = census.regions.map(region => share_of(other, shuffled.regions, region))
+  put_back(other, shuffled, size, census.regions, moved)
+  permutation_sum(census.regions, shuffled.regions, region => region.minimum)
+  permutation_sum(
+    census.regions,
+    shuffled.regions,
+    region => scaled_quota(region, other.contest.rate),
+  )
+  prove every i in 0..moved.size { is_no_worse(made.shares[i], moved[i]) } by {
+    if census.reserved < size {
+      fair_rate_is_unique(census.regions, size, made.contest.rate, other.contest.rate)
+      defends_at_same_rate(other.contest, made.contest, census.regions, moved, i)
+      keeps_what_it_defends(made, census, size, moved, i)
+    } else {
+      minimums_take_all(census.regions, moved, i)
+    }
+  }
+
+  prove every n in 0..=moved.size {
+    moved[..n].sum(share => share.seats) <= made.shares[..n].sum(share => share.seats)
+  }
+}
+
+// `moved` has the shares of `made` in the order of `regions`.
+proof fn put_back(
+  made: Allocation,
+  census: Census,
+  size: Seats,
+  regions: [Region],
+  moved: [Share],
+) {
+  require made.is_for(census, size), made.size_never_hurts(census.regions)
+  require is_permutation(regions, census.regions)
+  require moved == regions.map(region => share_of(made, census.regions, region))
+  claim moved.sum(share => share.seats) + made.open == size
+  claim every i in 0..regions.size {
+    moved[i].seats >= regions[i].minimum and (made.open > 0 or not moved[i].is_tied)
+  }
+
+  claim every i in 0..regions.size { defends(made.contest, regions, moved, i) }
+
+  prove every i in 0..census.regions.size {
+    share_of(made, census.regions, census.regions[i]) == made.shares[i]
+  } by {
+    alike_share(made, census.regions, i)
+  }
+
+  permutation_has_same_items(regions, census.regions)
+  permutation_sum(regions, census.regions, region => share_of(made, census.regions, region).seats)
+  prove made.shares == census.regions.map(region => share_of(made, census.regions, region))
+}
+
+proof fn minimums_take_all(regions: [Region], shares: [Share], i: Int) {
+  require shares.size == regions.size, 0 <= i < regions.size
+  require every j in 0..regions.size { shares[j].seats >= regions[j].minimum }
+  claim shares.sum(share => share.seats) - regions.sum(region => region.minimum)
+    >= shares[i].seats - regions[i].minimum
+
+  prove every n in 0..=regions.size {
+    shares[..n].sum(share => share.seats) - regions[..n].sum(region => region.minimum)
+      >= if i < n { shares[i].seats - regions[i].minimum } else { 0 }
+  }
+}
+
+proof fn defends_at_same_rate(
+  was: Contest,
+  now: Contest,
+  regions: [Region],
+  shares: [Share],
+  i: Int,
+) {
+  require was.method == now.method,
+    was.rate.seats * now.rate.people == now.rate.seats * was.rate.people
+  require defends(was, regions, shares, i)
+  claim defends(now, regions, shares, i)
+
+  prove every j in 0..regions.size {
+    j == i or defends_against(now, regions[i], shares[i], regions[j], shares[j].seats)
+  } by {
+    if shares[i].seats > 0 {
+      same_ranking(was, now, regions[i], shares[i].seats - 1, regions[j], shares[j].seats)
+    }
+
+    same_ranking(was, now, regions[j], shares[j].seats, regions[i], shares[i].seats)
+  }
+}
+
+proof fn same_ranking(
+  was: Contest,
+  now: Contest,
+  a: Region,
+  a_held: Seats,
+  b: Region,
+  b_held: Seats,
+) {
+  require was.method == now.method,
+    was.rate.seats * now.rate.people == now.rate.seats * was.rate.people
+  claim was.bid(a, a_held).beats(was.bid(b, b_held)) == now.bid(a, a_held).beats(now.bid(b, b_held))
+
+  spec people = a.population - b.population
+  spec held = a_held - b_held
+  spec lead = people * was.rate.seats - held * was.rate.people
+  spec new_lead = people * now.rate.seats - held * now.rate.people
+  prove lead * now.rate.people == new_lead * was.rate.people
+  prove (lead > 0) == (new_lead > 0)
+}
