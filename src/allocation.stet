@@ -16,6 +16,9 @@ pub fn Share.at_most(self) -> Int {
 pub data Allocation { contest: Contest, shares: List<Share>, open: Size }
 
 pub fn Allocation.tied_regions(self) -> List<Size> {
+  claim never panics
+  claim result == range_list(0, @shares.size).filter(i => @shares.get(i)?.is_tied == true)
+
   var places = List<Size>()
   for i, share in @shares {
     if share.is_tied { places.push(i) }
