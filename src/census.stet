@@ -22,16 +22,45 @@ pub type Census {
 
 // Returns none if there are no regions, or too many people in all.
 pub fn Census.of(take regions: List<Region>) -> Census? {
+  claim never panics
+  claim (result is not none) == (1 <= regions.sum(region => region.population) <= max_population)
   claim if result is some(made) { made.regions == regions }
 
   population = try Population.of(regions.sum(region => i128(region.population)))
+  proof minimums_cannot_overflow(regions)
   reserved = regions.sum(region => Int(region.minimum))
   Census { regions, population, reserved }
 }
 
 // Returns none if that makes too many people in all.
 pub fn Census.with_more_people(self, index: Size, people: Size) -> Census? {
+  require index < @regions.size
+  claim never panics
+  claim (result is not none) == (@population + people <= max_population)
+  claim if result is some(grown) {
+    grown.has_grown_from(self, index)
+      and grown.regions[index].population == @regions[index].population + people
+  }
+
   var regions = @regions
   regions[index].population = try Population.of(regions[index].population + people)
   Census.of(regions)
+}
+
+// The two differ at most in that this region has more people.
+pub spec fn Census.has_grown_from(self, before: Census, index: Int) -> Bool {
+  @regions.size == before.regions.size
+    and @reserved == before.reserved
+    and every i, region in @regions {
+      region.minimum == before.regions[i].minimum
+        and region.population >= before.regions[i].population
+        and (i == index or region.population == before.regions[i].population)
+    }
+}
+
+proof fn minimums_cannot_overflow(regions: [Region]) {
+  claim regions.size <= regions.sum(region => region.population)
+  claim every n in 0..=regions.size {
+    0 <= regions[..n].sum(region => region.minimum) <= n * max_seats
+  }
 }

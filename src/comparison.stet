@@ -2,8 +2,8 @@
 import ./allocation { Allocation, Share, allocate }
 import ./award { Contest }
 import ./census { Census, Region, Seats }
-import ./method { Method, bids_are_ranked, bids_fall }
-import ./quota { fair_rate_is_unique, scaled_quota }
+import ./method { Method, bids_are_ranked, bids_fall, people_count }
+import ./quota { Rate, fair_rate_is_unique, grows, scaled_quota, some_quota_does_not_grow }
 
 part proofs/comparison
 
@@ -25,6 +25,32 @@ pub proof fn divisors_take_nothing_back(
     defends_own_share(before, census, smaller, i)
     prove defends(after.contest, census.regions, before.shares, i)
     keeps_what_it_defends(after, census, larger, before.shares, i)
+  }
+}
+
+// More people never cost a region a seat, if no other region changes.
+pub proof fn more_people_never_hurt(
+  census: Census,
+  grown: Census,
+  method: Method,
+  size: Seats,
+  i: Size,
+) {
+  require grown.has_grown_from(census, i), census.reserved <= size, i < census.regions.size
+  claim allocate(census, method, size) is some(before)
+    and allocate(grown, method, size) is some(after)
+    and is_no_worse(after.shares[i], before.shares[i])
+
+  if allocate(census, method, size) is some(before)
+      and allocate(grown, method, size) is some(after) {
+    defends_own_share(before, census, size, i)
+    if census.reserved < size {
+      only_its_quota_grows(census, before.contest.rate, grown, after.contest.rate, size, i)
+      defends_with_more_people(before.contest, census, after.contest, grown, before.shares, i)
+      keeps_what_it_defends(after, grown, size, before.shares, i)
+    } else {
+      minimums_take_all(census.regions, before.shares, i)
+    }
   }
 }
 

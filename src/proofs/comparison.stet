@@ -239,3 +239,118 @@ proof fn same_ranking(
   prove lead * now.rate.people == new_lead * was.rate.people
   prove (lead > 0) == (new_lead > 0)
 }
+
+proof fn only_its_quota_grows(
+  census: Census,
+  was: Rate,
+  grown: Census,
+  now: Rate,
+  size: Int,
+  i: Size,
+) {
+  require grown.has_grown_from(census, i), census.reserved < size, i < census.regions.size
+  require census.regions.sum(region => scaled_quota(region, was)) == size * was.people
+  require grown.regions.sum(region => scaled_quota(region, now)) == size * now.people
+  claim now.seats * was.people <= was.seats * now.people
+  claim not grows(grown.regions[i], now, census.regions[i], was)
+
+  some_quota_does_not_grow(census.regions, was, grown.regions, now, size)
+  some_quota_does_not_grow(grown.regions, now, census.regions, was, size)
+  if now.seats * was.people > was.seats * now.people {
+    prove every j in 0..grown.regions.size {
+      grows(census.regions[j], was, grown.regions[j], now)
+    } by {
+      grows_with_rate(census.regions[j], was, grown.regions[j], now)
+    }
+  } else if now.seats * was.people < was.seats * now.people {
+    prove every j in 0..grown.regions.size {
+      j == i or grows(grown.regions[j], now, census.regions[j], was)
+    } by {
+      if j != i {
+        grows_with_rate(grown.regions[j], now, census.regions[j], was)
+      }
+    }
+  } else {
+    mul_monotonic(census.regions[i].population, grown.regions[i].population, now.seats * was.people)
+  }
+}
+
+proof fn grows_with_rate(before: Region, was: Rate, after: Region, now: Rate) {
+  require before.population <= after.population, was.seats * now.people < now.seats * was.people
+  claim grows(before, was, after, now)
+}
+
+proof fn defends_with_more_people(
+  was: Contest,
+  census: Census,
+  now: Contest,
+  grown: Census,
+  shares: [Share],
+  i: Size,
+) {
+  require grown.has_grown_from(census, i),
+    was.method == now.method,
+    defends(was, census.regions, shares, i)
+  require now.rate.seats * was.rate.people <= was.rate.seats * now.rate.people
+  require not grows(grown.regions[i], now.rate, census.regions[i], was.rate)
+  claim defends(now, grown.regions, shares, i)
+
+  spec before = census.regions[i]
+  spec after = grown.regions[i]
+  prove every j in 0..shares.size {
+    j == i or defends_against(now, after, shares[i], grown.regions[j], shares[j].seats)
+  } by {
+    if shares[i].seats > 0 {
+      gains_on_rival(
+        was,
+        before,
+        now,
+        after,
+        shares[i].seats - 1,
+        census.regions[j],
+        shares[j].seats,
+      )
+    }
+
+    gains_on_rival(was, before, now, after, shares[i].seats, census.regions[j], shares[j].seats)
+  }
+}
+
+proof fn gains_on_rival(
+  was: Contest,
+  before: Region,
+  now: Contest,
+  after: Region,
+  held: Seats,
+  rival: Region,
+  rival_held: Seats,
+) {
+  require was.method == now.method, before.population <= after.population
+  require now.rate.seats * was.rate.people <= was.rate.seats * now.rate.people
+  require not grows(after, now.rate, before, was.rate)
+  claim if was.bid(before, held).beats(was.bid(rival, rival_held)) {
+    now.bid(after, held).beats(now.bid(rival, rival_held))
+  }
+
+  claim if now.bid(rival, rival_held).beats(now.bid(after, held)) {
+    was.bid(rival, rival_held).beats(was.bid(before, held))
+  }
+
+  if was.method is :remainders {
+    spec lead = (before.population - rival.population) * was.rate.seats
+      - (held - rival_held) * was.rate.people
+    spec new_lead =
+      (after.population - rival.population) * now.rate.seats - (held - rival_held) * now.rate.people
+    mul_monotonic(
+      now.rate.seats * was.rate.people,
+      was.rate.seats * now.rate.people,
+      rival.population,
+    )
+    prove lead * now.rate.people <= new_lead * was.rate.people
+    prove (lead <= 0 or new_lead > 0) and (lead < 0 or new_lead >= 0)
+  } else {
+    people_count(now.method, now.rate, before.population, after.population, held)
+    bids_are_ranked(now.bid(before, held), now.bid(after, held), now.bid(rival, rival_held))
+    bids_are_ranked(now.bid(rival, rival_held), now.bid(before, held), now.bid(after, held))
+  }
+}
