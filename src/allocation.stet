@@ -43,6 +43,7 @@ pub fn allocate(census: Census, method: Method, size: Seats) -> Allocation? {
   claim if result is some(made) { made.seats_are_won_outright(census.regions) }
   claim if result is some(made) { made.tie_is_real(census.regions) }
   claim if result is some(made) { made.size_never_hurts(census.regions) }
+  claim if result is some(made) { made.is_for(census, size) }
 
   if size < census.reserved { return none }
   contest = Contest.new(census, method, size)
@@ -51,7 +52,7 @@ pub fn allocate(census: Census, method: Method, size: Seats) -> Allocation? {
   made
 }
 
-// All that `allocate` claims of an allocation, for lemmas to start from.
+// The rules that decide an allocation, gathered for other claims to name.
 pub spec fn Allocation.is_for(self, census: Census, size: Seats) -> Bool {
   @contest.is_for(census, size)
     and @meets_minimums(census.regions)

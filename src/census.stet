@@ -38,8 +38,7 @@ pub fn Census.with_more_people(self, index: Size, people: Size) -> Census? {
   claim never panics
   claim (result is not none) == (@population + people <= max_population)
   claim if result is some(grown) {
-    grown.has_grown_from(self, index)
-      and grown.regions[index].population == @regions[index].population + people
+    grown.has_grown_from(self, index) and grown.population == @population + people
   }
 
   var regions = @regions
@@ -51,10 +50,11 @@ pub fn Census.with_more_people(self, index: Size, people: Size) -> Census? {
 pub spec fn Census.has_grown_from(self, before: Census, index: Int) -> Bool {
   @regions.size == before.regions.size
     and @reserved == before.reserved
+    and @population >= before.population
     and every i, region in @regions {
       region.minimum == before.regions[i].minimum
-        and region.population >= before.regions[i].population
-        and (i == index or region.population == before.regions[i].population)
+        and region.population - before.regions[i].population
+          == if i == index { @population - before.population } else { 0 }
     }
 }
 

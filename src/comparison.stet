@@ -30,27 +30,26 @@ pub proof fn divisors_take_nothing_back(
 
 // More people never cost a region a seat, if no other region changes.
 pub proof fn more_people_never_hurt(
+  before: Allocation,
   census: Census,
+  after: Allocation,
   grown: Census,
-  method: Method,
   size: Seats,
   i: Size,
 ) {
-  require grown.has_grown_from(census, i), census.reserved <= size, i < census.regions.size
-  claim allocate(census, method, size) is some(before)
-    and allocate(grown, method, size) is some(after)
-    and is_no_worse(after.shares[i], before.shares[i])
+  require grown.has_grown_from(census, i), i < census.regions.size
+  require before.is_for(census, size),
+    after.is_for(grown, size),
+    after.contest.method == before.contest.method
+  claim is_no_worse(after.shares[i], before.shares[i])
 
-  if allocate(census, method, size) is some(before)
-      and allocate(grown, method, size) is some(after) {
-    defends_own_share(before, census, size, i)
-    if census.reserved < size {
-      only_its_quota_grows(census, before.contest.rate, grown, after.contest.rate, size, i)
-      defends_with_more_people(before.contest, census, after.contest, grown, before.shares, i)
-      keeps_what_it_defends(after, grown, size, before.shares, i)
-    } else {
-      minimums_take_all(census.regions, before.shares, i)
-    }
+  defends_own_share(before, census, size, i)
+  if census.reserved < size {
+    only_its_quota_grows(census, before.contest.rate, grown, after.contest.rate, size, i)
+    defends_with_more_people(before.contest, census, after.contest, grown, before.shares, i)
+    keeps_what_it_defends(after, grown, size, before.shares, i)
+  } else {
+    minimums_take_all(census.regions, before.shares, i)
   }
 }
 

@@ -2,15 +2,15 @@ import ./method { Method }
 import ./model
 import ./samples { SmallRows, census_of, small_census }
 
-fn allocated(read: Census, method: Method, size: Seats) -> Allocation {
+fn allocated(read: Census, method: Method, size: ChamberSize) -> Allocation {
   allocate(read, method, size) else panic("that size is impossible")
 }
 
-fn last_seat_at(read: Census, method: Method, size: Seats) -> LastSeat {
+fn last_seat_at(read: Census, method: Method, size: ChamberSize) -> LastSeat {
   last_seat(read, allocated(read, method, size))
 }
 
-fn miss_at(read: Census, method: Method, size: Seats) -> Miss? {
+fn miss_at(read: Census, method: Method, size: ChamberSize) -> Miss? {
   runner_up_miss(read, allocated(read, method, size), size)
 }
 

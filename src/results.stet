@@ -7,21 +7,52 @@ import ./last_seat { Miss, runner_up_miss }
 import ./method { Method }
 
 // What has been asked for in this frame, and what's left from the one before.
-type Recent<V> { current: Map<(Method, Int), V> = Map(), previous: Map<(Method, Int), V> = Map() }
+type Recent<V> {
+  current: Map<(Method, Seats), V> = Map(),
+  previous: Map<(Method, Seats), V> = Map(),
+}
 
-fn Recent.get<V: Copy + Owned>(edit self, key: (Method, Int), work_out: fn() -> V) -> V {
+fn Recent.get<V: Copy + Owned>(edit self, key: (Method, Seats), work_out: fn() -> V) -> V {
   @current.get_or_insert_by(key, () => @previous.swap_remove(key) else work_out())
 }
 
 fn Recent.next_frame(edit self) { @previous = replace(edit @current, Map()) }
 
+spec fn Recent.all_hold<V>(self, test: fn(Method, Seats, V) -> Bool) -> Bool {
+  (every key, value in @current { test(key.0, key.1, value) })
+    and every key, value in @previous { test(key.0, key.1, value) }
+}
+
 pub type Results {
-  census: Frozen<Census>,
+  pub readonly census: Frozen<Census>,
   allocations: Recent<Frozen<Allocation>?> = Recent {},
   misses: Recent<Miss?> = Recent {},
 }
+  // Nothing that's remembered differs from what would be worked out.
+  claim @allocations.all_hold((method, size, kept) => is_allocation(kept, @census, method, size))
+  claim @misses.all_hold((method, size, kept) => {
+    size > 0
+      and allocate(@census, method, size) is some(made)
+      and kept == runner_up_miss(@census, made, size)
+  })
 
-pub fn Results.new(census: Frozen<Census>) -> Results { Results { census } }
+pub spec fn is_allocation(
+  kept: Frozen<Allocation>?,
+  census: Census,
+  method: Method,
+  size: Seats,
+) -> Bool {
+  match allocate(census, method, size) {
+    none => kept is none
+    some(made) => kept is some(frozen) and frozen == Frozen.of(made)
+  }
+}
+
+pub fn Results.new(census: Frozen<Census>) -> Results {
+  claim result.census == census
+
+  Results { census }
+}
 
 // Forgets whatever the last frame didn't ask for.
 pub fn Results.next_frame(edit self) {
@@ -31,16 +62,34 @@ pub fn Results.next_frame(edit self) {
 
 // Returns none if the size is impossible.
 pub fn Results.allocation(edit self, method: Method, size: Seats) -> Frozen<Allocation>? {
+  claim @census == old @census and is_allocation(result, @census, method, size)
+
   @allocations.get((method, size), () => Frozen.of(try allocate(@census, method, size)))
 }
 
 pub fn Results.miss(edit self, method: Method, size: ChamberSize) -> Miss? {
+  claim @census == old @census
+  claim result
+    == if allocate(@census, method, size) is some(made) {
+      runner_up_miss(@census, made, size)
+    } else {
+      none
+    }
+
   made = try @allocation(method, size)
   @misses.get((method, size), () => runner_up_miss(@census, made, size))
 }
 
 // Returns none if this size or the one before it is impossible.
 pub fn Results.changes(edit self, method: Method, size: ChamberSize) -> List<Change>? {
+  claim @census == old @census
+  claim if allocate(@census, method, size - 1) is some(before)
+      and allocate(@census, method, size) is some(after) {
+    result == changes(before, after)
+  } else {
+    result is none
+  }
+
   before = try @allocation(method, size - 1)
   made = try @allocation(method, size)
   changes(before, made)
