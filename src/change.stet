@@ -8,6 +8,7 @@ pub fn change(before: Share, after: Share) -> Change {
   // A loss is only called certain if no way of settling the ties avoids it.
   claim (result is :loses) == (after.at_most() < before.seats)
   claim result.is_reversal() == (after.seats < before.seats or after.at_most() < before.at_most())
+  claim (result is :gains) == (after.seats > before.seats)
 
   if after.at_most() < before.seats { return :loses }
   if after.seats < before.seats or after.at_most() < before.at_most() { return :may_lose }
@@ -18,6 +19,9 @@ pub fn Change.is_reversal(self) -> Bool { self is :loses | :may_lose }
 
 // Returns what one more seat does to each region.
 pub fn changes(before: Allocation, after: Allocation) -> List<Change> {
+  claim result.size == after.shares.size and before.shares.size >= result.size
+  claim every i, step in result { step == change(before.shares[i], after.shares[i]) }
+
   List.filled_by(after.shares.size, i => change(before.shares[i], after.shares[i]))
 }
 

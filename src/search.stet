@@ -1,9 +1,10 @@
 // Looks along the axis for the nearest size at which something happens. The answer may be a million
 // sizes away, so a search goes a few at a time, and the screen stays live.
-import ./allocation { Allocation, allocate }
+import ./allocation { Allocation, Share, allocate }
 import ./census { Census, ChamberSize, max_seats }
 import ./change { Change, changes }
-import ./last_seat { is_near_miss, runner_up }
+import ./comparison { divisors_take_nothing_back }
+import ./last_seat { is_near_miss, runner_up, runner_up_miss }
 import ./method { Method }
 
 // A region is given by its place in the census.
@@ -47,6 +48,7 @@ pub fn Search.advance(edit self, census: Census, count: Size) -> Progress {
   }
 
   claim if result is :no_more { not 1 <= @reached + @direction.step <= max_seats }
+  claim if result is :still_looking { @reached == old @reached + count * @direction.step }
 
   for _ in 0..count {
     @reached = ChamberSize.of(@reached + @direction.step) else return :no_more
@@ -62,7 +64,35 @@ pub fn Search.advance(edit self, census: Census, count: Size) -> Progress {
 spec fn is_between(from: Int, size: Int, to: Int) -> Bool { from < size <= to or to <= size < from }
 
 // Returns the first region that this happens to at this size.
-fn Target.find(self, census: Census, method: Method, size: ChamberSize) -> Size? {
+pub fn Target.find(self, census: Census, method: Method, size: ChamberSize) -> Size? {
+  claim if allocate(census, method, size) is some(made) {
+    match self {
+      :tie => result == made.shares.find_where(share => share.is_tied)
+        and (result is none) == (made.open == 0)
+      :near_miss => if runner_up_miss(census, made, size) is some(miss)
+          and miss.is_near(census, size) {
+        result == miss.region
+      } else {
+        result is none
+      }
+      :reversal | :gain_for(_) | :loss_for(_) => if allocate(census, method, size - 1)
+          is some(before) {
+        @is_first_change(result, before.shares, made.shares)
+      } else {
+        result is none
+      }
+    }
+  } else {
+    result is none
+  }
+
+  // So a jump loses nothing by leaving such a method out.
+  claim @can_happen_under(method) or result is none
+
+  proof if method is not :remainders and size > census.reserved {
+    no_region_falls(census, method, size)
+  }
+
   made = try allocate(census, method, size)
   match self {
     :reversal => (try changes_at(census, made, size)).find_where(step => step.is_reversal())
@@ -77,6 +107,41 @@ fn Target.find(self, census: Census, method: Method, size: ChamberSize) -> Size?
       region
     } else {
       none
+    }
+  }
+}
+
+// `found` is the first region whose change from `before` to `after` is this target, if any is.
+pub spec fn Target.is_first_change(self, found: Size?, before: [Share], after: [Share]) -> Bool {
+  before.size == after.size
+    and (if found is some(i) { i < after.size and @is_change(i, before[i], after[i]) })
+    and every i in 0..(found else after.size) { not @is_change(i, before[i], after[i]) }
+}
+
+pub spec fn Target.is_change(self, region: Int, before: Share, after: Share) -> Bool {
+  falls = after.seats < before.seats or after.at_most() < before.at_most()
+  match self {
+    :reversal => falls
+    :loss_for(wanted) => region == wanted and falls
+    :gain_for(wanted) => region == wanted and after.seats > before.seats
+    :tie | :near_miss => false
+  }
+}
+
+proof fn no_region_falls(census: Census, method: Method, size: ChamberSize) {
+  require method is not :remainders, size > census.reserved
+  claim allocate(census, method, size - 1) is some(before)
+    and allocate(census, method, size) is some(after)
+    and every i in 0..census.regions.size {
+      not Target.reversal.is_change(i, before.shares[i], after.shares[i])
+    }
+
+  if allocate(census, method, size - 1) is some(before)
+      and allocate(census, method, size) is some(after) {
+    prove every i in 0..census.regions.size {
+      not Target.reversal.is_change(i, before.shares[i], after.shares[i])
+    } by {
+      divisors_take_nothing_back(census, method, size - 1, size, i)
     }
   }
 }
