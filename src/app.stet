@@ -115,6 +115,10 @@ pub fn App.next_panels(edit self) {
 
 // Begins a search of the methods on the screen. If the answer is close, this goes there at once.
 pub fn App.jump(edit self, target: Target, direction: Direction) {
+  claim @census == old @census and @panels == old @panels and @divisor == old @divisor
+  claim @is_jumping(old @size, target, direction)
+
+  @search = none
   methods = @methods().filter(method => target.can_happen_under(method))
   if methods.is_empty() {
     @notice = "{@divisor.title} never takes a seat away. Press v for largest remainders."
@@ -126,6 +130,17 @@ pub fn App.jump(edit self, target: Target, direction: Direction) {
 }
 
 pub fn App.continue_search(edit self) {
+  claim @census == old @census and @panels == old @panels and @divisor == old @divisor
+  claim if old @search is some(begun)
+      and (old self).is_jumping(old @size, begun.target, begun.direction) {
+    @is_jumping(old @size, begun.target, begun.direction)
+  }
+
+  // It always gets further, so a jump ends.
+  claim if @search is some(now) {
+    old @search is some(begun) and (now.reached - begun.reached) * begun.direction.step > 0
+  }
+
   var search = @search.take() else return
   match search.advance(@census, search_batch.ceil_div(@census.regions.size)) {
     :still_looking => @search = search
@@ -136,6 +151,36 @@ pub fn App.continue_search(edit self) {
 
       // A view that skips sizes wouldn't show what was found.
       if @zoom.stride > 1 { @zoom = :every_size }
+    }
+  }
+}
+
+// A jump from `from` has passed nothing under any method on the screen. Either it's still looking,
+// or there's nothing to find, or the cursor is on what it found.
+pub spec fn App.is_jumping(self, from: ChamberSize, target: Target, direction: Direction) -> Bool {
+  if @search is some(search) {
+    return @size == from
+      and search.target == target
+      and search.direction == direction
+      and search.methods == @methods().filter(method => target.can_happen_under(method))
+      and @has_none_within(target, from, direction, (search.reached - from) * direction.step)
+  }
+
+  if @size == from { return @has_none_within(target, from, direction, max_seats) }
+  @has_none_within(target, from, direction, (@size - from) * direction.step - 1)
+    and any method in @methods() { target.find(@census, method, @size) == some(@region) }
+}
+
+pub spec fn App.has_none_within(
+  self,
+  target: Target,
+  from: Int,
+  direction: Direction,
+  steps: Int,
+) -> Bool {
+  steps >= 0 and every size: ChamberSize {
+    if 1 <= (size - from) * direction.step <= steps {
+      every method in @methods() { target.find(@census, method, size) is none }
     }
   }
 }
