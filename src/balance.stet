@@ -19,9 +19,14 @@ pub data Balance { seats: Seats, size: ChamberSize, population: Population, tota
 fn Balance.surplus(self) -> Int { @seats * @total - @size * @population }
 
 pub fn Balance.shade(self, measure: Measure) -> Shade {
+  claim never panics
+
   // No region is shaded on the wrong side.
   claim if result > 0 { @seats * @total > @size * @population }
   claim if result < 0 { @seats * @total < @size * @population }
+
+  // Each shade begins just where the legend says.
+  claim every depth in 1..=4 { (result.abs() >= depth) == @is_off_by(measure, depth) }
 
   whole = match measure {
     :percent => i128(@size) * @population
@@ -30,6 +35,19 @@ pub fn Balance.shade(self, measure: Measure) -> Shade {
 
   depth = measure.steps.count(step => i128(@surplus().abs()) * 100 >= whole * step)
   if @surplus() < 0 { -depth } else if @surplus() > 0 { depth } else { 0 }
+}
+
+// Whether the seats differ from the exact share by at least the legend's figure for that depth.
+pub spec fn Balance.is_off_by(self, measure: Measure, depth: Int) -> Bool {
+  require 1 <= depth <= 4
+
+  // Both are multiplied by `total`.
+  exact = @size * @population
+  gap = (@seats * @total - exact).abs()
+  match measure {
+    :percent => 100 * gap >= [1, 3, 10, 25][depth - 1] * exact
+    :seats => [10, 4, 2, 1][depth - 1] * gap >= @total  // a tenth, a quarter, a half and a whole
+  }
 }
 
 test "each shade begins exactly at its step" {
