@@ -7,13 +7,22 @@ const columns = ["region", "population", "minimum"]
 
 pub data BadFile { message: Text }
 
+// A file that has been split into cells. Its columns are known ones, and no name is repeated.
+pub data Sheet { columns: List<Text>, rows: List<Row> }
+
+pub data Row { line: Size, cells: List<Text> }
+
 // A region whose minimum is missing or blank gets `usual_minimum`. The regions come largest first
 // and then by name, so the order of the file can't show anywhere.
 pub fn parse(text: Str, usual_minimum: Seats) -> Census {
-  var regions = read_regions(text, usual_minimum) catch csv.ParseError(problem) {
-    fail BadFile { message: "line {problem.line}: {problem.kind.message()}" }
+  claim if split(text) returns sheet and read_regions(sheet, usual_minimum) returns listed {
+    succeeds == (1 <= listed.sum(region => region.population) <= max_population)
+      and if succeeds { is_permutation(result.regions, listed) }
+  } else {
+    fails
   }
 
+  var regions = read_regions(split(text), usual_minimum)
   if regions.is_empty() { fail BadFile { message: "there are no regions" } }
   regions.sort_by(region => (-region.population, region.name[..]))
   Census.of(regions) else fail BadFile {
@@ -21,24 +30,25 @@ pub fn parse(text: Str, usual_minimum: Seats) -> Census {
   }
 }
 
-fn read_regions(text: Str, usual_minimum: Seats) -> List<Region> {
+fn split(text: Str) -> Sheet {
+  read_csv(text) catch csv.ParseError(problem) {
+    fail BadFile { message: "line {problem.line}: {problem.kind.message()}" }
+  }
+}
+
+fn read_csv(text: Str) -> Sheet {
   var reader = csv.named_reader(text, csv.guess_separator(text))
   reader.rename_columns(name => name.trim().lower_ascii())
   check_header(reader.names)
 
-  var regions = List<Region>(), names = Set<Text>()
+  var rows = List<Row>()
   while reader.next() {
     // A spreadsheet saves an empty row as a line of separators.
     if reader.row.all(cell => cell.is_blank()) { continue }
-    region = read_region(reader, usual_minimum)
-    if not names.add(unicode.name_key(region.name)) {
-      fail bad_row(reader, "{region.name} is listed twice")
-    }
-
-    regions.push(region)
+    rows.push(Row { line: reader.line, cells: reader.row })
   }
 
-  regions
+  Sheet { columns: reader.names, rows }
 }
 
 // An unknown column is refused, because it may be the minimums under another name.
@@ -52,32 +62,94 @@ fn check_header(names: [Text]) {
   }
 }
 
-fn read_region(reader: csv.Reader, usual_minimum: Seats) -> Region {
-  name = cell(reader, "region")
-  if name.is_empty() { fail bad_row(reader, "the region has no name") }
+pub fn read_regions(sheet: Sheet, usual_minimum: Seats) -> List<Region> {
+  // Each row becomes one region, just as it's written.
+  claim if succeeds {
+    result.size == sheet.rows.size
+      and (every i, region in result { sheet.says(sheet.rows[i].cells, usual_minimum, region) })
+      and result.all_distinct(region => region.name)
+  }
 
-  population = read_number(reader, "population", 1, max_population)
-  if cell(reader, "minimum").is_empty() {
+  // Only a bad row or a repeated name is refused.
+  claim succeeds
+    == (sheet.rows.all(row => sheet.is_valid(row.cells))
+      and sheet.rows.all_distinct(row => unicode.name_key(sheet.cell(row.cells, "region"))))
+
+  var regions = List<Region>(), names = Set<Text>()
+  for done, row in sheet.rows {
+    invariant regions.size == done
+    invariant every i, region in regions { sheet.says(sheet.rows[i].cells, usual_minimum, region) }
+    invariant every i in 0..done { sheet.is_valid(sheet.rows[i].cells) }
+    invariant every region in regions { names.has(unicode.name_key(region.name)) }
+    invariant every key in names {
+      any region in regions { key == unicode.name_key(region.name) }
+    }
+
+    invariant regions.all_distinct(region => unicode.name_key(region.name))
+
+    region = read_region(sheet, row, usual_minimum)
+    if not names.add(unicode.name_key(region.name)) {
+      fail bad_row(row, "{region.name} is listed twice")
+    }
+
+    regions.push(region)
+  }
+
+  regions
+}
+
+pub spec fn Sheet.says(self, cells: [Text], usual_minimum: Seats, region: Region) -> Bool {
+  minimum = @cell(cells, "minimum")
+  region.name == @cell(cells, "region")
+    and @cell(cells, "population").parse_digits(10) == region.population
+    and if minimum == "" {
+      region.minimum == usual_minimum
+    } else {
+      minimum.parse_digits(10) == region.minimum
+    }
+}
+
+pub spec fn Sheet.is_valid(self, cells: [Text]) -> Bool {
+  minimum = @cell(cells, "minimum")
+  @cell(cells, "region") != ""
+    and @cell(cells, "population").parse_digits(10) is some(1..=1_000_000_000_000)
+    and (minimum == "" or minimum.parse_digits(10) is some(0..=1_000_000))
+}
+
+fn read_region(sheet: Sheet, row: Row, usual_minimum: Seats) -> Region {
+  claim succeeds == sheet.is_valid(row.cells)
+  claim if succeeds { sheet.says(row.cells, usual_minimum, result) }
+
+  name = sheet.cell(row.cells, "region")
+  if name.is_empty() { fail bad_row(row, "the region has no name") }
+
+  population = read_number(sheet, row, "population", 1, max_population)
+  if sheet.cell(row.cells, "minimum").is_empty() {
     return Region { name, population, minimum: usual_minimum }
   }
 
-  Region { name, population, minimum: read_number(reader, "minimum", 0, max_seats) }
+  Region { name, population, minimum: read_number(sheet, row, "minimum", 0, max_seats) }
 }
 
 // Only digits are accepted, since 1,500 and 1.500 mean different things in different countries.
-fn read_number(reader: csv.Reader, column: Str, low: Int, high: Int) -> Int {
+fn read_number(sheet: Sheet, row: Row, column: Str, low: Int, high: Int) -> Int {
   claim if succeeds { low <= result <= high }
 
-  digits = cell(reader, column)
+  digits = sheet.cell(row.cells, column)
   if digits.parse_digits(10) is some(number) and low <= number <= high { return number }
-  fail bad_row(
-    reader,
-    "the {column} \"{digits}\" isn't a number from {low} to {high} in plain digits",
-  )
+  fail bad_row(row, "the {column} \"{digits}\" isn't a number from {low} to {high} in plain digits")
 }
 
-fn cell(reader: csv.Reader, column: Str) -> Text { unicode.trim(reader.get(column) else "") }
+// The cell under that heading, without the space around it, or nothing if there's no such column.
+pub fn Sheet.cell(self, cells: [Text], column: Str) -> Text {
+  claim never panics
+  claim if not @columns.has(column) { result == "" }
+  claim every i, text in cells {
+    if @columns.find(column) == i { result == unicode.trim(text) }
+  }
 
-fn bad_row(reader: csv.Reader, problem: Str) -> BadFile {
-  BadFile { message: "line {reader.line}: {problem}" }
+  at = @columns.find(column) else return ""
+  unicode.trim(cells.get(at) else "")
 }
+
+fn bad_row(row: Row, problem: Str) -> BadFile { BadFile { message: "line {row.line}: {problem}" } }

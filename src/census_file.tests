@@ -1,3 +1,5 @@
+import random
+
 fn problem(text: Str) -> Text {
   _ = parse(text, 0) catch BadFile(bad) { return bad.message }
   "accepted"
@@ -45,8 +47,41 @@ expect problem("region,population\n") == "there are no regions"
 expect problem("region,population\n ,4") == "line 2: the region has no name"
 expect problem("region,population\nKent,4\nkent ,5") == "line 3: kent is listed twice"
 expect problem("region,population\nA,1,500").starts_with("line 2: ")
+expect problem("region,population,minimum\nA,1,2\nB,1").starts_with("line 3: ")
+expect problem("region,population,Population\nA,1,2").starts_with("line 1: ")
+expect problem("region,population\nA,1\n,\n\n,7") == "line 5: the region has no name"
 expect problem("region,population\n\"A,1").starts_with("line 2: ")
 
 test "any rows are read or refused without a panic" (rows: Text) {
   _ = problem("region,population,minimum\n{rows}")
+}
+
+// Each has something that could be taken for a separator, a number or the end of a row.
+const awkward_names = ["A", "B, C", "D;E;F", "G\tH", "I|J", `"K"`, "L\nM", "Åland", "12", "# N"]
+
+type Billions = Int where 1 <= it <= 100_000_000_000
+type Written = List<(Billions, Seats?)> where 1 <= it.size <= 10
+
+test "what's written is what's read, whatever the separator and the order of rows and columns" (
+  written: Written,
+  usual_minimum: Seats,
+  seed: u64,
+) {
+  var rng = random.new(seed), order = [0, 1, 2]
+  rng.shuffle(edit order)
+  var rows = List<List<Text>>(), wanted = List<Region>()
+  for i, (population, minimum) in written {
+    rows.push([awkward_names[i], " {population}", minimum.map(seats => "{seats} ") else ""])
+    if rng.below(4) == 0 { rows.push(["", " ", ""]) }
+    wanted.push(Region { name: awkward_names[i], population, minimum: minimum else usual_minimum })
+  }
+
+  rng.shuffle(edit rows)
+  rows.insert(0, ["Region", "Population", "Minimum"])
+  separators: [csv.Separator; 3] = [',', ';', '\t']
+  var file = csv.Writer.for_programs(separators[rng.below(3)])
+  for row in rows { file.write_row(order.map(column => row[column])) }
+
+  expect parse(file.take_text(), usual_minimum).regions
+    == wanted.sorted_by(region => (-region.population, region.name[..]))
 }
