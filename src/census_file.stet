@@ -3,6 +3,8 @@ import csv
 import unicode
 import ./census { Census, Population, Region, Seats, max_population, max_seats }
 
+part proofs/census_file
+
 const columns = ["region", "population", "minimum"]
 
 pub data BadFile { message: Text }
@@ -22,12 +24,47 @@ pub fn parse(text: Str, usual_minimum: Seats) -> Census {
     fails
   }
 
+  claim if succeeds { result.regions.strictly_sorted(is_listed_before) }
+
   var regions = read_regions(split(text), usual_minimum)
   if regions.is_empty() { fail BadFile { message: "there are no regions" } }
   regions.sort_by(region => (-region.population, region.name[..]))
   Census.of(regions) else fail BadFile {
     message: "there are more than {max_population.with_commas()} people in all",
   }
+}
+
+pub spec fn is_listed_before(a: Region, b: Region) -> Bool {
+  a.population > b.population or (a.population == b.population and a.name < b.name)
+}
+
+// Two files with the same rows give the very same census, which is all that the rest of the program
+// sees of them.
+pub proof fn row_order_changes_nothing(text: Str, shuffled: Str, usual_minimum: Seats) {
+  claim if split(text) returns a
+      and split(shuffled) returns b
+      and a.has_same_rows(b)
+      and parse(text, usual_minimum) returns first
+      and parse(shuffled, usual_minimum) returns second {
+    first == second
+  }
+
+  if split(text) returns a
+      and split(shuffled) returns b
+      and a.has_same_rows(b)
+      and parse(text, usual_minimum) returns first
+      and parse(shuffled, usual_minimum) returns second
+      and read_regions(a, usual_minimum) returns listed
+      and read_regions(b, usual_minimum) returns relisted {
+    same_rows_same_regions(a, listed, b, relisted, usual_minimum)
+    same_rows_same_regions(b, relisted, a, listed, usual_minimum)
+    one_listing(first.regions, listed, second.regions, relisted)
+  }
+}
+
+pub spec fn Sheet.has_same_rows(self, other: Sheet) -> Bool {
+  @columns == other.columns
+    and is_permutation(@rows.map(row => row.cells), other.rows.map(row => row.cells))
 }
 
 fn split(text: Str) -> Sheet {
