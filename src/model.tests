@@ -93,3 +93,18 @@ pub fn seat_range(found: [List<Int>], region: Int) -> (Int, Int) {
   seats = found.map(outcome => outcome[region]).sorted()
   (seats[0], seats[seats.size - 1])
 }
+
+// Returns each region's mark for what one more seat did to it, in a chamber that's now of this
+// size.
+pub fn change_marks(regions: [Region], method: Method, size: Int) -> List<Text> {
+  before = outcomes(regions, method, size - 1)
+  after = outcomes(regions, method, size)
+  List.filled_by(regions.size, region => {
+    if before.is_empty() { return "" }
+    (had, might_have_had) = seat_range(before, region)
+    (has, might_have) = seat_range(after, region)
+    if might_have < had { return "▼" }
+    if has < had or might_have < might_have_had { return "▽" }
+    if has > had { "▲" } else { "" }
+  })
+}

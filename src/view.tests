@@ -1,6 +1,6 @@
-// A Session runs the view with no terminal.
 import ./census_file
 import ./samples { census_of }
+import ./screens { press, render, rows_after, style_at }
 
 const up = "\x1b[A"
 const down = "\x1b[B"
@@ -16,25 +16,9 @@ fn paradox(size: Int) -> App {
   App.new(census_of([600, 600, 200], [1, 1, 1]), size, :dhondt)
 }
 
-fn render(edit session: ui.Session, edit app: App) -> Frame {
-  var results = Results.new(app.census)
-  session.render((edit provider) => with ui.View = edit provider { show(edit app, edit results) })
-}
-
-fn press(edit app: App, keys: Str) -> Frame {
-  var session = ui.Session.new((80, 24))
-  session.send_keys(keys)
-  render(edit session, edit app)
-}
-
 fn after(take app: App, keys: Str) -> App {
   _ = press(edit app, keys)
   app
-}
-
-// The rows of the screen, with one space between their words.
-fn rows_after(take app: App, keys: Str) -> List<Text> {
-  press(edit app, keys).text().lines().map(line => line.words().list().join(" "))
 }
 
 test "the chart has the seats of both methods, with their ties, losses and impossible sizes" {
@@ -87,10 +71,6 @@ test "zoomed out, the cursor keeps its size, and then moves a column at a time" 
   expect after(paradox(13), "-".repeat(20) + shift_right.repeat(6)).size == 1_000_000
 }
 
-fn style_at(frame: Frame, column: Int, row: Int) -> Style {
-  frame.runs()[row].flat_map(run => List.filled(run.text.char_count(), run.style))[column]
-}
-
 test "zoomed out, colors and their glyphs show who is overrepresented" {
   // Size 1 is in column 14. At size 3, A has a third of the seats for three sevenths of the people.
   var app = paradox(14)
@@ -117,6 +97,7 @@ test "m goes round the divisor methods, and v shows one panel or both" {
   expect after(paradox(10), "mmmmm").methods() == [:remainders, :dhondt]
   expect after(paradox(10), "v").methods() == [:remainders]
   expect after(paradox(10), "vv").methods() == [:dhondt]
+  expect after(paradox(10), "vvv").methods() == [:remainders, :dhondt]
   expect after(paradox(10), "vm").methods() == [:remainders, :huntington_hill]
 }
 
@@ -142,6 +123,19 @@ test "t, n, w and l jump under the methods on the screen" {
   expect after(paradox(12), down + down + "l").size == 18
   close = App.new(census_of([500_001, 300_000]), 1, :dhondt)
   expect after(close, "vvn").notice == "D'Hondt, at 7: B just misses the last seat"
+}
+
+test "each capital goes back for its own target" {
+  expect after(paradox(12), "vT").size == 8
+  expect after(paradox(12), down + down + "vW").size == 10
+  expect after(paradox(20), down + down + "L").size == 18
+  expect after(paradox(20), "L").notice.starts_with("No loss for A in any smaller chamber")
+  expect after(App.new(census_of([500_001, 300_000]), 9, :dhondt), "vvN").size == 7
+}
+
+test "without a size, the chart opens where every region could have its minimum and a seat" {
+  expect App.new(census_of([5, 4, 3], [0, 1, 4]), none, :dean).size == 6
+  expect App.new(census_of([5, 4], [1_000_000, 1]), none, :dean).size == 1_000_000
 }
 
 test "a long search goes on between keys, and a key stops it" {

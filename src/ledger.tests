@@ -1,0 +1,73 @@
+// The winner, the runner-up and people short are proved. These check that they reach the screen.
+import ./allocation { allocate }
+import ./app { DivisorMethod }
+import ./last_seat { runner_up_miss }
+import ./model
+import ./samples { SmallRows, census_of, small_census }
+import ./screens { press, rows_after, style_at }
+
+fn last_seat_words(read: Census, method: Method, size: ChamberSize) -> Text {
+  made = allocate(read, method, size) else return wording.impossible(read)
+  match last_seat(read, made) {
+    :reserved => wording.all_reserved
+    :tied(_) => wording.tie(read, made)
+    :won(winners, runners_up) => {
+      miss = runner_up_miss(read, made, size) else return wording.names(read, winners)
+      rivals = runners_up.sorted_by(region => region != miss.region)
+      people = miss.people.map(count => count.with_commas()) else "out of reach"
+      "{wording.names(read, winners)} {wording.names(read, rivals)} {people}"
+    }
+  }
+}
+
+fn change_words(read: Census, method: Method, size: ChamberSize) -> Text {
+  marks = model.change_marks(read.regions, method, size)
+  var words = ""
+  for wanted in ["▼", "▽", "▲"] {
+    for i, mark in marks {
+      if mark == wanted { words.add(" {mark}{read.regions[i].name}") }
+    }
+  }
+
+  words
+}
+
+test "each panel has its own method's figures, in its title and in every row" (
+  regions: SmallRows,
+  divisor: DivisorMethod,
+) {
+  read = small_census(regions)
+  cursor = min(read.reserved + 3, 12)
+  rows = rows_after(App.new(read, cursor, divisor), "++", (160, 56))
+  for method in [Method.remainders, divisor] {
+    top = rows.find_where(row => row.starts_with(method.title)) else panic("it has a panel")
+    if allocate(read, method, cursor) is some(made) {
+      summary = wording.last_seat_summary(read, made, runner_up_miss(read, made, cursor))
+      expect rows[top] == "{method.title} {summary}"
+    }
+
+    for size in 1..=24 {
+      expect rows[top + 1 + size]
+        == "{size} {last_seat_words(read, method, size)}{change_words(read, method, size)}"
+    }
+  }
+}
+
+test "of level runners-up, the one that people short is for comes first" {
+  // A and B both bid 100 for the third seat.
+  expect rows_after(App.new(census_of([200, 100, 110]), 2, :dhondt), "++vv").has("2 C B, A 11 ▲C")
+}
+
+test "a loss that depends on a tie has its own mark" {
+  expect rows_after(App.new(census_of([5, 5, 2]), 4, :dhondt), "++v")
+    .has("4 3 tie for 2 seats: A, B, C ▽C")
+}
+
+test "only a near miss is highlighted" {
+  // There are just over 10,000 people per seat, so the limit is 20.
+  needed = each(20, 21)
+  var app = App.new(census_of([5000 + needed - 1, 5000]), 1, :dhondt)
+  frame = press(edit app, "++vv")
+  column = frame.text().lines()[3].find_bytes(" {needed} ") else panic("it's in the first row")
+  expect style_at(frame, column + 1, 3) == if needed == 20 { near_miss_style } else { plain }
+}
