@@ -1,0 +1,38 @@
+import ./allocation { allocate }
+import ./app { DivisorMethod }
+import ./last_seat { runner_up_miss }
+import ./model
+import ./samples { SmallRows, small_census }
+import ./screens { rows_after }
+
+type Spare = Int where 0 <= it <= 12
+
+test "the details have the model's seats under every method, and each method's own last seat" (
+  regions: SmallRows,
+  divisor: DivisorMethod,
+  spare: Spare,
+  pick: u8,
+) {
+  read = small_census(regions)
+  size = max(read.reserved + spare, 1)
+  region = pick % regions.size
+  rows = rows_after(App { ..App.new(read, size, divisor), region }, "\r", (100, 40))
+  for method in Method.all {
+    (fewest, most) = model.seat_range(model.outcomes(read.regions, method, size), region)
+    at_fewest = wording.people_per_seat(regions[region].0, fewest)
+    at_most = wording.people_per_seat(regions[region].0, most)
+    figures = if most == fewest {
+      "{fewest} {at_fewest}"
+    } else {
+      "{fewest} or {most} {at_fewest} or {at_most}"
+    }
+
+    expect rows.any(row => row.contains("│ {method.title} {figures} │"))
+
+    // A method that isn't on the chart only gets a sentence for a tie.
+    made = allocate(read, method, size) else panic("the minimums fit")
+    summary = wording.last_seat_summary(read, made, runner_up_miss(read, made, size))
+    expect rows.any(row => row.contains("│ {method.title}: {summary}. │"))
+      == (method is :remainders or method == divisor or made.open > 0)
+  }
+}
