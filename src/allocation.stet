@@ -27,7 +27,8 @@ pub fn Allocation.tied_regions(self) -> List<Size> {
   places
 }
 
-// Returns none if the size is impossible.
+// Returns none if the size is impossible. That the bids in these claims are the right ones is
+// claimed in textbook.stet.
 pub fn allocate(census: Census, method: Method, size: Seats) -> Allocation? {
   claim never panics
   claim terminates
@@ -114,7 +115,6 @@ fn open_ties(contest: Contest, regions: [Region], awarded: Award) -> Allocation 
 
   var shares = List<Share>(), won = 0, lost = 0
   for i, region in regions {
-    invariant shares.size == i and won >= 0 and lost >= 0
     invariant shares.sum(share => share.seats) + won == awarded.seats[..i].sum()
     invariant shares.count(share => share.is_tied) == won + lost
 

@@ -54,7 +54,6 @@ pub fn award(census: Census, contest: Contest, size: Seats) -> Award {
   claim result.is_fair(contest, census.regions)
 
   start = head_start(census, contest, size)
-  proof parts_fit(start.seats)
   award_one_at_a_time(contest, census.regions, start, size - start.seats.sum())
 }
 
@@ -88,7 +87,6 @@ fn award_one_at_a_time(
     spec before = seats
     spec waiting = queue.items()
     proof best_bid_clears(contest, regions, seats, waiting, cutoff)
-    proof parts_fit(seats)
     cutoff = best.bid
     seats[best.index] += 1
     again = Bidder { index: best.index, bid: contest.bid(regions[best.index], seats[best.index]) }
@@ -125,7 +123,6 @@ fn whole_quotas(regions: [Region], contest: Contest, size: Seats) -> Award {
   claim result.seats.sum() <= size
   claim result.is_fair(contest, regions)
 
-  proof no_quota_exceeds(regions, contest.rate, size)
   seats = regions.map(region => Seats(whole_quota(region, contest.rate)))
   proof quotas_fit(regions, contest.rate, size, seats, 0)
 
@@ -140,7 +137,6 @@ fn rounded_quotas(regions: [Region], contest: Contest, rate: Rate, size: Seats) 
   claim result.seats.sum() <= size + regions.size
   claim result.is_fair(contest, regions)
 
-  proof no_quota_exceeds(regions, rate, size)
   seats = regions.map(region => rounded_quota(region, contest, rate))
   proof quotas_fit(regions, rate, size, seats, 1)
   Award { seats, cutoff: contest.method.price(rate) }

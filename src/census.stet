@@ -27,7 +27,6 @@ pub fn Census.of(take regions: List<Region>) -> Census? {
   claim if result is some(made) { made.regions == regions }
 
   population = try Population.of(regions.sum(region => i128(region.population)))
-  proof minimums_cannot_overflow(regions)
   reserved = regions.sum(region => Int(region.minimum))
   Census { regions, population, reserved }
 }
@@ -56,11 +55,4 @@ pub spec fn Census.has_grown_from(self, before: Census, index: Int) -> Bool {
         and region.population - before.regions[i].population
           == if i == index { @population - before.population } else { 0 }
     }
-}
-
-proof fn minimums_cannot_overflow(regions: [Region]) {
-  claim regions.size <= regions.sum(region => region.population)
-  claim every n in 0..=regions.size {
-    0 <= regions[..n].sum(region => region.minimum) <= n * max_seats
-  }
 }

@@ -17,6 +17,7 @@ pub data Row { line: Size, cells: List<Text> }
 // A region whose minimum is missing or blank gets `usual_minimum`. The regions come largest first
 // and then by name, so the order of the file can't show anywhere.
 pub fn parse(text: Str, usual_minimum: Seats) -> Census {
+  // The census has just the regions of the rows, unless there are none or they're too large.
   claim if split(text) returns sheet and read_regions(sheet, usual_minimum) returns listed {
     succeeds == (1 <= listed.sum(region => region.population) <= max_population)
       and if succeeds { is_permutation(result.regions, listed) }

@@ -43,7 +43,6 @@ pub proof fn more_people_never_hurt(
     after.contest.method == before.contest.method
   claim is_no_worse(after.shares[i], before.shares[i])
 
-  defends_own_share(before, census, size, i)
   if census.reserved < size {
     only_its_quota_grows(census, before.contest.rate, grown, after.contest.rate, size, i)
     defends_with_more_people(before.contest, census, after.contest, grown, before.shares, i)
@@ -74,10 +73,6 @@ pub proof fn order_changes_nothing(
     shuffled_is_no_worse(second, b, first, a, size)
     prove first.shares[i] == share_of(first, a.regions, a.regions[i]) by {
       alike_share(first, a.regions, i)
-    }
-
-    prove second.shares[j] == share_of(second, b.regions, b.regions[j]) by {
-      alike_share(second, b.regions, j)
     }
   }
 }

@@ -152,6 +152,8 @@ pub fn runner_up_miss(census: Census, made: Allocation, size: ChamberSize) -> Mi
 
   while enough - too_few > 1 {
     invariant 0 <= too_few < enough <= room
+
+    // The answer is above `too_few`, and no more than `enough`.
     invariant is_too_few(census, made, size, region, too_few)
     invariant is_enough(census, made, size, region, enough)
 

@@ -63,7 +63,8 @@ pub fn Search.advance(edit self, census: Census, count: Size) -> Progress {
 // Whether `size` is past `from`, and no further than `to`.
 spec fn is_between(from: Int, size: Int, to: Int) -> Bool { from < size <= to or to <= size < from }
 
-// Returns the first region that this happens to at this size.
+// Returns the first region that this happens to at this size. Nothing happens at an impossible
+// size, and nothing changes at the first possible one.
 pub fn Target.find(self, census: Census, method: Method, size: ChamberSize) -> Size? {
   claim if allocate(census, method, size) is some(made) {
     match self {

@@ -75,8 +75,9 @@ proof fn dean_agrees(rate: Rate, a: Int, a_held: Int, b: Int, b_held: Int) {
 
   spec a_divisor = squared_divisor(:dean, a_held)
   spec b_divisor = squared_divisor(:dean, b_held)
-  prove (a_divisor.over == 0) == (a_held == 0)
-  prove (b_divisor.over == 0) == (b_held == 0)
+
+  // Only a first seat divides by zero.
+  prove (a_divisor.over == 0) == (a_held == 0) and (b_divisor.over == 0) == (b_held == 0)
   square_of_product(a, 2 * a_held + 1, 2 * b_held * (b_held + 1), a_divisor.under, b_divisor.over)
   square_of_product(b, 2 * b_held + 1, 2 * a_held * (a_held + 1), b_divisor.under, a_divisor.over)
   squares_keep_order(own, other)

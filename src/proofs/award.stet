@@ -48,18 +48,6 @@ proof fn still_clears(contest: Contest, region: Region, held: Seats) {
   claim contest.clears_at(contest.bid(region, held), region, held + 1)
 }
 
-proof fn parts_fit(seats: [Seats]) {
-  claim every n in 0..=seats.size { 0 <= seats[..n].sum() <= seats.sum() }
-  claim every held in seats { held <= seats.sum() }
-}
-
-proof fn no_quota_exceeds(regions: [Region], rate: Rate, size: Int) {
-  require regions.sum(region => scaled_quota(region, rate)) == size * rate.people
-  claim every region in regions { whole_quota(region, rate) <= size }
-
-  prove every region in regions { scaled_quota(region, rate) <= size * rate.people }
-}
-
 proof fn quotas_fit(regions: [Region], rate: Rate, size: Int, seats: [Seats], extra: Int) {
   require seats.size == regions.size
   require every i in 0..regions.size {

@@ -12,15 +12,6 @@ proof fn same_rows_same_regions(
   require every i, region in listed { a.says(a.rows[i].cells, usual_minimum, region) }
   require every i, region in relisted { b.says(b.rows[i].cells, usual_minimum, region) }
   claim every region in listed { relisted.has(region) }
-
-  permutation_has_same_items(a.rows.map(row => row.cells), b.rows.map(row => row.cells))
-  prove every i in 0..listed.size { relisted.has(listed[i]) } by {
-    prove a.rows.map(row => row.cells)[i] == a.rows[i].cells
-    prove any row in b.rows { row.cells == a.rows[i].cells }
-    if b.rows.find_where(row => row.cells == a.rows[i].cells) is some(j) {
-      prove relisted[j] == listed[i]
-    }
-  }
 }
 
 proof fn one_listing(first: [Region], listed: [Region], second: [Region], relisted: [Region]) {
@@ -32,5 +23,7 @@ proof fn one_listing(first: [Region], listed: [Region], second: [Region], relist
 
   permutation_has_same_items(first, listed)
   permutation_has_same_items(second, relisted)
+
+  // No two regions are level in the listing, so there's only one way to sort them.
   same_members_sorted(first, second, is_listed_before)
 }

@@ -1,4 +1,5 @@
-// Every comparison comes down to `keeps_what_it_defends`.
+// Each comparison shows that a region's share in one allocation would stand up in the other's
+// contest, and then uses `keeps_what_it_defends`.
 part of comparison
 
 // In this contest, the region's share would stand up against the next bid of a rival.
@@ -47,8 +48,6 @@ proof fn keeps_what_it_defends(
         rival_cannot_pass(made, census.regions, other[i], other[j].seats, i, j)
       }
     }
-
-    too_few_seats(made.shares, other, i, other.size)
   }
 }
 
@@ -76,7 +75,6 @@ proof fn rival_cannot_pass(
   if own < owed.seats - 1 {
     bids_fall(contest.method, contest.rate, regions[i].population, own, owed.seats - 1)
     bids_are_ranked(next, passing, contest.bid(regions[i], owed.seats - 1))
-    bids_are_ranked(passing, contest.bid(regions[i], owed.seats - 1), next)
     bids_are_ranked(contest.bid(regions[i], owed.seats - 1), next, passing)
   }
 
@@ -86,23 +84,6 @@ proof fn rival_cannot_pass(
     bids_fall(contest.method, contest.rate, regions[j].population, held, rival - 1)
     bids_are_ranked(contest.bid(regions[j], rival - 1), passing, next)
   }
-
-  prove rival <= held
-  if rival == held and made.shares[j].is_tied {
-    prove every k in 0..regions.size {
-      not contest.bid(regions[k], made.shares[k].seats).beats(next)
-    } by {
-      bids_are_ranked(contest.bid(regions[k], made.shares[k].seats), passing, next)
-    }
-  }
-}
-
-proof fn too_few_seats(shares: [Share], other: [Share], i: Int, n: Int) {
-  require shares.size == other.size, 0 <= i < other.size, 0 <= n <= other.size
-  require every j in 0..other.size { j == i or shares[j].at_most() <= other[j].seats }
-  claim shares[..n].sum(share => share.seats) + shares[..n].count(share => share.is_tied)
-    <= other[..n].sum(share => share.seats)
-      + if i < n { shares[i].at_most() - other[i].seats } else { 0 }
 }
 
 spec fn share_of(made: Allocation, regions: [Region], region: Region) -> Share {
@@ -135,12 +116,6 @@ proof fn shuffled_is_no_worse(
 
   spec moved = census.regions.map(region => share_of(other, shuffled.regions, region))
   put_back(other, shuffled, size, census.regions, moved)
-  permutation_sum(census.regions, shuffled.regions, region => region.minimum)
-  permutation_sum(
-    census.regions,
-    shuffled.regions,
-    region => scaled_quota(region, other.contest.rate),
-  )
   prove every i in 0..moved.size { is_no_worse(made.shares[i], moved[i]) } by {
     if census.reserved < size {
       fair_rate_is_unique(census.regions, size, made.contest.rate, other.contest.rate)
@@ -174,14 +149,7 @@ proof fn put_back(
 
   claim every i in 0..regions.size { defends(made.contest, regions, moved, i) }
 
-  prove every i in 0..census.regions.size {
-    share_of(made, census.regions, census.regions[i]) == made.shares[i]
-  } by {
-    alike_share(made, census.regions, i)
-  }
-
   permutation_has_same_items(regions, census.regions)
-  permutation_sum(regions, census.regions, region => share_of(made, census.regions, region).seats)
   prove made.shares == census.regions.map(region => share_of(made, census.regions, region))
 }
 
@@ -190,11 +158,6 @@ proof fn minimums_take_all(regions: [Region], shares: [Share], i: Int) {
   require every j in 0..regions.size { shares[j].seats >= regions[j].minimum }
   claim shares.sum(share => share.seats) - regions.sum(region => region.minimum)
     >= shares[i].seats - regions[i].minimum
-
-  prove every n in 0..=regions.size {
-    shares[..n].sum(share => share.seats) - regions[..n].sum(region => region.minimum)
-      >= if i < n { shares[i].seats - regions[i].minimum } else { 0 }
-  }
 }
 
 proof fn defends_at_same_rate(
@@ -236,7 +199,6 @@ proof fn same_ranking(
   spec held = a_held - b_held
   spec lead = people * was.rate.seats - held * was.rate.people
   spec new_lead = people * now.rate.seats - held * now.rate.people
-  prove lead * now.rate.people == new_lead * was.rate.people
   prove (lead > 0) == (new_lead > 0)
 }
 
@@ -341,16 +303,9 @@ proof fn gains_on_rival(
       - (held - rival_held) * was.rate.people
     spec new_lead =
       (after.population - rival.population) * now.rate.seats - (held - rival_held) * now.rate.people
-    mul_monotonic(
-      now.rate.seats * was.rate.people,
-      was.rate.seats * now.rate.people,
-      rival.population,
-    )
-    prove lead * now.rate.people <= new_lead * was.rate.people
     prove (lead <= 0 or new_lead > 0) and (lead < 0 or new_lead >= 0)
   } else {
     people_count(now.method, now.rate, before.population, after.population, held)
     bids_are_ranked(now.bid(before, held), now.bid(after, held), now.bid(rival, rival_held))
-    bids_are_ranked(now.bid(rival, rival_held), now.bid(before, held), now.bid(after, held))
   }
 }

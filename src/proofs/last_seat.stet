@@ -1,4 +1,4 @@
-// Why one pass finds the foremost bids.
+// Why one pass finds the foremost bids, and why halving finds how many people short a region is.
 part of last_seat
 
 spec fn is_foremost(bids: [Bid?], first: First, i: Int) -> Bool {
@@ -36,8 +36,6 @@ proof fn new_leader(bids: [Bid?], n: Int, first: First, leader: Bid?, bid: Bid) 
     not (bids[k] is some(other) and first.comes_before(other, bid))
       and is_level_at(bids, k, bid)
         == (is_level_at(bids, n, leader) and is_level_at(bids, k, leader))
-  } by {
-    if bids[k] is some(other) and leader is some(best) { ranked_every_way(other, best, bid) }
   }
 }
 
@@ -46,31 +44,7 @@ proof fn level_with_leader(bids: [Bid?], first: First, leader: Bid?) {
   claim range_list(0, bids.size).filter(k => is_level_at(bids, k, leader))
     == range_list(0, bids.size).filter(k => is_foremost(bids, first, k))
 
-  prove every k in 0..bids.size { is_level_at(bids, k, leader) == is_foremost(bids, first, k) } by {
-    if bids[k] is some(bid) and leader is some(best) and bid.is_level_with(best) {
-      prove every j in 0..bids.size {
-        not (bids[j] is some(other) and first.comes_before(other, bid))
-      } by {
-        if bids[j] is some(other) { ranked_every_way(other, best, bid) }
-      }
-    }
-  }
-}
-
-proof fn ranked_every_way(a: Bid, b: Bid, c: Bid) {
-  claim if a.beats(b) { a.beats(c) or c.beats(b) }
-  claim if b.beats(a) { b.beats(c) or c.beats(a) }
-  claim if a.beats(c) { a.beats(b) or b.beats(c) }
-  claim if c.beats(a) { c.beats(b) or b.beats(a) }
-  claim if b.beats(c) { b.beats(a) or a.beats(c) }
-  claim if c.beats(b) { c.beats(a) or a.beats(b) }
-
-  bids_are_ranked(a, b, c)
-  bids_are_ranked(a, c, b)
-  bids_are_ranked(b, a, c)
-  bids_are_ranked(b, c, a)
-  bids_are_ranked(c, a, b)
-  bids_are_ranked(c, b, a)
+  prove every k in 0..bids.size { is_level_at(bids, k, leader) == is_foremost(bids, first, k) }
 }
 
 proof fn winners_are_foremost(regions: [Region], made: Allocation, bids: [Bid?]) {

@@ -76,10 +76,5 @@ proof fn over_never_outbids_under(
   if contest.method is not :remainders {
     bid_within_quota(contest, contest.rate, under, under_held)
     bid_past_quota(contest, contest.rate, over, over_held - 1)
-    bids_are_ranked(
-      contest.bid(over, over_held - 1),
-      contest.method.price(contest.rate),
-      contest.bid(under, under_held),
-    )
   }
 }

@@ -1,4 +1,4 @@
-// Why the search for the fair rate ends, and ends there.
+// Why the search for the fair rate always finds it, and why there's only one.
 part of quota
 
 spec fn set_aside(regions: [Region], rate: Rate) -> Int {
@@ -51,19 +51,10 @@ proof fn next_rate(regions: [Region], size: Int, rate: Rate, next: Rate) {
   claim is_on_the_way(regions, size, next)
 
   quotas_add_up(regions, rate)
+
+  // The rate never rises, so a region that's below its minimum stays there.
   prove next.seats * rate.people <= rate.seats * next.people
-  prove every region in regions {
-    if is_below_minimum(region, rate) { is_below_minimum(region, next) }
-  } by {
-    stays_below(region, rate, next)
-  }
-
   next_sums(regions, rate, next)
-}
-
-proof fn stays_below(region: Region, rate: Rate, lower: Rate) {
-  require lower.seats * rate.people <= rate.seats * lower.people, is_below_minimum(region, rate)
-  claim is_below_minimum(region, lower)
 }
 
 proof fn next_sums(regions: [Region], rate: Rate, next: Rate) {
