@@ -21,6 +21,7 @@
 4. A tie for the last seat is shown as a tie. The order of the file never changes anything.
 5. A jump stops at the nearest size where adding a seat costs a region one, and skips none.
 6. A file is read as it was meant or is refused. No population or minimum is guessed at or dropped.
+7. Every file that's accepted gets an answer at every size, under every method.
 
 ## Other rules
 
@@ -28,6 +29,8 @@
   in 128 bits.
 - A file is refused if it has an unknown column (it might be the minimums, misspelled), a population
   of 0, a number with separators, or two names that differ only in case.
+- A file with several faults is refused for the first of these: its header, broken CSV anywhere, and
+  its first bad row.
 - Regions are listed largest first, and then by name.
 - Without `--size`, the chart opens at the first size that could give every region its minimum and
   at least one seat.

@@ -50,37 +50,74 @@ There are three ways to look, and `+` and `-` zoom between them.
 
 ## What's proved
 
-For every set of regions, method and size, in any allocation that's returned:
+**The seats,** for every census, method and size:
 
-- The seats, with those that are tied for, add up to the size. Every region has its minimum.
-- A size is impossible exactly when it's below the sum of the minimums.
-- Every seat above a minimum was won by a bid strictly higher than every losing bid. So a seat is
-  never given to one of two level regions and kept from the other.
-- A seat is left open only if more regions share the best losing bid than there are open seats, and
-  just those regions are tied.
-- No region does worse than one with no more people and no higher minimum. So two that differ only
-  in name and place in the file get the same.
+- There's always an answer. Working it out ends, and nothing in it overflows or goes out of range.
+- The seats, with those that are tied for, add up to the size. Every region has its minimum. A size
+  is impossible exactly when it's below the sum of the minimums.
+- Each method ranks claims to a seat as src/textbook.stet defines it, by its divisor or by what's
+  left of the quota. The quotas add up to the size. They're the exact shares if no minimum is above
+  one and some seat is left after the minimums.
+- Every seat above a minimum was won by a claim strictly better than every losing one. A seat is
+  left open only if more regions share the best losing claim than there are open seats, and just
+  those regions are tied.
+- Largest remainders gives each region its quota, rounded down or up. No method leaves one region a
+  whole seat over its quota and another a whole seat under.
+- No region does worse than one with no more people and no higher minimum, or than it would with
+  fewer people of its own. A divisor method never takes a seat away as the chamber grows.
+- Shuffling the regions changes nobody's seats, and no tie.
 
-A search passes no size at which it detects what it's looking for, and reports only a size at which
-it does.
+**The figures that get quoted:**
+
+- The last seat's winners are just the regions with the weakest winning claim. The runners-up are
+  just those of the others with the best losing claim.
+- "People short" is for the smallest runner-up. That many more people would make it sure of another
+  seat, and no smaller number would. It's "out of reach" only if no number within the limit would.
+  A miss is near exactly when it's by no more than 1/500 of the people per seat.
+- What's remembered between frames is what would be worked out afresh.
+- A shade is on the right side, and begins exactly at 1%, 3%, 10% or 25% of the exact share, or at
+  a tenth, a quarter, a half or the whole of a seat.
+
+**A jump** goes to the nearest size that has its reversal, tie, near miss, gain or loss, under any
+method on the screen, and selects the first region that it happens to under that method. If it finds
+nothing, there's nothing as far as the end of the axis. Each batch of a search gets further.
+
+**The file,** once it has been split into rows of cells:
+
+- Each row becomes one region, with the name, population and minimum that are written there. Only a
+  blank or missing minimum gets the usual one.
+- It's refused exactly when it has no rows, a row with no name, a repeated name, a number that isn't
+  plain digits in range, or too many people in all.
+- Two accepted files with the same rows in any order give the very same census, largest first and
+  then by name.
+
+## Where the proofs stop
+
+- Working out the seats, the last seat and "people short" is proved never to panic. The other claims
+  are about calls that return. In reading, searching and drawing, an index or a sum that isn't
+  proved safe is checked as the program runs, and would stop it. No proof covers time or memory.
+- The textbook's definitions, and the reading of minimums in NOTES.md, are taken as right. They're
+  tested against a separate slow model, Balinski and Young's example and the 2020 House.
 
 ## What's only tested
 
-- That each method's bids, and so their ranking, are the textbook's. Allocations are compared with
-  a slow model that follows every way of breaking a tie, with Balinski and Young's example and with
-  the 2020 House.
-- That shuffling the regions changes nothing, and that a divisor method never takes a seat away.
-- Detecting reversals, ties and near misses for a search, and the winner, runner-up and people short.
-- Reading the file, remembering results between frames, and all that's drawn.
-- That an allocation is always returned. Arithmetic is in whole numbers, and an overflow that isn't
-  ruled out by proof is checked for as the program runs, and would stop it.
+- Splitting the file into cells: its separator, quotes and header, and skipping empty rows. Generated
+  files are written and read back. Trimming a cell and comparing names are left to a library.
+- That the proved figures reach the screen, in the right place and under the right method. For small
+  generated censuses, the counts, colors, ledgers and details of both panels are compared with the
+  model and with those figures.
+- The wording, the legend, and the rounding of exact shares and people per seat.
+- The options, and what each key does, including which jump it starts and that any key stops one.
+- The largest inputs, on a real terminal.
 
 ## The code
 
 | In src/ | What it has |
 |-|-|
 | census, census_file | The regions, and reading them |
-| quota, method, award, allocation | Quotas, bids, awarding the seats and opening the ties. Their lemmas are in proofs/ |
+| quota, method, award, allocation | Quotas, bids, awarding the seats and opening the ties |
+| textbook, proportion, comparison | Only claims: the methods' definitions, seats against quotas, and one allocation against another |
 | last_seat, change, balance, search | Near misses, reversals, overrepresentation and jumps |
 | app, results | Where the user is, and the results on the screen |
 | view, chart, ledger, dialogs, shading, drawing, wording | The screen and its keys |
+| proofs/ | The lemmas behind the claims |
