@@ -56,8 +56,8 @@ There are three ways to look, and `+` and `-` zoom between them.
 - The seats, with those that are tied for, add up to the size. Every region has its minimum. A size
   is impossible exactly when it's below the sum of the minimums.
 - Each method ranks claims to a seat as src/textbook.stet defines it, by its divisor or by what's
-  left of the quota. The quotas add up to the size. They're the exact shares if no minimum is above
-  one and some seat is left after the minimums.
+  left of the quota. The quotas add up to the size. They're the exact shares whenever each of those
+  covers its region's minimum, and the minimums don't take every seat.
 - Every seat above a minimum was won by a claim strictly better than every losing one. A seat is
   left open only if more regions share the best losing claim than there are open seats, and just
   those regions are tied.
@@ -101,13 +101,14 @@ nothing, there's nothing as far as the end of the axis. Each batch of a search g
 
 ## What's only tested
 
-- Splitting the file into cells: its separator, quotes and header, and skipping empty rows. Generated
-  files are written and read back. Trimming a cell and comparing names are left to a library.
+- Splitting the file into cells: its separator, quotes and header, and skipping empty rows.
+  Generated files are written and read back. A library trims the cells and compares the names.
 - That the proved figures reach the screen, in the right place and under the right method. For small
   generated censuses, the counts, colors, ledgers and details of both panels are compared with the
   model and with those figures.
 - The wording, the legend, and the rounding of exact shares and people per seat.
-- The options, and what each key does, including which jump it starts and that any key stops one.
+- The options, and what each key does: which methods it shows, which jump it starts and which way,
+  and that any key stops one.
 - The largest inputs, on a real terminal.
 
 ## The code

@@ -9,6 +9,9 @@ part proofs/allocation
 pub data Share { seats: Seats, is_tied: Bool = false }
 
 pub fn Share.at_most(self) -> Int {
+  // Other claims use this, so it has its own.
+  claim result - @seats == Int(@is_tied)
+
   if @is_tied { @seats + 1 } else { @seats }
 }
 
