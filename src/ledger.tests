@@ -1,6 +1,7 @@
 // The winner, the runner-up and people short are proved. These check that they reach the screen.
 import ./allocation { allocate }
 import ./app { DivisorMethod }
+import ./census_file
 import ./last_seat { runner_up_miss }
 import ./model
 import ./samples { SmallRows, census_of, small_census }
@@ -70,4 +71,30 @@ test "only a near miss is highlighted" {
   frame = press(edit app, "++vv")
   column = frame.text().lines()[3].find_bytes(" {needed} ") else panic("it's in the first row")
   expect style_at(frame, column + 1, 3) == if needed == 20 { near_miss_style } else { plain }
+}
+
+const us_2020: [u8] = embed "../examples/us-2020.csv"
+
+// The row for `size`, in the ledger of just this method.
+fn row_at(file: Str, method: Method, size: ChamberSize, columns: Int) -> Text {
+  var app = App { ..App.new(census_file.parse(file, 0), size, method), zoom: :ledger }
+  if method is not :remainders { app.panels = :divisor_only }
+  rows = rows_after(app, "", (columns, 24))
+  rows[3..].first_where(row => row.starts_with("{size} ")) else panic("the cursor is on the screen")
+}
+
+test "changes that don't fit aren't dropped without a mark" {
+  states = us_2020.utf8() else panic("it's text")
+  expect row_at(states, :remainders, 107, 120).ends_with("▼South Carolina ▲California ▲Texas")
+  expect row_at(states, :remainders, 107, 80).ends_with("▼South Carolina ▲California…")
+}
+
+test "a long figure for people short doesn't run into the runner-up's name" {
+  file = "region,population,minimum\nMainland,900000000,0\nConstituency 12,1000,100"
+  expect row_at(file, :dhondt, 110, 80) == "110 Mainland Constituency … 9,089,999,001 ▲Mainland"
+}
+
+test "the seats that the minimums need aren't cut to a smaller number" {
+  file = "region,population,minimum\nA,5,650"
+  expect row_at(file, :dhondt, 600, 38) == "600 impossible: the minimums need 6…"
 }
