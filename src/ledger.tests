@@ -1,6 +1,7 @@
 // The winner, the runner-up and people short are proved. These check that they reach the screen.
 import ./allocation { allocate }
 import ./app { DivisorMethod }
+import ./census
 import ./census_file
 import ./last_seat { runner_up_miss }
 import ./model
@@ -97,4 +98,49 @@ test "a long figure for people short doesn't run into the runner-up's name" {
 test "the seats that the minimums need aren't cut to a smaller number" {
   file = "region,population,minimum\nA,5,650"
   expect row_at(file, :dhondt, 600, 38) == "600 impossible: the minimums need 6…"
+}
+
+// Whether `shown` is `whole`, with an ellipsis wherever something has been left out.
+fn abridges(shown: Str, whole: Str) -> Bool {
+  (kept, some(rest)) = shown.cut_text("…") else return shown == whole
+  after = whole.trim().strip_prefix(kept.trim()) else return false
+  starts = List.filled_by(after.size + 1, at => at)
+  starts.any(at => after.slice(at, after.size) is some(tail) and abridges(rest.trim(), tail))
+}
+
+expect abridges("a b… d", "a bc d") and abridges("a …", "a bc d") and abridges("a b", "a b")
+expect not abridges("a bc", "a bc d") and not abridges("a… bcd", "a bc d")
+
+// A short name, a long one that ends in a digit, and one whose characters are two columns wide.
+const stems = ["R", "Overseas District 1", "東京都"]
+
+type Power = Int where 0 <= it <= 11
+type NamedRows = List<(u8, Power, u8)> where 2 <= it.size <= 4
+
+// Populations and minimums that are far apart make for long figures.
+fn uneven_census(rows: NamedRows) -> Census {
+  regions = List.filled_by(rows.size, i => {
+    (pick, power, minimum) = rows[i]
+    census.Region {
+      name: "{stems[pick % stems.size]}{i}",
+      population: Int(10).pow(power) + pick,
+      minimum,
+    }
+  })
+
+  Census.of(regions) else panic("that isn't a census")
+}
+
+type Columns = Int where 1 <= it <= 130
+
+test "at any width, whatever is left out of a row leaves an ellipsis" (
+  regions: NamedRows,
+  divisor: DivisorMethod,
+  spare: u8,
+  columns: Columns,
+) {
+  read = uneven_census(regions)
+  app = App.new(read, max(read.reserved + spare, 1), divisor)
+  wholes = rows_after(app, "++", (400, 24))
+  for i, shown in rows_after(app, "++", (columns, 24)) { expect abridges(shown, wholes[i]) }
 }
