@@ -49,3 +49,5 @@
   that it could get. A jump stops at the larger size, and selects the largest region that it affects.
 - Jumps look at the methods on the screen. Any key stops one that's still searching.
 - A view that skips sizes marks no reversals, and a jump zooms in from it to show every size.
+- What doesn't fit in a title or in a row of the ledger leaves an ellipsis. A long figure for people
+  short takes room from the runner-up's name.

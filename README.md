@@ -106,6 +106,7 @@ nothing, there's nothing as far as the end of the axis. Each batch of a search g
 - That the proved figures reach the screen, in the right place and under the right method. For small
   generated censuses, the counts, colors, ledgers and details of both panels are compared with the
   model and with those figures.
+- That text which doesn't fit leaves an ellipsis, in the ledger at any width.
 - The wording, the legend, and the rounding of exact shares and people per seat.
 - The options, and what each key does: which methods it shows, which jump it starts and which way,
   and that any key stops one.

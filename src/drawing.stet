@@ -28,12 +28,21 @@ pub fn window_start(cursor: Int, count: Int, shown: Int) -> Int {
   max(min(cursor - shown / 2, count - shown), 0)
 }
 
+// Writes text, and leaves an ellipsis in the last column if any of it is past the right edge.
+// `Frame.put` would leave that out silently, and a row that's cut short can still look whole.
+pub fn put_text(edit frame: Frame, column: Int, row: Int, text: Str, style: Style) {
+  frame.put(column, row, text, style)
+  if column + tui.display_width(text) > frame.columns {
+    frame.put(frame.columns - 1, row, "…", style)
+  }
+}
+
 // Writes text that ends just before column `end`.
 pub fn put_right(edit frame: Frame, end: Int, row: Int, text: Str, style: Style) {
-  frame.put(end - tui.display_width(text), row, text, style)
+  put_text(edit frame, end - tui.display_width(text), row, text, style)
 }
 
 // Writes text that ends in an ellipsis if it needs more than `width` columns.
-pub fn put_within(edit frame: Frame, column: Int, row: Int, width: Int, text: Str, style: Style) {
-  if width > 0 { frame.put(column, row, tui.truncate(text, width), style) }
+pub fn put_within(edit frame: Frame, column: Int, row: Int, width: Size, text: Str, style: Style) {
+  put_text(edit frame, column, row, tui.truncate(text, width), style)
 }

@@ -5,13 +5,18 @@ import ./app { App }
 import ./census { Census, ChamberSize, max_seats }
 import ./change { Change }
 import ./drawing {
-  change_mark, muted, near_miss_style, plain, put_right, put_within, reversal_style, selected,
-  tie_style, window_start,
+  change_mark, muted, near_miss_style, plain, put_right, put_text, put_within, reversal_style,
+  selected, tie_style, window_start,
 }
 import ./last_seat { Miss, last_seat }
 import ./method { Method }
 import ./results { Results }
 import ./wording
+
+// The longest figure for people short is three columns wider than its heading, and takes those
+// from the runner-up's name. This leaves room for an ellipsis.
+const min_name_width = 4
+const max_name_width = 30
 
 // Where each column begins, or for a number, where it ends.
 data Layout {
@@ -29,7 +34,7 @@ pub fn draw(edit frame: Frame, app: App, edit results: Results, method: Method) 
   put_within(edit frame, layout.winner, 0, layout.name_width, "last seat to", muted)
   put_within(edit frame, layout.runner_up, 0, layout.name_width, "runner-up", muted)
   put_right(edit frame, layout.miss_end, 0, "people short", muted)
-  frame.put(layout.changes, 0, "change", muted)
+  put_text(edit frame, layout.changes, 0, "change", muted)
 
   shown = frame.rows - 1
   first = window_start(app.size - 1, max_seats, shown)
@@ -39,7 +44,7 @@ pub fn draw(edit frame: Frame, app: App, edit results: Results, method: Method) 
     style = if size == app.size { selected } else { plain }
     put_right(edit frame, layout.size_end, row, "{size}", style)
     made = results.allocation(method, size) else {
-      frame.put(layout.winner, row, wording.impossible(app.census), muted)
+      put_text(edit frame, layout.winner, row, wording.impossible(app.census), muted)
       continue
     }
 
@@ -52,8 +57,9 @@ pub fn draw(edit frame: Frame, app: App, edit results: Results, method: Method) 
 
 fn lay_out(frame: Frame, app: App) -> Layout {
   size_end = max("{app.size + frame.rows}".size, 4)
-  miss_width = max(app.census.population.with_commas().size, "people short".size)
-  name_width = min((frame.columns - size_end - miss_width) / 4 - 1, 30)
+  miss_width = "people short".size
+  quarter = (frame.columns - size_end - miss_width) / 4
+  name_width = (quarter - 1).clamp(min_name_width, max_name_width)
   winner = size_end + 2
   runner_up = winner + name_width + 1
   miss_end = runner_up + name_width + 1 + miss_width
@@ -83,8 +89,9 @@ fn draw_last_seat(
 
       // The number of people is for one runner-up, which is named first.
       rivals = wording.names(census, [miss.region] + runners_up.filter(i => i != miss.region))
-      put_within(edit frame, layout.runner_up, row, layout.name_width, rivals, style)
       people = miss.people.map(count => count.with_commas()) else "out of reach"
+      room = min(layout.name_width, layout.miss_end - people.size - 1 - layout.runner_up)
+      put_within(edit frame, layout.runner_up, row, room, rivals, style)
       put_right(edit frame, layout.miss_end, row, people, style)
     }
   }
@@ -96,10 +103,10 @@ fn draw_changes(edit frame: Frame, column: Int, row: Int, census: Census, steps:
   for kind in [Change.loses, Change.may_lose, Change.gains] {
     for region, step in steps {
       if step != kind { continue }
-      text = "{change_mark(step)}{census.regions[region].name} "
+      text = "{change_mark(step)}{census.regions[region].name}"
       style = if step.is_reversal() { reversal_style } else { plain }
-      put_within(edit frame, x, row, frame.columns - x, text, style)
-      x += tui.display_width(text)
+      put_text(edit frame, x, row, text, style)
+      x += tui.display_width(text) + 1
     }
   }
 }

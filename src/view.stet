@@ -5,7 +5,7 @@ import ./app { App }
 import ./census { max_seats }
 import ./chart
 import ./dialogs
-import ./drawing { muted, plain, put_within, reversal_style, selected, strong, tie_style }
+import ./drawing { muted, plain, put_text, reversal_style, selected, strong, tie_style }
 import ./ledger
 import ./method { Method }
 import ./results { Results }
@@ -121,9 +121,8 @@ fn draw_title(edit frame: Frame, row: Int, app: App, edit results: Results, meth
     )
   }
 
-  frame.put(0, row, method.title, Style { color: :cyan, bold: true })
-  column = tui.display_width(method.title) + 2
-  put_within(edit frame, column, row, frame.columns - column, summary, style)
+  put_text(edit frame, 0, row, method.title, Style { color: :cyan, bold: true })
+  put_text(edit frame, tui.display_width(method.title) + 2, row, summary, style)
 }
 
 fn handle_keys(edit app: App) {
