@@ -20,7 +20,7 @@ lose a seat as the chamber grows from 10 to 11.
 
 It's CSV in UTF-8, with commas, semicolons or tabs, and numbers in plain digits. The `minimum` column
 can be left out, and a region with no minimum gets the one from `--minimum`, or 0. There can be up
-to a trillion people in all.
+to a trillion people in all. Leave out any row of totals, which would be read as a region.
 
 ## The chart
 
@@ -73,14 +73,17 @@ There are three ways to look, and `+` and `-` zoom between them.
   just those of the others with the best losing claim.
 - "People short" is for the smallest runner-up. That many more people would make it sure of another
   seat, and no smaller number would. It's "out of reach" only if no number within the limit would.
-  A miss is near exactly when it's by no more than 1/500 of the people per seat.
+  It's a near miss exactly when that's no more than 1/500 of the people per seat. Only the runner-up
+  is measured, and another region may need fewer people.
 - What's remembered between frames is what would be worked out afresh.
 - A shade is on the right side, and begins exactly at 1%, 3%, 10% or 25% of the exact share, or at
   a tenth, a quarter, a half or the whole of a seat.
 
 **A jump** goes to the nearest size that has its reversal, tie, near miss, gain or loss, under any
 method on the screen, and selects the first region that it happens to under that method. If it finds
-nothing, there's nothing as far as the end of the axis. Each batch of a search gets further.
+nothing, there's nothing as far as the end of the axis. Each batch of a search gets further. A
+reversal is a fall in the seats that a region is sure of, or in the most that it could get, so being
+tied for the same seat at two sizes in a row isn't one.
 
 **The file,** once it has been split into rows of cells:
 
