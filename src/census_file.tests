@@ -1,4 +1,5 @@
 import random
+import ./allocation { allocate }
 
 fn problem(text: Str) -> Text {
   _ = parse(text, 0) catch BadFile(bad) { return bad.message }
@@ -51,6 +52,27 @@ expect problem("region,population,minimum\nA,1,2\nB,1").starts_with("line 3: ")
 expect problem("region,population,Population\nA,1,2").starts_with("line 1: ")
 expect problem("region,population\nA,1\n,\n\n,7") == "line 5: the region has no name"
 expect problem("region,population\n\"A,1").starts_with("line 2: ")
+
+fn with_third_row(name: Str) -> Text { "region,population\nNorth,600\nSouth,300\n{name},50" }
+
+fn total_refusal(line: Int, name: Str) -> Text {
+  "line {line}: \"{name}\" is named like a total; leave out rows of totals"
+}
+
+test "a row of totals is refused by its name" {
+  name = each("GRAND TOTAL", "totals", "Total:", "Sub-total (north)")
+  expect problem(with_third_row(name)) == total_refusal(4, name)
+}
+
+test "a name with total inside a longer word is a region" {
+  expect parse(with_third_row(each("Totalán", "Subtotal")), 0).regions.size == 3
+}
+
+test "a region can have as many people as all the others" {
+  read = parse("region,population\nNorth,500\nSouth,300\nIsles,200", 0)
+  made = allocate(read, :remainders, 10) else panic("there are no minimums")
+  expect made.shares.map(share => Int(share.seats)) == [5, 3, 2]
+}
 
 test "any rows are read or refused without a panic" (rows: Text) {
   _ = problem("region,population,minimum\n{rows}")

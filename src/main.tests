@@ -49,6 +49,15 @@ test "a bad file is refused, with its line" {
   expect main() == 1 and Log.lines.any(line => line.ends_with("line 3: A is listed twice"))
 }
 
+const us_2020: [u8] = embed "../examples/us-2020.csv"
+
+test "the states with their total are refused" {
+  run_as_written()
+  Fs.files["census.csv"] = concat([us_2020, "Total,331108434,\n"])
+  Stdin.after(1s, "q")
+  expect main() == 1 and Log.lines.any(line => line.contains(`line 52: "Total"`))
+}
+
 test "a missing file is reported" {
   run_as_written()
   Env.arguments = ["other.csv"]
