@@ -68,6 +68,44 @@ test "a name with total inside a longer word is a region" {
   expect parse(with_third_row(each("Totalán", "Subtotal")), 0).regions.size == 3
 }
 
+// Pieces of a name, each with its outline, in which another letter is x and a non-letter is a
+// space.
+table Piece  | text: Str  | outline: Str {
+  total      | "total"    | "total"
+  capitals   | "TOTAL"    | "total"
+  mixed      | "ToTalS"   | "totals"
+  plural     | "s"        | "s"
+  start      | "Tot"      | "tot"
+  end        | "al"       | "al"
+  accented   | "é"        | "x"
+  decomposed | "e\u{301}" | "x"
+  ideograph  | "東"       | "x"
+  space      | " "        | " "
+  hard_space | "\u{a0}"   | " "
+  dash       | "–"        | " "
+  digit      | "2"        | " "
+  underscore | "_"        | " "
+}
+
+type Pieces = List<Piece> where 1 <= it.size <= 5
+type Place = Int where 0 <= it <= 2
+
+test "a row is refused just if its name has the word total, whatever its place and population" (
+  pieces: Pieces,
+  place: Place,
+  population: Billions,
+) {
+  name = unicode.trim(pieces.map(piece => piece.text).join(""))
+  if name.is_empty() { return }
+  var rows: List<Text> = ["North,600", "South,300"]
+  rows.insert(place, "{name},{population}")
+
+  outline = " {pieces.map(piece => piece.outline).join("")} "
+  is_total = outline.contains(" total ") or outline.contains(" totals ")
+  expect problem("region,population\n{rows.join("\n")}")
+    == if is_total { total_refusal(place + 2, name) } else { "accepted" }
+}
+
 test "a region can have as many people as all the others" {
   read = parse("region,population\nNorth,500\nSouth,300\nIsles,200", 0)
   made = allocate(read, :remainders, 10) else panic("there are no minimums")
