@@ -19,9 +19,6 @@
   and 100 people tie the smallest with the largest at 4 seats, and with the middle one at 5. Both
   ties are shown, but there's no `▽`, and `r` finds nothing. It could be marked where the rivals
   change, as they do there.
-- **Should a row of totals be refused?** Here it's read as one more region, and takes about half of
-  the seats. A real region can have as many people as all the others, so refusing it would mean
-  going by its name too.
 
 ## Rules that must always hold
 
@@ -43,6 +40,9 @@
 - A file is refused if it has an unknown column (it might be the minimums, misspelled), a population
   of 0, a number with separators, or two names that differ only in case. Names that differ in
   their inner spaces are different regions.
+- The word "total" or "totals" is whole if it has no letter, of any script, just before or after it.
+  An accented letter counts whether it's typed as one character or two. Such a row is refused as a
+  total even if its numbers are bad too.
 - A file with several faults is refused for the first of these: its header, broken CSV anywhere, and
   its first bad row.
 - Regions are listed largest first, and then by name.

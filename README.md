@@ -20,7 +20,11 @@ lose a seat as the chamber grows from 10 to 11.
 
 It's CSV in UTF-8, with commas, semicolons or tabs, and numbers in plain digits. The `minimum` column
 can be left out, and a region with no minimum gets the one from `--minimum`, or 0. There can be up
-to a trillion people in all. Leave out any row of totals, which would be read as a region.
+to a trillion people in all.
+
+Leave out rows of totals. A file is refused if a row's name has "total" or "totals" as a whole word,
+in any mix of capitals. That goes by the name alone, so a total under another name, such as "United
+States", is still read as a region.
 
 ## The chart
 
@@ -89,8 +93,8 @@ tied for the same seat at two sizes in a row isn't one.
 
 - Each row becomes one region, with the name, population and minimum that are written there. Only a
   blank or missing minimum gets the usual one.
-- It's refused exactly when it has no rows, a row with no name, a repeated name, a number that isn't
-  plain digits in range, or too many people in all.
+- It's refused exactly when it has no rows, a row with no name or one that's named like a total, a
+  repeated name, a number that isn't plain digits in range, or too many people in all.
 - Two accepted files with the same rows in any order give the very same census, largest first and
   then by name.
 
@@ -106,6 +110,7 @@ tied for the same seat at two sizes in a row isn't one.
 
 - Splitting the file into cells: its separator, quotes and header, and skipping empty rows.
   Generated files are written and read back. A library trims the cells and compares the names.
+- Which names are like a total's, on generated names.
 - That the proved figures reach the screen, in the right place and under the right method. For small
   generated censuses, the counts, colors, ledgers and details of both panels are compared with the
   model and with those figures.

@@ -150,6 +150,7 @@ pub spec fn Sheet.says(self, cells: [Text], usual_minimum: Seats, region: Region
 pub spec fn Sheet.is_valid(self, cells: [Text]) -> Bool {
   minimum = @cell(cells, "minimum")
   @cell(cells, "region") != ""
+    and not is_named_like_a_total(@cell(cells, "region"))
     and @cell(cells, "population").parse_digits(10) is some(1..=1_000_000_000_000)
     and (minimum == "" or minimum.parse_digits(10) is some(0..=1_000_000))
 }
@@ -160,6 +161,9 @@ fn read_region(sheet: Sheet, row: Row, usual_minimum: Seats) -> Region {
 
   name = sheet.cell(row.cells, "region")
   if name.is_empty() { fail bad_row(row, "the region has no name") }
+  if is_named_like_a_total(name) {
+    fail bad_row(row, "\"{name}\" is named like a total; leave out rows of totals")
+  }
 
   population = read_number(sheet, row, "population", 1, max_population)
   if sheet.cell(row.cells, "minimum").is_empty() {
@@ -167,6 +171,14 @@ fn read_region(sheet: Sheet, row: Row, usual_minimum: Seats) -> Region {
   }
 
   Region { name, population, minimum: read_number(sheet, row, "minimum", 0, max_seats) }
+}
+
+// The numbers can't tell a total from a large region. An accent that's typed as a character of its
+// own isn't a letter, so it's joined to its letter first.
+pub fn is_named_like_a_total(name: Str) -> Bool {
+  unicode
+    .split_where(unicode.nfc(name), c => not unicode.is_letter(c))
+    .any(word => word.equals_no_case_ascii("total") or word.equals_no_case_ascii("totals"))
 }
 
 // Only digits are accepted, since 1,500 and 1.500 mean different things in different countries.

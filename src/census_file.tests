@@ -64,6 +64,11 @@ test "a row of totals is refused by its name" {
   expect problem(with_third_row(name)) == total_refusal(4, name)
 }
 
+test "a total is refused as one, even if its population would be refused too" {
+  population = each("", "0", "\"1,000\"", "1000000000000")
+  expect problem("region,population\nA,1\nTotal,{population}") == total_refusal(3, "Total")
+}
+
 test "a name with total inside a longer word is a region" {
   expect parse(with_third_row(each("Totalán", "Subtotal")), 0).regions.size == 3
 }
