@@ -4,9 +4,9 @@ import extra/tui { Style }
 import ./allocation { Share }
 import ./app { App }
 import ./drawing { muted, plain, strong }
-import ./last_seat { near_miss_ratio }
 import ./method { Method }
 import ./results { Results }
+import ./shortfall { near_miss_ratio }
 import ./wording
 
 const keys: List<(Text, Text)> = [

@@ -1,9 +1,9 @@
 import ./allocation { allocate }
 import ./app { DivisorMethod }
-import ./last_seat { runner_up_miss }
 import ./model
 import ./samples { SmallRows, small_census }
 import ./screens { rows_after }
+import ./shortfall { runner_up_miss }
 
 type Spare = Int where 0 <= it <= 12
 

@@ -1,7 +1,7 @@
 // The files in examples/, against what's known about them from elsewhere.
 import ./allocation { allocate }
 import ./census_file
-import ./last_seat { runner_up_miss }
+import ./shortfall { runner_up_miss }
 import ./wording
 
 const us_2020: [u8] = embed "../examples/us-2020.csv"

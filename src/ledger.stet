@@ -8,9 +8,10 @@ import ./drawing {
   change_mark, muted, near_miss_style, plain, put_right, put_text, put_within, reversal_style,
   selected, tie_style, window_start,
 }
-import ./last_seat { Miss, last_seat }
+import ./last_seat { last_seat }
 import ./method { Method }
 import ./results { Results }
+import ./shortfall { Miss }
 import ./wording
 
 // The longest figure for people short is three columns wider than its heading, and takes those

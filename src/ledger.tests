@@ -3,10 +3,10 @@ import ./allocation { allocate }
 import ./app { DivisorMethod }
 import ./census
 import ./census_file
-import ./last_seat { runner_up_miss }
 import ./model
 import ./samples { SmallRows, census_of, small_census }
 import ./screens { press, rows_after, style_at }
+import ./shortfall { runner_up_miss }
 
 fn last_seat_words(read: Census, method: Method, size: ChamberSize) -> Text {
   made = allocate(read, method, size) else return wording.impossible(read)

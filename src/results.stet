@@ -3,8 +3,8 @@
 import ./allocation { Allocation, allocate }
 import ./census { Census, ChamberSize, Seats }
 import ./change { Change, changes }
-import ./last_seat { Miss, runner_up_miss }
 import ./method { Method }
+import ./shortfall { Miss, runner_up_miss }
 
 // What has been asked for in this frame, and what's left from the one before.
 type Recent<V> {

@@ -4,8 +4,9 @@ import ./allocation { Allocation, Share, allocate }
 import ./census { Census, ChamberSize, max_seats }
 import ./change { Change, changes }
 import ./comparison { divisors_take_nothing_back }
-import ./last_seat { is_near_miss, runner_up, runner_up_miss }
+import ./last_seat { runner_up }
 import ./method { Method }
+import ./shortfall { is_near_miss, runner_up_miss }
 
 // A region is given by its place in the census.
 pub type Target = reversal | tie | near_miss | gain_for(Size) | loss_for(Size)

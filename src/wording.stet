@@ -1,9 +1,10 @@
 // Results in words.
 import ./allocation { Allocation, allocate }
 import ./census { Census, ChamberSize, Population }
-import ./last_seat { Miss, last_seat }
+import ./last_seat { last_seat }
 import ./method { Method }
 import ./search { Search, changes_at }
+import ./shortfall { Miss }
 
 pub const all_reserved = "the minimums take every seat"
 

@@ -1,5 +1,5 @@
-import ./last_seat { runner_up_miss }
 import ./samples { census_of }
+import ./shortfall { runner_up_miss }
 
 fn summary_at(read: Census, method: Method, size: ChamberSize) -> Text {
   made = allocate(read, method, size) else panic("that size is impossible")

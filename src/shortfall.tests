@@ -1,0 +1,56 @@
+import ./method { Method }
+import ./model
+import ./samples { SmallRows, census_of, small_census }
+
+fn allocated(read: Census, method: Method, size: ChamberSize) -> Allocation {
+  allocate(read, method, size) else panic("that size is impossible")
+}
+
+fn miss_at(read: Census, method: Method, size: ChamberSize) -> Miss? {
+  runner_up_miss(read, allocated(read, method, size), size)
+}
+
+expect miss_at(census_of([1000, 150, 100]), :dhondt, 2) == Miss { region: 1, people: 351 }
+expect miss_at(census_of([200, 100, 10]), :dhondt, 2) is none
+expect miss_at(census_of([999_999_999_999, 1]), :dhondt, 1) == Miss { region: 1, people: none }
+
+test "no number of people outbids a first seat that divides by zero" {
+  expect miss_at(census_of([1, 2]), :adams, 2) == Miss { region: 1, people: none }
+}
+
+test "a miss is near up to one in 500 of the people per seat" {
+  for needed in [19, 20, 21] {
+    // There are just over 10,000 people per seat, so the limit is 20.
+    read = census_of([5000 + needed - 1, 5000])
+    made = allocated(read, :dhondt, 1)
+    expect runner_up_miss(read, made, 1) == Miss { region: 1, people: needed }
+    expect is_near_miss(read, made, 1) == (needed <= 20)
+    expect miss_at(read, :dhondt, 1)?.is_near(read, 1) == some(needed <= 20)
+  }
+}
+
+type Spare = Int where 1 <= it <= 30
+
+fn sure_seats(read: Census, method: Method, size: Int, region: Size, more_people: Int) -> Int {
+  var regions = copy read.regions
+  regions[region].population += more_people
+  model.seat_range(model.outcomes(regions, method, size), region).0
+}
+
+test "the model agrees that the missing people are just enough" (
+  rows: SmallRows,
+  method: Method,
+  spare: Spare,
+) {
+  read = small_census(rows)
+  size = read.reserved + spare
+  miss = miss_at(read, method, size) else return
+  held = sure_seats(read, method, size, miss.region, 0)
+  people = miss.people else {
+    expect sure_seats(read, method, size, miss.region, max_population - read.population) == held
+    return
+  }
+
+  expect sure_seats(read, method, size, miss.region, people) > held
+  expect sure_seats(read, method, size, miss.region, people - 1) == held
+}
