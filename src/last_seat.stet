@@ -29,9 +29,7 @@ pub fn last_seat(census: Census, made: Allocation) -> LastSeat {
 
   if made.open > 0 { return :tied(made.tied_regions()) }
 
-  last_bids = List.filled_by(made.shares.size, i => last_bid(census, made, i))
-  proof winners_are_foremost(census.regions, made, last_bids)
-  winners = foremost(last_bids, :weakest)
+  winners = last_winners(census, made)
   if winners.is_empty() { return :reserved }
 
   var next_bids = List.filled_by(made.shares.size, i => {
@@ -41,6 +39,20 @@ pub fn last_seat(census: Census, made: Allocation) -> LastSeat {
   for winner in winners { next_bids[winner] = none }
   proof runners_up_are_foremost(census.regions, made, next_bids)
   :won(winners, foremost(next_bids, :strongest))
+}
+
+// Returns the regions that won a seat with the weakest bid to win one.
+pub fn last_winners(census: Census, made: Allocation) -> List<Size> {
+  require made.shares.size == census.regions.size
+  claim never panics
+  claim terminates
+  claim result == range_list(0, census.regions.size).filter(i => is_winner(census.regions, made, i))
+  claim result.is_empty()
+    == every i, region in census.regions { made.shares[i].seats <= region.minimum }
+
+  last_bids = List.filled_by(made.shares.size, i => last_bid(census, made, i))
+  proof winners_are_foremost(census.regions, made, last_bids)
+  foremost(last_bids, :weakest)
 }
 
 // It won a seat beyond its minimum, and no such seat was won by a weaker bid.
@@ -68,7 +80,7 @@ pub spec fn is_runner_up(regions: [Region], made: Allocation, i: Int) -> Bool {
 }
 
 // Returns the bid that won the region its last seat, or none if it only has its minimum.
-fn last_bid(census: Census, made: Allocation, index: Size) -> Bid? {
+pub fn last_bid(census: Census, made: Allocation, index: Size) -> Bid? {
   region = census.regions[index]
   held = made.shares[index].seats
   if held > region.minimum { made.contest.bid(region, held - 1) } else { none }

@@ -17,6 +17,15 @@ type SmallPopulation = Int where 1 <= it <= 12
 type SmallMinimum = Int where 0 <= it <= 3
 pub type SmallRows = List<(SmallPopulation, SmallMinimum)> where 1 <= it.size <= 6
 
+// These censuses are like the small ones, with a few more people here and there. So bids that were
+// level now miss by a little, some of them by more than 1/500 of a seat and some by less.
+type Extra = Int where 0 <= it <= 40
+pub type CloseRows = List<(SmallPopulation, SmallMinimum, Extra)> where 1 <= it.size <= 6
+
+pub fn close_census(rows: CloseRows) -> Census {
+  census_of(rows.map(row => row.0 * 3000 + row.2), rows.map(row => Int(row.1)))
+}
+
 pub fn small_census(rows: SmallRows) -> Census {
   census_of(rows.map(row => Int(row.0)), rows.map(row => Int(row.1)))
 }

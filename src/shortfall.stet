@@ -1,8 +1,11 @@
 // How many more people a region would need for another seat.
 import ./allocation { Allocation, allocate }
-import ./census { Census, ChamberSize, max_population }
+import ./award { Contest }
+import ./census { Census, ChamberSize, Region, Seats, max_population }
 import ./comparison { more_people_never_hurt }
-import ./last_seat { runner_up }
+import ./last_seat { last_bid, last_winners, runner_up }
+import ./method { Bid }
+import ./quota { Rate, fair_rate }
 
 part proofs/shortfall
 
@@ -32,31 +35,74 @@ pub fn runner_up_miss(census: Census, made: Allocation, size: ChamberSize) -> Mi
   }
 
   region = try runner_up(census, made)
-  proof none_is_too_few(census, made, size, region)
-  room = max_population - census.population
+  people = people_short(census, made, size, region, max_population - census.population)
+  Miss { region, people }
+}
 
-  var too_few = 0, enough = min(near_miss_limit(census, size) + 1, room)
-  while not would_gain(census, made, size, region, enough) {
-    invariant 0 <= too_few <= enough <= room and (enough > 0 or room == 0)
-    invariant is_too_few(census, made, size, region, too_few)
-    decreases room - enough
-
-    if enough == room { return Miss { region, people: none } }
-    (too_few, enough) = (enough, min(enough * 8, room))
+// Returns the fewest more people that would make the region sure of another seat, or none if that's
+// more than `most`.
+pub fn people_short(
+  census: Census,
+  made: Allocation,
+  size: ChamberSize,
+  region: Size,
+  most: Size,
+) -> Size? {
+  proved require made.is_for(census, size), made.open == 0, region < census.regions.size
+  proved require census.population + most <= max_population
+  claim never panics
+  claim terminates
+  claim match result {
+    some(short) => 1 <= short <= most
+      and is_enough(census, made, size, region, short)
+      and is_too_few(census, made, size, region, short - 1)
+    none => is_too_few(census, made, size, region, most)
   }
 
+  proof none_is_too_few(census, made, size, region)
+  guess = estimate(census, made, region, most)
+  var too_few = 0, enough = most + 1
   while enough - too_few > 1 {
-    invariant 0 <= too_few < enough <= room
+    invariant 0 <= too_few < enough <= most + 1
 
     // The answer is above `too_few`, and no more than `enough`.
     invariant is_too_few(census, made, size, region, too_few)
-    invariant is_enough(census, made, size, region, enough)
+    invariant enough > most or is_enough(census, made, size, region, enough)
 
-    middle = (too_few + enough) / 2
-    if would_gain(census, made, size, region, middle) { enough = middle } else { too_few = middle }
+    // A guess that's right takes two tries to confirm.
+    tried = [guess, guess - 1].first_where(people => too_few < people < enough)
+      else ((too_few + enough) / 2)
+    if would_gain(census, made, size, region, tried) { enough = tried } else { too_few = tried }
   }
 
-  Miss { region, people: enough }
+  if enough <= most { enough } else { none }
+}
+
+// Returns how many more people would outbid the last seat's winner, or more than `most`. That's
+// nearly always the answer, and takes far less time to find. Nothing relies on its being right.
+fn estimate(census: Census, made: Allocation, region: Size, most: Size) -> Size {
+  proved require made.shares.size == census.regions.size, region < census.regions.size
+  proved require census.population + most <= max_population
+  claim never panics
+  claim terminates
+
+  rival = last_winners(census, made).first() else return most + 1
+  rate = made.contest.rate
+  var too_few = 0, enough = min(most, max_population - rate.people) + 1
+  while enough - too_few > 1 {
+    people = (too_few + enough) / 2
+    contest = Contest { ..made.contest, rate: Rate { ..rate, people: rate.people + people } }
+    to_beat = contest.bid(census.regions[rival], made.shares[rival].seats - 1)
+    bid = next_bid(contest, census.regions[region], made.shares[region].seats, people)
+    if bid.beats(to_beat) { enough = people } else { too_few = people }
+  }
+
+  enough
+}
+
+// The region's bid for one more seat than `held`, if it had so many more people.
+pub fn next_bid(contest: Contest, region: Region, held: Seats, people: Size) -> Bid {
+  contest.method.bid(contest.rate, region.population + people, held)
 }
 
 // With at least so many more people, and no other change, the region would be sure of another seat.
@@ -131,23 +177,43 @@ fn near_miss_limit(census: Census, size: ChamberSize) -> Int {
   census.population / (near_miss_ratio * size)
 }
 
-// Under largest remainders, more people in one region change every quota, so it's all done again.
-fn would_gain(
+// Whether so many more people would make the region sure of another seat.
+pub fn would_gain(
   census: Census,
   made: Allocation,
   size: ChamberSize,
   region: Size,
   people: Size,
 ) -> Bool {
-  proved require made.is_for(census, size), region < census.regions.size
+  proved require made.is_for(census, size), made.open == 0, region < census.regions.size
   proved require census.population + people <= max_population
   claim never panics
   claim terminates
   claim result == is_enough(census, made, size, region, people)
   claim result != is_too_few(census, made, size, region, people)
 
-  grown = census.with_more_people(region, people) else panic("the census has room for them")
-  again = allocate(grown, made.contest.method, size) else panic("the minimums haven't changed")
-  proof decides_others(census, made, size, region, grown, again)
-  again.shares[region].seats > made.shares[region].seats
+  held = made.shares[region].seats
+  if made.contest.method is :remainders {
+    // More people in one region change every quota.
+    grown = census.with_more_people(region, people) else panic("the census has room for them")
+    rate = fair_rate(grown, size)
+    own = grown.regions[region]
+    return grown.regions.sum(other => i128(seats_alongside(other, own, held + 1, rate))) <= size
+  }
+
+  // No other bid changes, so it only has to beat one that won.
+  bid = next_bid(made.contest, census.regions[region], held, people)
+  for rival in 0..census.regions.size {
+    if rival != region and last_bid(census, made, rival) is some(won) and bid.beats(won) {
+      return true
+    }
+  }
+
+  false
+}
+
+// Under largest remainders, the seats that `other` must have before `own` can be sure of `seats`.
+fn seats_alongside(other: Region, own: Region, seats: Int, rate: Rate) -> Int {
+  lead = (other.population - own.population) * rate.seats
+  max(other.minimum, seats + lead.floor_div(rate.people))
 }

@@ -1,6 +1,6 @@
 import ./method { Method }
 import ./model
-import ./samples { SmallRows, census_of, small_census }
+import ./samples { CloseRows, SmallRows, census_of, close_census, small_census }
 
 fn allocated(read: Census, method: Method, size: ChamberSize) -> Allocation {
   allocate(read, method, size) else panic("that size is impossible")
@@ -53,4 +53,25 @@ test "the model agrees that the missing people are just enough" (
 
   expect sure_seats(read, method, size, miss.region, people) > held
   expect sure_seats(read, method, size, miss.region, people - 1) == held
+}
+
+test "the model agrees on how many people short every region is" (
+  rows: CloseRows,
+  method: Method,
+  spare: Spare,
+) {
+  read = close_census(rows)
+  size = read.reserved + spare
+  made = allocated(read, method, size)
+  if made.open > 0 { return }
+  room = max_population - read.population
+  for region, share in made.shares {
+    short = people_short(read, made, size, region, room)
+    too_few = short.map(people => people - 1) else room
+    expect sure_seats(read, method, size, region, too_few) == share.seats
+    expect people_short(read, made, size, region, too_few) is none
+    if short is some(people) {
+      expect sure_seats(read, method, size, region, people) > share.seats
+    }
+  }
 }
