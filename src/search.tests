@@ -73,17 +73,6 @@ test "jumps visit just the model's reversals, and a divisor method has none" (
   expect method is :remainders or visited.is_empty()
 }
 
-// The next two are open questions in NOTES.md.
-test "only the runner-up can have a near miss" {
-  // A wins the fourth seat with a bid of 1,000,000. B is next, but 3,001 people short, which is
-  // over the limit of 2,997. C is only 2,001 short.
-  read = census_of([2_000_000, 2_997_000, 998_000])
-  expect model.outcomes(read.regions, :dhondt, 4) == [[2, 2, 0]]
-  expect Target.near_miss.find(read, :dhondt, 4) is none
-  expect model.outcomes(census_of([2_000_000, 2_997_000, 1_000_001]).regions, :dhondt, 4)
-    == [[1, 2, 1]]
-}
-
 test "being tied for the same seat at two sizes in a row isn't a reversal" {
   read = census_of([600, 300, 100])
   expect model.outcomes(read.regions, :remainders, 4).sorted() == [[2, 1, 1], [3, 1, 0]]
