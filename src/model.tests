@@ -108,3 +108,25 @@ pub fn change_marks(regions: [Region], method: Method, size: Int) -> List<Text> 
     if has > had { "▲" } else { "" }
   })
 }
+
+// Returns each region that has a near miss, and how many people short it is, closest first. It adds
+// one person at a time, and shares the seats again.
+pub fn near_misses(regions: [Region], method: Method, size: Int) -> List<(Int, Int)> {
+  [seats] = outcomes(regions, method, size) else return []
+  total = regions.sum(region => Int(region.population))
+  var found = List<(Int, Int)>()
+  for region, held in seats {
+    var grown = copy regions, more = 1
+    while more * 500 * size <= total {
+      grown[region].population += 1
+      if seat_range(outcomes(grown, method, size), region).0 > held {
+        found.push((region, more))
+        break
+      }
+
+      more += 1
+    }
+  }
+
+  found.sorted_by(((region, more)) => (more, regions[region].population, regions[region].name[..]))
+}

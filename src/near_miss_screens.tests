@@ -1,9 +1,13 @@
 // Near misses that aren't the runner-up's, as they're found and shown.
-import ./app { App }
+import ./allocation { allocate }
+import ./app { App, DivisorMethod, Panels }
 import ./census { ChamberSize }
 import ./census_file
 import ./drawing { near_miss_style }
+import ./last_seat { runner_up }
 import ./method { Method }
+import ./model
+import ./samples { CloseRows, close_census }
 import ./screens { press, rows_after, style_at }
 
 const us_2020: [u8] = embed "../examples/us-2020.csv"
@@ -79,4 +83,53 @@ test "of two that are equally short, the smaller is the closer, in any order of 
   app = opened("region,population\n{rows.join("\n")}", :dhondt, 3)
   expect stop(app, "n") == (4, "Isles")
   expect title(app, "n").ends_with("; North 2,001 people short; Isles only 2,001")
+}
+
+const last_size = 16
+
+test "jumps stop at just the model's near misses, and select the closest region" (
+  regions: CloseRows,
+  divisor: DivisorMethod,
+) {
+  read = close_census(regions)
+  var app = App.new(read, last_size + 1, divisor)
+  app.panels = each(Panels.all)
+  for size in reverse 1..=last_size {
+    // If both methods have one, it goes by the upper.
+    misses = app.methods().flat_map(method => model.near_misses(read.regions, method, size))
+    (closest, _) = misses.first() else continue
+    app.jump(:near_miss, :smaller)
+    expect (Int(app.size), Int(app.region)) == (size, closest)
+  }
+
+  app.jump(:near_miss, :smaller)
+  expect app.notice.starts_with("No near miss")
+}
+
+test "the ledger and the titles have just the model's near misses" (
+  regions: CloseRows,
+  divisor: DivisorMethod,
+) {
+  read = close_census(regions)
+  for size in 1..=last_size {
+    var app = App { ..App.new(read, size, divisor), zoom: :ledger }
+    frame = press(edit app, "", (160, 16))
+    lines = frame.text().lines()
+    for method in app.methods() {
+      top = lines.find_where(line => line.starts_with(method.title)) else panic("it has a panel")
+      row = top
+        + (lines[top..].find_where(line => line.trim().starts_with("{size} "))
+          else panic("the cursor is on the screen"))
+      misses = model.near_misses(read.regions, method, size)
+      expect frame.runs()[row].any(run => run.style == near_miss_style) == not misses.is_empty()
+
+      named = allocate(read, method, size).map(made => runner_up(read, made)) else none
+      if misses.first() is some((closest, people)) and named != closest {
+        expect lines[top].trim().ends_with("; {read.regions[closest].name} only {people}")
+        expect lines[row].trim().ends_with(" {read.regions[closest].name} {people} short")
+      } else {
+        expect not lines[top].contains("only") and not lines[row].contains("short")
+      }
+    }
+  }
 }

@@ -17,15 +17,16 @@ type SmallPopulation = Int where 1 <= it <= 12
 type SmallMinimum = Int where 0 <= it <= 3
 pub type SmallRows = List<(SmallPopulation, SmallMinimum)> where 1 <= it.size <= 6
 
-// These censuses are like the small ones, with a few more people here and there. So bids that were
-// level now miss by a little, some of them by more than 1/500 of a seat and some by less.
-type Extra = Int where 0 <= it <= 40
-pub type CloseRows = List<(SmallPopulation, SmallMinimum, Extra)> where 1 <= it.size <= 6
-
-pub fn close_census(rows: CloseRows) -> Census {
-  census_of(rows.map(row => row.0 * 3000 + row.2), rows.map(row => Int(row.1)))
-}
-
 pub fn small_census(rows: SmallRows) -> Census {
   census_of(rows.map(row => Int(row.0)), rows.map(row => Int(row.1)))
+}
+
+// Round populations that would often tie, each with a few more people. So several regions miss the
+// same seat, some of them by more than 1/500 of a seat and some by less.
+type Round = Int where 1 <= it <= 5
+type Extra = Int where 0 <= it <= 30
+pub type CloseRows = List<(Round, SmallMinimum, Extra)> where 3 <= it.size <= 6
+
+pub fn close_census(rows: CloseRows) -> Census {
+  census_of(rows.map(row => row.0 * 6000 + row.2), rows.map(row => Int(row.1)))
 }
