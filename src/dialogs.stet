@@ -5,8 +5,8 @@ import ./allocation { Share }
 import ./app { App }
 import ./drawing { muted, plain, strong }
 import ./method { Method }
+import ./near_miss { near_miss_ratio }
 import ./results { Results }
-import ./shortfall { near_miss_ratio }
 import ./wording
 
 const keys: List<(Text, Text)> = [
@@ -21,7 +21,7 @@ const keys: List<(Text, Text)> = [
   ("c", "color by percent or by seats, over the exact share"),
   ("r R", "next or previous reversal, where a region loses a seat"),
   ("t T", "next or previous tie for the last seat"),
-  ("n N", "next or previous runner-up within 1/{near_miss_ratio} of a seat"),
+  ("n N", "next or previous near miss, within 1/{near_miss_ratio} of a seat"),
   ("w W, l L", "next or previous seat that the region wins, or loses"),
   ("q", "quit"),
 ]

@@ -2,7 +2,7 @@
 import extra/tui { Frame }
 import ./allocation { Allocation }
 import ./app { App }
-import ./census { Census, ChamberSize, max_seats }
+import ./census { Census, max_seats }
 import ./change { Change }
 import ./drawing {
   change_mark, muted, near_miss_style, plain, put_right, put_text, put_within, reversal_style,
@@ -49,9 +49,12 @@ pub fn draw(edit frame: Frame, app: App, edit results: Results, method: Method) 
       continue
     }
 
-    draw_last_seat(edit frame, layout, row, app.census, made, size, results.miss(method, size))
-    if results.changes(method, size) is some(steps) {
-      draw_changes(edit frame, layout.changes, row, app.census, steps)
+    is_near = results.closest_miss(method, size) is not none
+    draw_last_seat(edit frame, layout, row, app.census, made, results.miss(method, size), is_near)
+    steps = results.changes(method, size) else []
+    end = draw_changes(edit frame, layout.changes, row, app.census, steps)
+    if results.closer_than_runner_up(method, size) is some(miss) {
+      put_text(edit frame, end, row, wording.near_miss(app.census, miss), near_miss_style)
     }
   }
 }
@@ -73,8 +76,8 @@ fn draw_last_seat(
   row: Int,
   census: Census,
   made: Allocation,
-  size: ChamberSize,
   shortfall: Miss?,
+  has_near_miss: Bool,
 ) {
   whole_width = layout.miss_end - layout.winner
   match last_seat(census, made) {
@@ -86,7 +89,7 @@ fn draw_last_seat(
       seated = wording.names(census, winners)
       put_within(edit frame, layout.winner, row, layout.name_width, seated, plain)
       miss = shortfall else return
-      style = if miss.is_near(census, size) { near_miss_style } else { plain }
+      style = if has_near_miss { near_miss_style } else { plain }
 
       // The number of people is for one runner-up, which is named first.
       rivals = wording.names(census, [miss.region] + runners_up.filter(i => i != miss.region))
@@ -98,8 +101,8 @@ fn draw_last_seat(
   }
 }
 
-// Losses come first, so that they aren't what gets cut off.
-fn draw_changes(edit frame: Frame, column: Int, row: Int, census: Census, steps: [Change]) {
+// Losses come first, so that they aren't what gets cut off. Returns the next free column.
+fn draw_changes(edit frame: Frame, column: Int, row: Int, census: Census, steps: [Change]) -> Int {
   var x = column
   for kind in [Change.loses, Change.may_lose, Change.gains] {
     for region, step in steps {
@@ -110,4 +113,6 @@ fn draw_changes(edit frame: Frame, column: Int, row: Int, census: Census, steps:
       x += tui.display_width(text) + 1
     }
   }
+
+  x
 }

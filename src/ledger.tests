@@ -1,7 +1,7 @@
 // The winner, the runner-up and people short are proved. These check that they reach the screen.
 import ./allocation { allocate }
 import ./app { DivisorMethod }
-import ./census
+import ./census { ChamberSize }
 import ./census_file
 import ./model
 import ./samples { SmallRows, census_of, small_census }
@@ -132,6 +132,16 @@ fn uneven_census(rows: NamedRows) -> Census {
 }
 
 type Columns = Int where 1 <= it <= 130
+
+test "a near miss that doesn't fit leaves an ellipsis, in the title and in the row" {
+  var app =
+    App.new(census_file.parse(us_2020.utf8() else panic("it's text"), 0), 607, :sainte_lague)
+  app.panels = :divisor_only
+  wholes = rows_after(app, "++", (400, 12))
+  for columns in 1..=120 {
+    for i, shown in rows_after(app, "++", (columns, 12)) { expect abridges(shown, wholes[i]) }
+  }
+}
 
 test "at any width, whatever is left out of a row leaves an ellipsis" (
   regions: NamedRows,

@@ -4,6 +4,7 @@ import ./allocation { Allocation, allocate }
 import ./census { Census, ChamberSize, Seats }
 import ./change { Change, changes }
 import ./method { Method }
+import ./near_miss { NearMiss, closest_near_miss }
 import ./shortfall { Miss, runner_up_miss }
 
 // What has been asked for in this frame, and what's left from the one before.
@@ -27,6 +28,7 @@ pub type Results {
   pub readonly census: Frozen<Census>,
   allocations: Recent<Frozen<Allocation>?> = Recent {},
   misses: Recent<Miss?> = Recent {},
+  closest_misses: Recent<NearMiss?> = Recent {},
 }
   // Nothing that's remembered differs from what would be worked out.
   claim @allocations.all_hold((method, size, kept) => is_allocation(kept, @census, method, size))
@@ -34,6 +36,11 @@ pub type Results {
     size > 0
       and allocate(@census, method, size) is some(made)
       and kept == runner_up_miss(@census, made, size)
+  })
+  claim @closest_misses.all_hold((method, size, kept) => {
+    size > 0
+      and allocate(@census, method, size) is some(made)
+      and kept == closest_near_miss(@census, made, size)
   })
 
 pub spec fn is_allocation(
@@ -58,6 +65,7 @@ pub fn Results.new(census: Frozen<Census>) -> Results {
 pub fn Results.next_frame(edit self) {
   @allocations.next_frame()
   @misses.next_frame()
+  @closest_misses.next_frame()
 }
 
 // Returns none if the size is impossible.
@@ -78,6 +86,25 @@ pub fn Results.miss(edit self, method: Method, size: ChamberSize) -> Miss? {
 
   made = try @allocation(method, size)
   @misses.get((method, size), () => runner_up_miss(@census, made, size))
+}
+
+pub fn Results.closest_miss(edit self, method: Method, size: ChamberSize) -> NearMiss? {
+  claim @census == old @census
+  claim result
+    == if allocate(@census, method, size) is some(made) {
+      closest_near_miss(@census, made, size)
+    } else {
+      none
+    }
+
+  made = try @allocation(method, size)
+  @closest_misses.get((method, size), () => closest_near_miss(@census, made, size))
+}
+
+// Returns the closest near miss, unless it's the runner-up's, which is shown anyway.
+pub fn Results.closer_than_runner_up(edit self, method: Method, size: ChamberSize) -> NearMiss? {
+  closest = try @closest_miss(method, size)
+  if @miss(method, size)?.region == closest.region { none } else { closest }
 }
 
 // Returns none if this size or the one before it is impossible.

@@ -1,4 +1,4 @@
-import ./samples { SmallRows, small_census }
+import ./samples { CloseRows, SmallRows, close_census, small_census }
 
 type NearbySize = Int where 1 <= it <= 12
 type Step = ask(Method, NearbySize) | next_frame
@@ -17,6 +17,20 @@ test "what's remembered is what would be worked out" (rows: SmallRows, steps: Li
     if fresh is some(made) {
       expect results.miss(method, size) == runner_up_miss(read, made, size)
     }
+  }
+}
+
+test "so are the near misses" (rows: CloseRows, steps: List<Step>) {
+  read = close_census(rows)
+  var results = Results.new(Frozen.of(read))
+  for step in steps {
+    :ask(method, size) = step else {
+      results.next_frame()
+      continue
+    }
+
+    made = allocate(read, method, size) else continue
+    expect results.closest_miss(method, size) == closest_near_miss(read, made, size)
   }
 }
 

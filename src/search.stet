@@ -4,9 +4,8 @@ import ./allocation { Allocation, Share, allocate }
 import ./census { Census, ChamberSize, max_seats }
 import ./change { Change, changes }
 import ./comparison { divisors_take_nothing_back }
-import ./last_seat { runner_up }
 import ./method { Method }
-import ./shortfall { is_near_miss, runner_up_miss }
+import ./near_miss { closest_near_miss }
 
 // A region is given by its place in the census.
 pub type Target = reversal | tie | near_miss | gain_for(Size) | loss_for(Size)
@@ -64,19 +63,14 @@ pub fn Search.advance(edit self, census: Census, count: Size) -> Progress {
 // Whether `size` is past `from`, and no further than `to`.
 spec fn is_between(from: Int, size: Int, to: Int) -> Bool { from < size <= to or to <= size < from }
 
-// Returns the first region that this happens to at this size. Nothing happens at an impossible
-// size, and nothing changes at the first possible one.
+// Returns the first region that this happens to at this size, or for a near miss the closest.
+// Nothing happens at an impossible size, and nothing changes at the first possible one.
 pub fn Target.find(self, census: Census, method: Method, size: ChamberSize) -> Size? {
   claim if allocate(census, method, size) is some(made) {
     match self {
       :tie => result == made.shares.find_where(share => share.is_tied)
         and (result is none) == (made.open == 0)
-      :near_miss => if runner_up_miss(census, made, size) is some(miss)
-          and miss.is_near(census, size) {
-        result == miss.region
-      } else {
-        result is none
-      }
+      :near_miss => result == closest_near_miss(census, made, size)?.region
       :reversal | :gain_for(_) | :loss_for(_) => if allocate(census, method, size - 1)
           is some(before) {
         @is_first_change(result, before.shares, made.shares)
@@ -99,7 +93,7 @@ pub fn Target.find(self, census: Census, method: Method, size: ChamberSize) -> S
   match self {
     :reversal => (try changes_at(census, made, size)).find_where(step => step.is_reversal())
     :tie => made.shares.find_where(share => share.is_tied)
-    :near_miss => if is_near_miss(census, made, size) { runner_up(census, made) } else { none }
+    :near_miss => closest_near_miss(census, made, size)?.region
     :gain_for(region) => if (try changes_at(census, made, size))[region] is :gains {
       region
     } else {

@@ -9,9 +9,6 @@ import ./quota { Rate, fair_rate }
 
 part proofs/shortfall
 
-// A miss is near if it's by no more than one in this many of the people per seat.
-pub const near_miss_ratio = 500
-
 // `people` is the fewest more that would make the region sure of another seat, if no other region
 // changed. It's none if no number that the census has room for would do, as against a bid that
 // divides by zero.
@@ -153,28 +150,6 @@ pub spec fn is_rerun(
   grown.has_grown_from(census, region)
     and again.is_for(grown, size)
     and again.contest.method == made.contest.method
-}
-
-// This is quicker than finding how many people short the runner-up is.
-pub fn is_near_miss(census: Census, made: Allocation, size: ChamberSize) -> Bool {
-  proved require made.is_for(census, size)
-  claim never panics
-  claim terminates
-  claim result == (runner_up_miss(census, made, size) is some(miss) and miss.is_near(census, size))
-
-  region = runner_up(census, made) else return false
-  people = min(near_miss_limit(census, size), max_population - census.population)
-  would_gain(census, made, size, region, people)
-}
-
-pub fn Miss.is_near(self, census: Census, size: ChamberSize) -> Bool {
-  claim result == (@people is some(people) and people * 500 * size <= census.population)
-
-  @people is some(people) and people <= near_miss_limit(census, size)
-}
-
-fn near_miss_limit(census: Census, size: ChamberSize) -> Int {
-  census.population / (near_miss_ratio * size)
 }
 
 // Whether so many more people would make the region sure of another seat.

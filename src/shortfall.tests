@@ -18,17 +18,6 @@ test "no number of people outbids a first seat that divides by zero" {
   expect miss_at(census_of([1, 2]), :adams, 2) == Miss { region: 1, people: none }
 }
 
-test "a miss is near up to one in 500 of the people per seat" {
-  for needed in [19, 20, 21] {
-    // There are just over 10,000 people per seat, so the limit is 20.
-    read = census_of([5000 + needed - 1, 5000])
-    made = allocated(read, :dhondt, 1)
-    expect runner_up_miss(read, made, 1) == Miss { region: 1, people: needed }
-    expect is_near_miss(read, made, 1) == (needed <= 20)
-    expect miss_at(read, :dhondt, 1)?.is_near(read, 1) == some(needed <= 20)
-  }
-}
-
 type Spare = Int where 1 <= it <= 30
 
 fn sure_seats(read: Census, method: Method, size: Int, region: Size, more_people: Int) -> Int {

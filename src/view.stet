@@ -113,12 +113,16 @@ fn draw_panels(edit frame: Frame, app: App, edit results: Results) {
 
 // The method's name, and what became of the last seat at the cursor.
 fn draw_title(edit frame: Frame, row: Int, app: App, edit results: Results, method: Method) {
-  (summary, style) = match results.allocation(method, app.size) {
+  var (summary, style) = match results.allocation(method, app.size) {
     none => (wording.impossible(app.census), reversal_style)
     some(made) => (
       wording.last_seat_summary(app.census, made, results.miss(method, app.size)),
       if made.open > 0 { tie_style } else { plain },
     )
+  }
+
+  if results.closer_than_runner_up(method, app.size) is some(miss) {
+    summary.add(wording.closer_miss(app.census, miss))
   }
 
   put_text(edit frame, 0, row, method.title, Style { color: :cyan, bold: true })

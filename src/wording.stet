@@ -3,6 +3,7 @@ import ./allocation { Allocation, allocate }
 import ./census { Census, ChamberSize, Population }
 import ./last_seat { last_seat }
 import ./method { Method }
+import ./near_miss { NearMiss }
 import ./search { Search, changes_at }
 import ./shortfall { Miss }
 
@@ -53,6 +54,15 @@ pub fn last_seat_summary(census: Census, made: Allocation, shortfall: Miss?) -> 
       "{won}; {rival} {people.with_noun("person", "people")} short"
     }
   }
+}
+
+pub fn near_miss(census: Census, miss: NearMiss) -> Text {
+  "{census.regions[miss.region].name} {miss.people.with_commas()} short"
+}
+
+// This follows the runner-up's figure.
+pub fn closer_miss(census: Census, miss: NearMiss) -> Text {
+  "; {census.regions[miss.region].name} only {miss.people.with_commas()}"
 }
 
 // Says what a search found at the size that it reached.

@@ -1,0 +1,40 @@
+import ./allocation { allocate }
+import ./method { Method }
+import ./samples { census_of }
+import ./shortfall { Miss, runner_up_miss }
+
+fn allocated(read: Census, method: Method, size: ChamberSize) -> Allocation {
+  allocate(read, method, size) else panic("that size is impossible")
+}
+
+fn closest_at(read: Census, method: Method, size: ChamberSize) -> NearMiss? {
+  closest_near_miss(read, allocated(read, method, size), size)
+}
+
+test "a miss is near up to one in 500 of the people per seat" {
+  for needed in [19, 20, 21] {
+    // There are just over 10,000 people per seat, so the limit is 20.
+    read = census_of([5000 + needed - 1, 5000])
+    expect runner_up_miss(read, allocated(read, :dhondt, 1), 1)
+      == Miss { region: 1, people: needed }
+    expect closest_at(read, :dhondt, 1)
+      == if needed <= 20 { some(NearMiss { region: 1, people: needed }) } else { none }
+  }
+}
+
+test "of regions that are equally short and equally small, the closest is the first by name" {
+  regions = [("Top", 5001), ("Yew", 5000), ("Ash", 5000), ("Elm", 5000)].map(
+    ((name, population)) => Region { name, population }
+  )
+  read = Census.of(regions) else panic("that isn't a census")
+  expect closest_at(read, each(Method.all), 1) == NearMiss { region: 2, people: 2 }
+}
+
+test "a size with a tie has no near miss, however close another region is" {
+  expect closest_at(census_of([5000, 5000, 4999]), each(Method.all), 1) is none
+}
+
+test "a miss isn't near if the census has no room for the people" {
+  expect closest_at(census_of([500_000_000_000, 499_999_999_998]), :dhondt, 1) is none
+  expect closest_at(census_of([499_999_999_999, 499_999_999_998]), :dhondt, 1)?.people == 2
+}
