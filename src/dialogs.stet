@@ -3,7 +3,7 @@ import extra/term_ui as ui
 import extra/tui { Style }
 import ./allocation { Share }
 import ./app { App }
-import ./drawing { muted, plain, strong }
+import ./drawing { muted, near_miss_style, plain, strong }
 import ./method { Method }
 import ./near_miss { near_miss_ratio }
 import ./results { Results }
@@ -14,7 +14,7 @@ const keys: List<(Text, Text)> = [
   ("1-9, Home, End", "type a size to go to, or go to either end"),
   ("↑ ↓, PgUp, PgDn", "select a region; in the ledger, a size"),
   ("/", "find a region by name"),
-  ("Enter", "that region under every method, and any ties in full"),
+  ("Enter", "that region under every method, ties and near misses"),
   ("+ -", "zoom between colors, seat counts and the ledger"),
   ("m", "compare with the next divisor method"),
   ("v", "show both methods, or one"),
@@ -53,6 +53,7 @@ pub fn details(edit app: App, edit results: Results) {
       ui.text("This size is {wording.impossible(census)}.")
     } else {
       every_method(app, edit results)
+      for method in app.methods() { list_near_misses(app, edit results, method) }
     }
 
     close_on_key(edit app)
@@ -78,6 +79,17 @@ fn every_method(app: App, edit results: Results) {
 
   ui.label("")
   for summary in summaries { ui.text(summary) }
+}
+
+// There may be thousands. Page Up and Page Down scroll a dialog that's too tall for the screen.
+fn list_near_misses(app: App, edit results: Results, method: Method) {
+  misses = results.near_misses(method, app.size)
+  if misses.is_empty() { return }
+  ui.text(
+    "{method.title} has {misses.size.with_noun("near miss", "near misses")}:",
+    style: near_miss_style,
+  )
+  for miss in misses { ui.text("  {wording.near_miss(app.census, miss)}") }
 }
 
 fn each_outcome(share: Share, describe: fn(Int) -> Text) -> Text {

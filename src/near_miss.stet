@@ -30,6 +30,33 @@ pub spec fn NearMiss.is_closer(self, other: NearMiss, regions: [Region]) -> Bool
     and (a.population < b.population or (a.population == b.population and a.name < b.name))
 }
 
+// Returns them closest first.
+pub fn near_misses(census: Census, made: Allocation, size: ChamberSize) -> List<NearMiss> {
+  proved require made.is_for(census, size)
+  claim never panics
+  claim terminates
+  claim every miss: NearMiss { result.has(miss) == miss.is_real(census, made, size) }
+  claim result.all_distinct(miss => miss.region)
+  claim every j in 0..result.size {
+    every i in 0..j { not result[j].is_closer(result[i], census.regions) }
+  }
+
+  if made.open > 0 { return [] }
+
+  limit = near_miss_limit(census, size)
+  var misses = List<NearMiss>()
+  for region in contenders(census, made, size, limit) {
+    people = people_short(census, made, size, region, limit) else continue
+    misses.push(NearMiss { region, people })
+  }
+
+  misses.sort_by(miss => {
+    (miss.people, census.regions[miss.region].population, census.regions[miss.region].name[..])
+  })
+
+  misses
+}
+
 // Thousands of regions may have a near miss, so this doesn't work out each one's figure.
 pub fn closest_near_miss(census: Census, made: Allocation, size: ChamberSize) -> NearMiss? {
   proved require made.is_for(census, size)

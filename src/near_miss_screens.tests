@@ -32,6 +32,16 @@ fn stop(take app: App, keys: Str) -> (Int, Text) {
 
 fn title(app: App, keys: Str) -> Text { rows_after(app, keys, wide)[1] }
 
+// The rows of the details that list near misses, and their headings. The ledger is behind them,
+// since a chart's cursor looks like the edge of their box.
+fn details(app: App, keys: Str) -> List<Text> {
+  rows_after(app, "{keys}++\r", (120, 40))
+    .filter_map(
+      row => row.replace("┃", "│").split_text("│").get(1).map(inside => "{inside.trim()}")
+    )
+    .filter(inside => inside.ends_with(" short") or inside.contains(" near miss"))
+}
+
 test "Maine misses a seat of 607 by 540 people, though Texas is the runner-up" {
   app = states(:sainte_lague, 600)
   expect stop(app, "n") == (607, "Maine")
@@ -55,6 +65,8 @@ test "Rhode Island is one person closer than the runner-up" {
   app = states(:remainders, 1037)
   expect stop(app, "n") == (1038, "Rhode Island")
   expect title(app, "n").ends_with("; Arizona 528 people short; Rhode Island only 527")
+  expect details(app, "n")
+    == ["Largest remainders has 2 near misses:", "Rhode Island 527 short", "Arizona 528 short"]
 }
 
 test "a runner-up that's the closest of several is named alone" {
@@ -63,6 +75,23 @@ test "a runner-up that's the closest of several is named alone" {
   expect rows[3..].any(
     row => row.starts_with("1279 ") and row.contains(" Alabama 158 ") and not row.contains("short")
   )
+}
+
+test "Enter lists them all" {
+  expect details(states(:remainders, 1279), "") == [
+    "Largest remainders has 3 near misses:",
+    "Alabama 158 short",
+    "Georgia 316 short",
+    "South Dakota 343 short",
+  ]
+}
+
+test "a list that's longer than the screen can be paged to its end" {
+  rows = List.filled_by(100, i => "Region {i},{1_000_000 - i}")
+  app = opened("region,population\n{rows.join("\n")}", :dhondt, 1)
+  expect details(app, "")[..2] == ["D'Hondt has 99 near misses:", "Region 1 2 short"]
+  expect rows_after(app, "\r" + "\x1b[6~".repeat(5), wide)
+    .any(row => row.contains("Region 99 100 short"))
 }
 
 fn three_regions(north: Int, isles: Int) -> App {
@@ -83,6 +112,8 @@ test "of two that are equally short, the smaller is the closer, in any order of 
   app = opened("region,population\n{rows.join("\n")}", :dhondt, 3)
   expect stop(app, "n") == (4, "Isles")
   expect title(app, "n").ends_with("; North 2,001 people short; Isles only 2,001")
+  expect details(app, "n")
+    == ["D'Hondt has 2 near misses:", "Isles 2,001 short", "North 2,001 short"]
 }
 
 const last_size = 16
@@ -131,5 +162,24 @@ test "the ledger and the titles have just the model's near misses" (
         expect not lines[top].contains("only") and not lines[row].contains("short")
       }
     }
+  }
+}
+
+test "the details list just the model's near misses, for each method on the screen" (
+  regions: CloseRows,
+  divisor: DivisorMethod,
+) {
+  read = close_census(regions)
+  for size in 1..=last_size {
+    app = App.new(read, size, divisor)
+    var wanted = List<Text>()
+    for method in app.methods() {
+      misses = model.near_misses(read.regions, method, size)
+      if misses.is_empty() { continue }
+      wanted.push("{method.title} has {misses.size.with_noun("near miss", "near misses")}:")
+      for (region, people) in misses { wanted.push("{read.regions[region].name} {people} short") }
+    }
+
+    expect details(app, "") == wanted
   }
 }

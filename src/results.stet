@@ -4,7 +4,7 @@ import ./allocation { Allocation, allocate }
 import ./census { Census, ChamberSize, Seats }
 import ./change { Change, changes }
 import ./method { Method }
-import ./near_miss { NearMiss, closest_near_miss }
+import ./near_miss { NearMiss, closest_near_miss, near_misses }
 import ./shortfall { Miss, runner_up_miss }
 
 // What has been asked for in this frame, and what's left from the one before.
@@ -29,6 +29,7 @@ pub type Results {
   allocations: Recent<Frozen<Allocation>?> = Recent {},
   misses: Recent<Miss?> = Recent {},
   closest_misses: Recent<NearMiss?> = Recent {},
+  miss_lists: Recent<List<NearMiss>> = Recent {},
 }
   // Nothing that's remembered differs from what would be worked out.
   claim @allocations.all_hold((method, size, kept) => is_allocation(kept, @census, method, size))
@@ -41,6 +42,11 @@ pub type Results {
     size > 0
       and allocate(@census, method, size) is some(made)
       and kept == closest_near_miss(@census, made, size)
+  })
+  claim @miss_lists.all_hold((method, size, kept) => {
+    size > 0
+      and allocate(@census, method, size) is some(made)
+      and kept == near_misses(@census, made, size)
   })
 
 pub spec fn is_allocation(
@@ -66,6 +72,7 @@ pub fn Results.next_frame(edit self) {
   @allocations.next_frame()
   @misses.next_frame()
   @closest_misses.next_frame()
+  @miss_lists.next_frame()
 }
 
 // Returns none if the size is impossible.
@@ -105,6 +112,18 @@ pub fn Results.closest_miss(edit self, method: Method, size: ChamberSize) -> Nea
 pub fn Results.closer_than_runner_up(edit self, method: Method, size: ChamberSize) -> NearMiss? {
   closest = try @closest_miss(method, size)
   if @miss(method, size)?.region == closest.region { none } else { closest }
+}
+
+pub fn Results.near_misses(edit self, method: Method, size: ChamberSize) -> List<NearMiss> {
+  claim @census == old @census
+  claim if allocate(@census, method, size) is some(made) {
+    result == near_misses(@census, made, size)
+  } else {
+    result.is_empty()
+  }
+
+  made = @allocation(method, size) else return []
+  @miss_lists.get((method, size), () => near_misses(@census, made, size))
 }
 
 // Returns none if this size or the one before it is impossible.

@@ -31,6 +31,7 @@ test "so are the near misses" (rows: CloseRows, steps: List<Step>) {
 
     made = allocate(read, method, size) else continue
     expect results.closest_miss(method, size) == closest_near_miss(read, made, size)
+    expect results.near_misses(method, size) == near_misses(read, made, size)
   }
 }
 
