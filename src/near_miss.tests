@@ -1,3 +1,4 @@
+import random
 import ./allocation { allocate }
 import ./method { Method }
 import ./samples { census_of }
@@ -37,4 +38,34 @@ test "a size with a tie has no near miss, however close another region is" {
 test "a miss isn't near if the census has no room for the people" {
   expect closest_at(census_of([500_000_000_000, 499_999_999_998]), :dhondt, 1) is none
   expect closest_at(census_of([499_999_999_999, 499_999_999_998]), :dhondt, 1)?.people == 2
+}
+
+fn gains(read: Census, made: Allocation, size: ChamberSize, region: Size, people: Size) -> Bool {
+  grown = read.with_more_people(region, people) else panic("the census has room for them")
+  allocated(grown, made.contest.method, size).shares[region].seats > made.shares[region].seats
+}
+
+// Too many regions for the model. One is often so large that the others' growth takes its seat.
+test "in a crowd of regions, sharing the seats again finds the same near misses" (
+  method: Method,
+  seed: u64,
+) {
+  var rng = random.new(seed)
+  spread = Int(10).pow(1 + rng.below(4))
+  var populations = List.filled_by(40, _ => (1 + rng.below(3)) * 100_000 + rng.below(spread))
+  populations[0] *= Int(10).pow(rng.below(4))
+  read = census_of(populations, List.filled_by(rng.below(40), _ => rng.below(2)))
+  for size in (read.reserved + 1)..(read.reserved + 40) {
+    made = allocated(read, method, size)
+    misses = near_misses(read, made, size)
+    expect closest_near_miss(read, made, size) == misses.first()
+    for region in 0..populations.size {
+      if misses.first_where(miss => miss.region == region) is some(miss) {
+        expect gains(read, made, size, region, miss.people)
+        expect not gains(read, made, size, region, miss.people - 1)
+      } else {
+        expect made.open > 0 or not gains(read, made, size, region, read.population / (500 * size))
+      }
+    }
+  }
 }

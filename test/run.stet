@@ -19,7 +19,8 @@ fn wait_for(terminal: net.Conn, edit screen: tui.Pane, text: Str) {
 }
 
 // Starts the program on census.csv. At each step, waits for the text and then types the keys.
-fn play(steps: [(Str, Str)]) {
+// Returns the longest that it took to answer them.
+fn play(steps: [(Str, Str)]) -> Duration {
   program = settings.program("PROGRAM") else panic("PROGRAM isn't set")
   options = exec.Start {
     input: :terminal,
@@ -32,23 +33,45 @@ fn play(steps: [(Str, Str)]) {
   :started(child) = exec.start("{program} census.csv", options) else panic("it didn't start")
   terminal = Exec.stream(child, :input) else panic("it has no terminal")
   var screen = tui.Pane.new(80, 24, 0)
-  for (text, keys) in steps {
+  var slowest = 0s
+  for i, (text, keys) in steps {
+    asked = Clock.monotonic()
     wait_for(terminal, edit screen, text)
+    if i > 0 { slowest = max(slowest, Clock.monotonic() - asked) }
     terminal.add(keys.bytes)
   }
 
   // Read to the end, since it can't end while the terminal's buffer is full.
   while tasks.limit_waits(patience, () => terminal.next()) is not none {}
   if not exec.wait_for_end(child) is :exited(0) { panic("it didn't end cleanly") }
+  slowest
+}
+
+// Among 3,000 regions that are nearly equal, each one without a seat has a near miss.
+fn play_crowd() {
+  var rows = "region,population\n"
+  for i in 0..3000 { rows.add("Region {i},{100_000_000 - i}\n") }
+  io.save("census.csv", rows)
+  slowest = play([
+    ("3,000 regions", "1500\r"),
+    (" 1,500 seats ", "++"),
+    ("runner-up", "\x1b[6~"),
+    (" 1,510 seats ", "\x1b[B"),
+    (" 1,511 seats ", "n"),
+    ("Region 1512 just misses", "q"),
+  ])
+
+  if slowest > 1s { panic("the ledger took {slowest} to answer") }
+  _ = play([("3,000 regions", "1\r\r"), ("has 2,999 near misses", "qq")])
 }
 
 fn main() {
   io.save("census.csv", "region,population\nNorth,600\nSouth,600\nIsles,200\n")
-  play([("Isles", "5\rr"), ("at 11: Isles loses a seat", "++"), ("runner-up", "q")])
+  _ = play([("Isles", "5\rr"), ("at 11: Isles loses a seat", "++"), ("runner-up", "q")])
 
   // A search of the whole axis, for something that two regions can never have.
   io.save("census.csv", "region,population\nNorth,601\nSouth,398\n")
-  play([("South", "r"), ("No reversal in any larger chamber", "q")])
+  _ = play([("South", "r"), ("No reversal in any larger chamber", "q")])
 
   // The largest population in the largest chamber, among 5,000 regions.
   var rows = "region,population,minimum\n"
@@ -57,10 +80,12 @@ fn main() {
   }
 
   io.save("census.csv", rows)
-  play([
+  _ = play([
     ("1,000,000,000,000 people", "1000000\r------"),
     ("one size in 20,000", "++++++++"),
     ("runner-up", "\r"),
     ("in a chamber of 1,000,000", "qq"),
   ])
+
+  play_crowd()
 }
