@@ -1,11 +1,13 @@
 // How many more people a region would need for another seat.
-import ./allocation { Allocation, allocate }
+import ./allocation { Allocation, Share, allocate }
 import ./award { Contest }
-import ./census { Census, ChamberSize, Region, Seats, max_population }
-import ./comparison { more_people_never_hurt }
+import ./census { Census, ChamberSize, Region, Seats, max_population, max_seats }
+import ./comparison {
+  defends_against, keeps_what_it_defends, more_people_never_hurt, only_its_quota_grows,
+}
 import ./last_seat { last_bid, last_winners, runner_up }
-import ./method { Bid }
-import ./quota { Rate, fair_rate }
+import ./method { Bid, bids_are_ranked, bids_fall, people_count }
+import ./quota { Rate, fair_rate, grows, scaled_quota }
 
 part proofs/shortfall
 
@@ -66,13 +68,20 @@ pub fn people_short(
     invariant is_too_few(census, made, size, region, too_few)
     invariant enough > most or is_enough(census, made, size, region, enough)
 
-    // A guess that's right takes two tries to confirm.
-    tried = [guess, guess - 1].first_where(people => too_few < people < enough)
-      else ((too_few + enough) / 2)
+    tried = next_try(guess, too_few, enough)
     if would_gain(census, made, size, region, tried) { enough = tried } else { too_few = tried }
   }
 
   if enough <= most { enough } else { none }
+}
+
+// A guess that's right takes two tries to confirm. After those, each try halves what's left.
+pub fn next_try(guess: Size, too_few: Size, enough: Size) -> Size {
+  require enough - too_few > 1
+  claim never panics
+  claim too_few < result < enough
+
+  [guess, guess - 1].first_where(people => too_few < people < enough) else ((too_few + enough) / 2)
 }
 
 // Returns how many more people would outbid the last seat's winner, or more than `most`. That's
@@ -87,6 +96,8 @@ fn estimate(census: Census, made: Allocation, region: Size, most: Size) -> Size 
   rate = made.contest.rate
   var too_few = 0, enough = min(most, max_population - rate.people) + 1
   while enough - too_few > 1 {
+    invariant 0 <= too_few < enough <= min(most, max_population - rate.people) + 1
+
     people = (too_few + enough) / 2
     contest = Contest { ..made.contest, rate: Rate { ..rate, people: rate.people + people } }
     to_beat = contest.bid(census.regions[rival], made.shares[rival].seats - 1)
@@ -99,6 +110,9 @@ fn estimate(census: Census, made: Allocation, region: Size, most: Size) -> Size 
 
 // The region's bid for one more seat than `held`, if it had so many more people.
 pub fn next_bid(contest: Contest, region: Region, held: Seats, people: Size) -> Bid {
+  require region.population + people <= max_population
+  claim never panics
+
   contest.method.bid(contest.rate, region.population + people, held)
 }
 
@@ -164,8 +178,11 @@ pub fn would_gain(
   proved require census.population + people <= max_population
   claim never panics
   claim terminates
-  claim result == is_enough(census, made, size, region, people)
-  claim result != is_too_few(census, made, size, region, people)
+  claim if result {
+    is_enough(census, made, size, region, people)
+  } else {
+    is_too_few(census, made, size, region, people)
+  }
 
   held = made.shares[region].seats
   if made.contest.method is :remainders {
@@ -173,12 +190,18 @@ pub fn would_gain(
     grown = census.with_more_people(region, people) else panic("the census has room for them")
     rate = fair_rate(grown, size)
     own = grown.regions[region]
+    proof room_decides(census, made, size, region, grown, rate)
     return grown.regions.sum(other => i128(seats_alongside(other, own, held + 1, rate))) <= size
   }
 
   // No other bid changes, so it only has to beat one that won.
+  proof outbidding_decides(census, made, size, region, people)
   bid = next_bid(made.contest, census.regions[region], held, people)
   for rival in 0..census.regions.size {
+    invariant every j in 0..rival {
+      not outbids(made.contest, census.regions, made, region, people, j)
+    }
+
     if rival != region and last_bid(census, made, rival) is some(won) and bid.beats(won) {
       return true
     }
@@ -189,6 +212,9 @@ pub fn would_gain(
 
 // Under largest remainders, the seats that `other` must have before `own` can be sure of `seats`.
 fn seats_alongside(other: Region, own: Region, seats: Int, rate: Rate) -> Int {
+  require 1 <= seats <= max_seats + 1
+  claim never panics
+
   lead = (other.population - own.population) * rate.seats
   max(other.minimum, seats + lead.floor_div(rate.people))
 }

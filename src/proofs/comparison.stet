@@ -3,7 +3,7 @@
 part of comparison
 
 // In this contest, the region's share would stand up against the next bid of a rival.
-spec fn defends_against(
+pub spec fn defends_against(
   contest: Contest,
   region: Region,
   share: Share,
@@ -15,7 +15,7 @@ spec fn defends_against(
     and not (share.is_tied and contest.bid(rival, held).beats(contest.bid(region, share.seats)))
 }
 
-spec fn defends(contest: Contest, regions: [Region], shares: [Share], i: Int) -> Bool {
+pub spec fn defends(contest: Contest, regions: [Region], shares: [Share], i: Int) -> Bool {
   shares.size == regions.size and 0 <= i < regions.size and every j in 0..regions.size {
     j == i or defends_against(contest, regions[i], shares[i], regions[j], shares[j].seats)
   }
@@ -30,7 +30,7 @@ proof fn defends_own_share(made: Allocation, census: Census, size: Seats, i: Siz
 // If `other` is a way to share the seats in which a region can defend its share, then the real
 // allocation gives it as much. Otherwise no rival could pass its own seats in `other`, and some
 // seat would go to nobody.
-proof fn keeps_what_it_defends(
+pub proof fn keeps_what_it_defends(
   made: Allocation,
   census: Census,
   size: Seats,
@@ -153,7 +153,7 @@ proof fn put_back(
   prove made.shares == census.regions.map(region => share_of(made, census.regions, region))
 }
 
-proof fn minimums_take_all(regions: [Region], shares: [Share], i: Int) {
+pub proof fn minimums_take_all(regions: [Region], shares: [Share], i: Int) {
   require shares.size == regions.size, 0 <= i < regions.size
   require every j in 0..regions.size { shares[j].seats >= regions[j].minimum }
   claim shares.sum(share => share.seats) - regions.sum(region => region.minimum)
@@ -202,7 +202,7 @@ proof fn same_ranking(
   prove (lead > 0) == (new_lead > 0)
 }
 
-proof fn only_its_quota_grows(
+pub proof fn only_its_quota_grows(
   census: Census,
   was: Rate,
   grown: Census,

@@ -1,48 +1,473 @@
-// Why halving finds how many people short a region is.
+// Why halving finds how many people short a region is, and why one pass says if it would gain.
 part of shortfall
 
-proof fn none_is_too_few(census: Census, made: Allocation, size: ChamberSize, region: Size) {
+pub proof fn none_is_too_few(census: Census, made: Allocation, size: ChamberSize, region: Size) {
   require made.is_for(census, size), region < census.regions.size
   claim is_too_few(census, made, size, region, 0)
 
-  decides_others(census, made, size, region, census, made)
+  prove every grown: Census {
+    every again: Allocation {
+      if is_rerun(again, grown, made, census, size, region)
+          and grown.population == census.population {
+        again.shares[region].seats <= made.shares[region].seats
+      }
+    }
+  } by {
+    if is_rerun(again, grown, made, census, size, region)
+        and grown.population == census.population {
+      more_people_never_hurt(again, grown, made, census, size, region)
+    }
+  }
+}
+
+// With so many more people, the region's next bid would beat the one that won a rival its last
+// seat.
+pub spec fn outbids(
+  contest: Contest,
+  regions: [Region],
+  made: Allocation,
+  region: Int,
+  people: Int,
+  rival: Int,
+) -> Bool {
+  made.shares.size == regions.size
+    and 0 <= region < regions.size
+    and 0 <= rival < regions.size
+    and rival != region
+    and 1 <= regions[region].population + people <= max_population
+    and made.shares[rival].seats > regions[rival].minimum
+    and contest.method.bid(
+      contest.rate,
+      regions[region].population + people,
+      made.shares[region].seats,
+    ).beats(contest.bid(regions[rival], made.shares[rival].seats - 1))
+}
+
+// The seat that a region gains is one that another has lost to it.
+pub proof fn gain_is_from_a_rival(
+  census: Census,
+  made: Allocation,
+  size: ChamberSize,
+  region: Size,
+  grown: Census,
+  again: Allocation,
+) {
+  require made.is_for(census, size), made.open == 0, region < census.regions.size
+  require is_rerun(again, grown, made, census, size, region)
+  require again.shares[region].seats > made.shares[region].seats
+
+  spec people = grown.population - census.population
+  claim outbids_any(again.contest, census.regions, made, region, people)
+
+  another_falls(made.shares, again.shares, region)
+  prove every rival in 0..census.regions.size {
+    if again.shares[rival].seats < made.shares[rival].seats {
+      outbids(again.contest, census.regions, made, region, people, rival)
+    }
+  } by {
+    if again.shares[rival].seats < made.shares[rival].seats {
+      won_beats_lost(
+        again,
+        grown.regions,
+        region,
+        made.shares[region].seats,
+        rival,
+        made.shares[rival].seats - 1,
+      )
+    }
+  }
+}
+
+proof fn another_falls(before: [Share], after: [Share], i: Int) {
+  require before.size == after.size, 0 <= i < after.size, after[i].seats > before[i].seats
+  require after.sum(share => share.seats) <= before.sum(share => share.seats)
+  claim any j in 0..after.size { after[j].seats < before[j].seats }
+
+  if every j in 0..after.size { after[j].seats >= before[j].seats } {
+    prove every n in 0..=after.size {
+      after[..n].sum(share => share.seats) >= before[..n].sum(share => share.seats) + Int(n > i)
+    }
+  }
+}
+
+// Any bid that won a seat beats any that didn't.
+proof fn won_beats_lost(
+  made: Allocation,
+  regions: [Region],
+  i: Int,
+  won: Seats,
+  j: Int,
+  lost: Seats,
+) {
+  require made.seats_are_won_outright(regions), 0 <= i < regions.size, 0 <= j < regions.size
+  require regions[i].minimum <= won < made.shares[i].seats, lost >= made.shares[j].seats
+  claim made.contest.bid(regions[i], won).beats(made.contest.bid(regions[j], lost))
+
+  spec contest = made.contest
+  spec last = made.shares[i].seats - 1
+  spec next = made.shares[j].seats
+  if won < last {
+    bids_fall(contest.method, contest.rate, regions[i].population, won, last)
+    beats_in_turn(
+      contest.bid(regions[i], won),
+      contest.bid(regions[i], last),
+      contest.bid(regions[j], next),
+    )
+  }
+
+  if next < lost {
+    bids_fall(contest.method, contest.rate, regions[j].population, next, lost)
+    beats_in_turn(
+      contest.bid(regions[i], won),
+      contest.bid(regions[j], next),
+      contest.bid(regions[j], lost),
+    )
+  }
+}
+
+pub proof fn beats_in_turn(a: Bid, b: Bid, c: Bid) {
+  require a.beats(b), not c.beats(b)
+  claim a.beats(c)
+
+  bids_are_ranked(a, c, b)
+}
+
+pub spec fn outbids_any(
+  contest: Contest,
+  regions: [Region],
+  made: Allocation,
+  region: Int,
+  people: Int,
+) -> Bool {
+  any rival in 0..regions.size { outbids(contest, regions, made, region, people, rival) }
+}
+
+pub proof fn more_still_outbid(
+  contest: Contest,
+  regions: [Region],
+  made: Allocation,
+  region: Size,
+  fewer: Size,
+  more: Size,
+) {
+  require outbids_any(contest, regions, made, region, fewer)
+  require fewer <= more, regions[region].population + more <= max_population
+  claim outbids_any(contest, regions, made, region, more)
+
+  spec own = regions[region].population
+  spec held = made.shares[region].seats
+  people_count(contest.method, contest.rate, own + fewer, own + more, held)
+  prove every rival in 0..regions.size {
+    if outbids(contest, regions, made, region, fewer, rival) {
+      outbids(contest, regions, made, region, more, rival)
+    }
+  } by {
+    if outbids(contest, regions, made, region, fewer, rival) {
+      bids_are_ranked(
+        contest.method.bid(contest.rate, own + fewer, held),
+        contest.method.bid(contest.rate, own + more, held),
+        contest.bid(regions[rival], made.shares[rival].seats - 1),
+      )
+    }
+  }
+}
+
+// Under a divisor method, the region gains just if it outbids a rival.
+proof fn outbidding_decides(
+  census: Census,
+  made: Allocation,
+  size: ChamberSize,
+  region: Size,
+  people: Size,
+) {
+  require made.is_for(census, size), made.open == 0, region < census.regions.size
+  require made.contest.method is not :remainders, census.population + people <= max_population
+
+  spec gains = outbids_any(made.contest, census.regions, made, region, people)
+  claim if gains {
+    is_enough(census, made, size, region, people)
+  } else {
+    is_too_few(census, made, size, region, people)
+  }
+
+  prove every grown: Census {
+    every again: Allocation {
+      if is_rerun(again, grown, made, census, size, region) {
+        agrees(
+          gains,
+          people,
+          again.shares[region].seats > made.shares[region].seats,
+          grown.population - census.population,
+        )
+      }
+    }
+  } by {
+    if is_rerun(again, grown, made, census, size, region) {
+      outbidding_agrees(census, made, size, region, people, grown, again)
+    }
+  }
 }
 
 // More than enough is still enough, and fewer than too few is too few. So one try settles half of
 // the range.
-proof fn decides_others(
+spec fn agrees(gains: Bool, people: Int, other_gains: Bool, other_people: Int) -> Bool {
+  if gains {
+    other_people < people or other_gains
+  } else {
+    other_people > people or not other_gains
+  }
+}
+
+proof fn outbidding_agrees(
+  census: Census,
+  made: Allocation,
+  size: ChamberSize,
+  region: Size,
+  people: Size,
+  grown: Census,
+  again: Allocation,
+) {
+  require made.is_for(census, size), made.open == 0, region < census.regions.size
+  require made.contest.method is not :remainders, census.population + people <= max_population
+  require is_rerun(again, grown, made, census, size, region)
+
+  spec regions = census.regions
+  spec added = grown.population - census.population
+  spec gains = outbids_any(made.contest, regions, made, region, people)
+  claim agrees(gains, people, again.shares[region].seats > made.shares[region].seats, added)
+
+  if gains and added >= people {
+    more_still_outbid(made.contest, regions, made, region, people, added)
+    prove every rival in 0..regions.size {
+      if outbids(made.contest, regions, made, region, added, rival) {
+        again.shares[region].seats > made.shares[region].seats
+      }
+    } by {
+      if outbids(made.contest, regions, made, region, added, rival) {
+        takes_rivals_seat(census, made, size, region, grown, again, rival)
+      }
+    }
+  } else if added <= people and again.shares[region].seats > made.shares[region].seats {
+    gain_is_from_a_rival(census, made, size, region, grown, again)
+    prove every rival in 0..regions.size {
+      outbids(made.contest, regions, made, region, added, rival)
+        == outbids(again.contest, regions, made, region, added, rival)
+    }
+
+    more_still_outbid(made.contest, regions, made, region, added, people)
+  }
+}
+
+// Under a divisor method, the region could defend the same seats with one moved from the rival.
+proof fn takes_rivals_seat(
+  census: Census,
+  made: Allocation,
+  size: ChamberSize,
+  region: Size,
+  grown: Census,
+  again: Allocation,
+  rival: Size,
+) {
+  require made.is_for(census, size), made.open == 0, made.contest.method is not :remainders
+  require is_rerun(again, grown, made, census, size, region)
+  require outbids(
+    made.contest,
+    census.regions,
+    made,
+    region,
+    grown.population - census.population,
+    rival,
+  )
+  claim again.shares[region].seats > made.shares[region].seats
+
+  spec held = made.shares[region].seats
+  spec taken = made.shares.with_item_at(rival, Share { seats: made.shares[rival].seats - 1 })
+  prove taken.sum(share => share.seats) == size - 1
+  prove taken[region].seats <= size - 1
+  spec moved = taken.with_item_at(region, Share { seats: held + 1 })
+  spec bid = made.contest.bid(grown.regions[region], held)
+  spec won = made.contest.bid(census.regions[rival], made.shares[rival].seats - 1)
+  prove every j in 0..moved.size {
+    j == region
+      or defends_against(
+        again.contest,
+        grown.regions[region],
+        moved[region],
+        grown.regions[j],
+        moved[j].seats,
+      )
+  } by {
+    if j != region and j != rival {
+      beats_in_turn(bid, won, made.contest.bid(census.regions[j], made.shares[j].seats))
+    }
+  }
+
+  keeps_what_it_defends(again, grown, size, moved, region)
+}
+
+spec fn has_room(census: Census, rate: Rate, size: Int, i: Int, seats: Int) -> Bool {
+  0 <= i < census.regions.size
+    and census.regions[i].minimum < seats <= max_seats + 1
+    and census.regions.sum(other => seats_alongside(other, census.regions[i], seats, rate)) <= size
+}
+
+// Under largest remainders, the region gains just if there's room for everyone's seats alongside.
+proof fn room_decides(
   census: Census,
   made: Allocation,
   size: ChamberSize,
   region: Size,
   tried: Census,
-  outcome: Allocation,
+  rate: Rate,
 ) {
-  require made.is_for(census, size), region < census.regions.size
-  require is_rerun(outcome, tried, made, census, size, region)
+  require made.is_for(census, size), made.contest.method is :remainders
+  require region < census.regions.size, tried.has_grown_from(census, region)
+  require tried.regions.sum(each => scaled_quota(each, rate)) == size * rate.people
 
-  spec gains = outcome.shares[region].seats > made.shares[region].seats
-  claim gains == is_enough(census, made, size, region, tried.population - census.population)
-  claim gains != is_too_few(census, made, size, region, tried.population - census.population)
+  spec wanted = made.shares[region].seats + 1
+  spec people = tried.population - census.population
+  spec gains = has_room(tried, rate, size, region, wanted)
+  claim if gains {
+    is_enough(census, made, size, region, people)
+  } else {
+    is_too_few(census, made, size, region, people)
+  }
 
   prove every grown: Census {
     every again: Allocation {
       if is_rerun(again, grown, made, census, size, region) {
-        (grown.population < tried.population
-            or again.shares[region].seats >= outcome.shares[region].seats)
-          and (grown.population > tried.population
-            or again.shares[region].seats <= outcome.shares[region].seats)
+        agrees(
+          gains,
+          people,
+          again.shares[region].seats >= wanted,
+          grown.population - census.population,
+        )
       }
     }
   } by {
     if is_rerun(again, grown, made, census, size, region) {
-      if grown.population >= tried.population {
-        more_people_never_hurt(outcome, tried, again, grown, size, region)
-      }
-
-      if grown.population <= tried.population {
-        more_people_never_hurt(again, grown, outcome, tried, size, region)
+      if gains and grown.population >= tried.population {
+        room_stays(tried, rate, grown, again.contest.rate, size, region, wanted)
+        room_gives_seats(again, grown, size, region, wanted)
+      } else if grown.population <= tried.population and again.shares[region].seats >= wanted {
+        seats_need_room(again, grown, size, region, wanted)
+        room_stays(grown, again.contest.rate, tried, rate, size, region, wanted)
       }
     }
   }
+}
+
+// As the region grows, the others' quotas fall and its own doesn't.
+proof fn room_stays(
+  census: Census,
+  was: Rate,
+  grown: Census,
+  now: Rate,
+  size: Int,
+  i: Size,
+  seats: Int,
+) {
+  require grown.has_grown_from(census, i), has_room(census, was, size, i, seats)
+  require census.regions.sum(region => scaled_quota(region, was)) == size * was.people
+  require grown.regions.sum(region => scaled_quota(region, now)) == size * now.people
+  claim has_room(grown, now, size, i, seats)
+
+  spec before = census.regions
+  spec after = grown.regions
+  prove every n in 0..=before.size {
+    before[..n].sum(other => seats_alongside(other, before[i], seats, was))
+      >= before[..n].sum(other => other.minimum) + Int(n > i)
+  }
+
+  only_its_quota_grows(census, was, grown, now, size, i)
+  prove every j in 0..before.size {
+    seats_alongside(after[j], after[i], seats, now)
+      <= seats_alongside(before[j], before[i], seats, was)
+  } by {
+    if j != i {
+      alongside_falls(before[j], before[i], was, after[j], after[i], now, seats)
+    }
+  }
+
+  prove every n in 0..=before.size {
+    after[..n].sum(other => seats_alongside(other, after[i], seats, now))
+      <= before[..n].sum(other => seats_alongside(other, before[i], seats, was))
+  }
+}
+
+proof fn alongside_falls(
+  other: Region,
+  own: Region,
+  was: Rate,
+  same: Region,
+  grown: Region,
+  now: Rate,
+  seats: Int,
+) {
+  require same.population == other.population,
+    same.minimum == other.minimum,
+    1 <= seats <= max_seats + 1
+  require now.seats * was.people <= was.seats * now.people, not grows(grown, now, own, was)
+  claim seats_alongside(same, grown, seats, now) <= seats_alongside(other, own, seats, was)
+
+  spec lead = (other.population - own.population) * was.seats
+  spec new_lead = (other.population - grown.population) * now.seats
+  prove new_lead * was.people <= lead * now.people
+  prove new_lead.floor_div(now.people) * was.people <= lead
+}
+
+// With so many seats, and no fewer, the other's next bid is below the one for the region's last.
+proof fn alongside_is_outbid(
+  contest: Contest,
+  other: Region,
+  own: Region,
+  seats: Int,
+  held: Seats,
+) {
+  require contest.method is :remainders, 1 <= seats <= max_seats + 1, held >= other.minimum
+  claim contest.bid(own, seats - 1).beats(contest.bid(other, held))
+    == (held >= seats_alongside(other, own, seats, contest.rate))
+}
+
+proof fn seats_need_room(made: Allocation, census: Census, size: Seats, i: Size, seats: Int) {
+  require made.is_for(census, size), made.contest.method is :remainders, i < census.regions.size
+  require census.regions[i].minimum < seats <= made.shares[i].seats
+
+  spec own = census.regions[i]
+  spec rate = made.contest.rate
+  claim has_room(census, rate, size, i, seats)
+
+  prove every j, other in census.regions {
+    seats_alongside(other, own, seats, rate) <= made.shares[j].seats
+  } by {
+    won_beats_lost(made, census.regions, i, seats - 1, j, made.shares[j].seats)
+    alongside_is_outbid(made.contest, other, own, seats, made.shares[j].seats)
+  }
+
+  prove every n in 0..=census.regions.size {
+    census.regions[..n].sum(other => seats_alongside(other, own, seats, rate))
+      <= made.shares[..n].sum(share => share.seats)
+  }
+}
+
+proof fn room_gives_seats(made: Allocation, census: Census, size: Seats, i: Size, seats: Int) {
+  require made.is_for(census, size), made.contest.method is :remainders, i < census.regions.size
+  require has_room(census, made.contest.rate, size, i, seats)
+  claim made.shares[i].seats >= seats
+
+  spec own = census.regions[i]
+  spec rate = made.contest.rate
+  prove every other in census.regions { 0 <= seats_alongside(other, own, seats, rate) <= size }
+  spec shares = census.regions.map(other => Share {
+    seats: seats_alongside(other, own, seats, rate).clamp(0, max_seats),
+  })
+
+  prove shares[i].seats == seats
+  prove every j, other in census.regions {
+    defends_against(made.contest, own, shares[i], other, shares[j].seats)
+  } by {
+    alongside_is_outbid(made.contest, other, own, seats, shares[j].seats)
+  }
+
+  keeps_what_it_defends(made, census, size, shares, i)
 }
