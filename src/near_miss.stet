@@ -8,8 +8,8 @@ import ./last_seat { last_bid, last_winners, runner_up }
 import ./method { Bid }
 import ./quota { Rate, scaled_quota }
 import ./shortfall {
-  beats_in_turn, gain_is_from_a_rival, is_enough, is_too_few, is_rerun, more_still_outbid,
-  outbids_any, next_bid, next_try, none_is_too_few, outbids, people_short, would_gain,
+  gain_is_from_a_rival, is_enough, is_rerun, is_too_few, more_still_outbid, next_bid, next_try,
+  none_is_too_few, outbids, outbids_any, people_short, would_gain,
 }
 
 part proofs/near_miss
@@ -29,6 +29,7 @@ pub spec fn NearMiss.is_real(self, census: Census, made: Allocation, size: Chamb
     and is_too_few(census, made, size, @region, @people - 1)
 }
 
+// There's a tie, or even the most people that count as near would be too few.
 pub spec fn has_no_near_miss(
   census: Census,
   made: Allocation,
@@ -104,8 +105,7 @@ pub fn closest_near_miss(census: Census, made: Allocation, size: ChamberSize) ->
 
   if made.open > 0 { return none }
 
-  // Try the runner-up's figure first. The closest needs no more, and few regions contend with so
-  // few.
+  // Start from the runner-up's figure, which the closest can't exceed, to leave few contenders.
   limit = near_miss_limit(census, size)
   guess = runner_up(census, made).map(i => people_short(census, made, size, i, limit) else limit)
     else limit

@@ -1,12 +1,12 @@
 // How many more people a region would need for another seat.
-import ./allocation { Allocation, Share, allocate }
+import ./allocation { Allocation, Share }
 import ./award { Contest }
 import ./census { Census, ChamberSize, Region, Seats, max_population, max_seats }
 import ./comparison {
   defends_against, keeps_what_it_defends, more_people_never_hurt, only_its_quota_grows,
 }
 import ./last_seat { last_bid, last_winners, runner_up }
-import ./method { Bid, bids_are_ranked, bids_fall, people_count }
+import ./method { Bid, bids_fall, people_count }
 import ./quota { Rate, fair_rate, grows, scaled_quota }
 
 part proofs/shortfall
@@ -66,7 +66,7 @@ pub fn people_short(
 
     // The answer is above `too_few`, and no more than `enough`.
     invariant is_too_few(census, made, size, region, too_few)
-    invariant enough > most or is_enough(census, made, size, region, enough)
+      and (enough > most or is_enough(census, made, size, region, enough))
 
     tried = next_try(guess, too_few, enough)
     if would_gain(census, made, size, region, tried) { enough = tried } else { too_few = tried }

@@ -1,3 +1,4 @@
+import ./allocation { allocate }
 import ./method { Method }
 import ./model
 import ./samples { CloseRows, SmallRows, census_of, close_census, small_census }

@@ -212,9 +212,5 @@ proof fn outbids_weakest(
 
   prove every rival in 0..census.regions.size {
     if outbids(contest, census.regions, made, region, people, rival) { bid.beats(weakest) }
-  } by {
-    if outbids(contest, census.regions, made, region, people, rival) {
-      beats_in_turn(bid, contest.bid(census.regions[rival], made.shares[rival].seats - 1), weakest)
-    }
   }
 }

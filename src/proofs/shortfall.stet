@@ -82,12 +82,6 @@ proof fn another_falls(before: [Share], after: [Share], i: Int) {
   require before.size == after.size, 0 <= i < after.size, after[i].seats > before[i].seats
   require after.sum(share => share.seats) <= before.sum(share => share.seats)
   claim any j in 0..after.size { after[j].seats < before[j].seats }
-
-  if every j in 0..after.size { after[j].seats >= before[j].seats } {
-    prove every n in 0..=after.size {
-      after[..n].sum(share => share.seats) >= before[..n].sum(share => share.seats) + Int(n > i)
-    }
-  }
 }
 
 // Any bid that won a seat beats any that didn't.
@@ -125,11 +119,9 @@ proof fn won_beats_lost(
   }
 }
 
-pub proof fn beats_in_turn(a: Bid, b: Bid, c: Bid) {
+proof fn beats_in_turn(a: Bid, b: Bid, c: Bid) {
   require a.beats(b), not c.beats(b)
   claim a.beats(c)
-
-  bids_are_ranked(a, c, b)
 }
 
 pub spec fn outbids_any(
@@ -157,19 +149,6 @@ pub proof fn more_still_outbid(
   spec own = regions[region].population
   spec held = made.shares[region].seats
   people_count(contest.method, contest.rate, own + fewer, own + more, held)
-  prove every rival in 0..regions.size {
-    if outbids(contest, regions, made, region, fewer, rival) {
-      outbids(contest, regions, made, region, more, rival)
-    }
-  } by {
-    if outbids(contest, regions, made, region, fewer, rival) {
-      bids_are_ranked(
-        contest.method.bid(contest.rate, own + fewer, held),
-        contest.method.bid(contest.rate, own + more, held),
-        contest.bid(regions[rival], made.shares[rival].seats - 1),
-      )
-    }
-  }
 }
 
 // Under a divisor method, the region gains just if it outbids a rival.
@@ -282,8 +261,6 @@ proof fn takes_rivals_seat(
 
   spec held = made.shares[region].seats
   spec taken = made.shares.with_item_at(rival, Share { seats: made.shares[rival].seats - 1 })
-  prove taken.sum(share => share.seats) == size - 1
-  prove taken[region].seats <= size - 1
   spec moved = taken.with_item_at(region, Share { seats: held + 1 })
   spec bid = made.contest.bid(grown.regions[region], held)
   spec won = made.contest.bid(census.regions[rival], made.shares[rival].seats - 1)
@@ -440,7 +417,6 @@ proof fn seats_need_room(made: Allocation, census: Census, size: Seats, i: Size,
   prove every j, other in census.regions {
     seats_alongside(other, own, seats, rate) <= made.shares[j].seats
   } by {
-    won_beats_lost(made, census.regions, i, seats - 1, j, made.shares[j].seats)
     alongside_is_outbid(made.contest, other, own, seats, made.shares[j].seats)
   }
 
