@@ -2,23 +2,7 @@
 
 ## Open questions about the spec
 
-- **How do minimums combine with largest remainders?** The spec doesn't say, and laws differ. Here a
-  minimum is a floor, and not a bonus: a region whose quota is below its minimum gets just that
-  minimum, and the quotas of the others are worked out again from the seats that are left, until
-  none is below. Handing out the minimums first and sharing the rest would give other numbers.
-- **Who gets a seat when there are fewer seats than regions?** Huntington-Hill, Dean and Adams divide
-  by zero for a region's first seat. Here first seats go in order of population, so such a size is
-  not marked impossible. Only the supplied minimums make a size impossible.
-- **Can a region that isn't the runner-up have a near miss?** Here it can't, though a smaller region
-  with a weaker bid may need fewer people. For the 2020 states at 607 seats under Sainte-Laguë, the
-  runner-up is Texas, 8,904 people short, so `n` passes that size, and nothing shows that Maine is
-  only 540 short. Counting every region would add 13 sizes to the 149 that `n` finds up to 2,000
-  seats, and the ledger would need a column for the closest region.
-- **Is it a reversal if a region is tied for the same seat at two sizes in a row?** Here it isn't,
-  though it could win the first tie and lose the second. By largest remainders, regions of 600, 300
-  and 100 people tie the smallest with the largest at 4 seats, and with the middle one at 5. Both
-  ties are shown, but there's no `▽`, and `r` finds nothing. It could be marked where the rivals
-  change, as they do there.
+None.
 
 ## Rules that must always hold
 
@@ -32,9 +16,17 @@
 5. A jump stops at the nearest size where adding a seat costs a region one, and skips none.
 6. A file is read as it was meant or is refused. No population or minimum is guessed at or dropped.
 7. Every file that's accepted gets an answer at every size, under every method.
+8. A jump to a near miss skips none, whichever region has it, and stops at no size without one.
+9. Every near miss's figure is exact: that many more people would make the region sure of another
+   seat, and one fewer wouldn't.
 
 ## Other rules
 
+- Under largest remainders a minimum is a floor, and not a bonus. A region whose quota is below its
+  minimum gets just that minimum, and the quotas of the others are worked out again from the seats
+  that are left, until none is below.
+- With fewer seats than regions, first seats go in order of population under Huntington-Hill, Dean
+  and Adams, which divide by zero for them. Only the supplied minimums make a size impossible.
 - The axis ends at 1,000,000 seats, and a census at a trillion people, so that exact comparisons fit
   in 128 bits.
 - A file is refused if it has an unknown column (it might be the minimums, misspelled), a population
@@ -59,9 +51,17 @@
   names the others.
 - "People short" is the fewest more people that would make the runner-up sure of another seat, with
   the other regions unchanged. It's "out of reach" if no number within the census's limit would do.
-- A near miss is a runner-up that's short by no more than 1/500 of the chamber's people per seat.
+- A near miss is measured in the same way, so there's none that would take the census past its
+  limit. A size that's impossible, or has a tie for the last seat, has none either.
+- If both methods have a near miss where a jump stops, it selects the upper one's closest region.
+- The ledger marks a size with a near miss by coloring its runner-up and people short, whichever
+  region has the miss. So the mark shows even where the closest region is cut off.
+- With 3,000 regions, moving, zooming and paging the ledger answer within a second.
+- Enter's wait grows with the regions times the near misses. If nearly every region has one, as in a
+  chamber of a few seats, that's half a second for 3,000 regions, and minutes for 35,000.
 - A reversal is a fall, from the size before, in the seats that a region is sure of or in the most
   that it could get. A jump stops at the larger size, and selects the largest region that it affects.
+- Being tied for the same seat at two sizes in a row isn't a reversal, even if the rivals change.
 - Jumps look at the methods on the screen, one size at a time, so among thousands of regions a long
   one takes minutes. Any key stops one that's still searching, and then does what it usually does.
 - With one method on the screen, `≠` still compares it with the one that's hidden.

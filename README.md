@@ -36,21 +36,26 @@ There are three ways to look, and `+` and `-` zoom between them.
   that depends on a tie. `4?` is sure of four seats and tied for a fifth, and `x` is an impossible
   size. `≠` marks a region on which the two methods disagree.
 - **The ledger** has a row for each size, with its last seat's winner and runner-up, and how many
-  more people the runner-up needed.
+  more people the runner-up needed. A size with a near miss is yellow.
+
+Any region has a **near miss** if no more than 1/500 of the chamber's people per seat, added to its
+own, would make it sure of another seat. The closest is the one that needs the fewest people, then
+the smallest, then the first by name. If that isn't the runner-up, the method's title and the
+ledger's row name it too, as in "Texas 8,904 people short; Maine only 540".
 
 | Key | What it does |
 |-|-|
 | `←` `→`, Home, End | Moves along the axis. With Shift, an arrow goes ten steps |
 | A number, then Enter | Goes to that size |
 | `↑` `↓`, Page Up, Page Down, `/` | Selects a region, or finds one by name |
-| Enter | Shows that region under all six methods, and any ties in full |
+| Enter | Shows that region under all six methods, any ties in full, and every near miss under the methods on the screen. Page Up and Page Down scroll a long list |
 | `r`, `t`, `n` | Jumps to the next reversal, tie or near miss. A capital goes back |
 | `w`, `l` | Jumps to the next seat that the selected region wins or loses. A capital goes back |
 | `m`, `v` | Changes the divisor method, or shows just one method |
 | `c` | Colors by seats in place of percent, which suits large chambers |
 | `?`, `q` | Lists the keys, or quits |
 
-[NOTES.md](NOTES.md) says how minimums and other open points were decided.
+[NOTES.md](NOTES.md) has the rules for minimums and other fine points.
 
 ## What's proved
 
@@ -77,17 +82,20 @@ There are three ways to look, and `+` and `-` zoom between them.
   just those of the others with the best losing claim.
 - "People short" is for the smallest runner-up. That many more people would make it sure of another
   seat, and no smaller number would. It's "out of reach" only if no number within the limit would.
-  It's a near miss exactly when that's no more than 1/500 of the people per seat. Only the runner-up
-  is measured, and another region may need fewer people.
+- Where there's no tie, the list of near misses has every region that 1/500 of the people per seat
+  would make sure of another seat, within the census's limit, and no other. Each is there once,
+  closest first, and its figure is exact: that many more people would do, and one fewer wouldn't.
+- The closest near miss is found whenever there is one. Its figure is exact too, and no region is
+  closer.
 - What's remembered between frames is what would be worked out afresh.
 - A shade is on the right side, and begins exactly at 1%, 3%, 10% or 25% of the exact share, or at
   a tenth, a quarter, a half or the whole of a seat.
 
 **A jump** goes to the nearest size that has its reversal, tie, near miss, gain or loss, under any
-method on the screen, and selects the first region that it happens to under that method. If it finds
-nothing, there's nothing as far as the end of the axis. Each batch of a search gets further. A
-reversal is a fall in the seats that a region is sure of, or in the most that it could get, so being
-tied for the same seat at two sizes in a row isn't one.
+method on the screen, and selects the first region that it happens to under that method, or for a near
+miss the closest. If it finds nothing, there's nothing as far as the end of the axis. Each batch of
+a search gets further. A reversal is a fall in the seats that a region is sure of, or in the most
+that it could get, so being tied for the same seat at two sizes in a row isn't one.
 
 **The file,** once it has been split into rows of cells:
 
@@ -100,9 +108,10 @@ tied for the same seat at two sizes in a row isn't one.
 
 ## Where the proofs stop
 
-- Working out the seats, the last seat and "people short" is proved never to panic. The other claims
-  are about calls that return. In reading, searching and drawing, an index or a sum that isn't
-  proved safe is checked as the program runs, and would stop it. No proof covers time or memory.
+- Working out the seats, the last seat, "people short" and the near misses is proved never to panic.
+  The other claims are about calls that return. In reading, searching and drawing, an index or a sum
+  that isn't proved safe is checked as the program runs, and would stop it. No proof covers time or
+  memory.
 - The textbook's definitions, and the reading of minimums in NOTES.md, are taken as right. They're
   tested against a separate slow model, Balinski and Young's example and the 2020 House.
 
@@ -113,12 +122,12 @@ tied for the same seat at two sizes in a row isn't one.
 - Which names are like a total's, on generated names.
 - That the proved figures reach the screen, in the right place and under the right method. For small
   generated censuses, the counts, colors, ledgers and details of both panels are compared with the
-  model and with those figures.
+  model and with those figures. So are the near misses that they mark, name and list.
 - That text which doesn't fit leaves an ellipsis, in the ledger at any width.
 - The wording, the legend, and the rounding of exact shares and people per seat.
 - The options, and what each key does: which methods it shows, which jump it starts and which way,
   and that any key stops one.
-- The largest inputs, on a real terminal.
+- The largest inputs, and the ledger's speed with 3,000 regions, on a real terminal.
 
 ## The code
 
@@ -127,7 +136,8 @@ tied for the same seat at two sizes in a row isn't one.
 | census, census_file | The regions, and reading them |
 | quota, method, award, allocation | Quotas, bids, awarding the seats and opening the ties |
 | textbook, proportion, comparison | Only claims: the methods' definitions, seats against quotas, and one allocation against another |
-| last_seat, change, balance, search | Near misses, reversals, overrepresentation and jumps |
+| last_seat, shortfall, near_miss | The last seat, how many people short a region is, and which misses are near |
+| change, balance, search | Reversals, overrepresentation and jumps |
 | app, results | Where the user is, and the results on the screen |
 | view, chart, ledger, dialogs, shading, drawing, wording | The screen and its keys |
 | proofs/ | The lemmas behind the claims |
