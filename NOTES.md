@@ -2,7 +2,9 @@
 
 ## Open questions about the spec
 
-None.
+- The briefing's title has "gaining 6, losing 7; " "where there are changes". Does that include a
+  size at which every change is 0? For now it does: the title says "gaining 0, losing 0; " there,
+  and leaves the counts out only where the column of changes is blank.
 
 ## Rules that must always hold
 
@@ -14,11 +16,17 @@ None.
    compared in whole numbers, and never rounded.
 4. A tie for the last seat is shown as a tie. The order of the file never changes anything.
 5. A jump stops at the nearest size where adding a seat costs a region one, and skips none.
-6. A file is read as it was meant or is refused. No population or minimum is guessed at or dropped.
+6. A file is read as it was meant or is refused. No population, minimum or present seat is guessed
+   at or dropped.
 7. Every file that's accepted gets an answer at every size, under every method.
 8. A jump to a near miss skips none, whichever region has it, and stops at no size without one.
 9. Every near miss's figure is exact: that many more people would make the region sure of another
    seat, and one fewer wouldn't.
+10. Every margin is exact. A region that lost its spare people would still be sure of its seats, and
+    with one more lost it wouldn't. Its short would make it sure of another seat, and one fewer
+    wouldn't.
+11. `k` and `K` skip no size that turns safe, and stop at no other.
+12. Present seats never change anyone's seats, ties or margins.
 
 ## Other rules
 
@@ -38,8 +46,9 @@ None.
 - A file with several faults is refused for the first of these: its header, broken CSV anywhere, and
   its first bad row.
 - Regions are listed largest first, and then by name.
-- Without `--size`, the chart opens at the first size that could give every region its minimum and
-  at least one seat.
+- Without `--size`, the chart opens at the sum of the present seats, even if that size is impossible.
+  If there are none, or their sum is off the axis, it opens at the first size that could give every
+  region its minimum and at least one seat.
 - A region's exact share is the size times its part of the population. It ignores minimums, so a
   region that a minimum lifts shows as overrepresented. Shares and people per seat are rounded only
   to be printed.
@@ -47,9 +56,9 @@ None.
   smallest remainder to win, which needn't belong to a region that gained on the size before.
 - Level bids that all win seats aren't a tie. They're shown as joint winners.
 - The runner-up is the best losing bid from a region that isn't a winner of the last seat. Of several
-  that are level, "people short" is for the smallest, and then the first by name. Only the ledger
-  names the others.
-- "People short" is the fewest more people that would make the runner-up sure of another seat, with
+  that are level, the title's "people short" is for the smallest, and then the first by name. Only
+  the ledger names the others.
+- "People short" is the fewest more people that would make a region sure of another seat, with
   the other regions unchanged. It's "out of reach" if no number within the census's limit would do.
 - A near miss is measured in the same way, so there's none that would take the census past its
   limit. A size that's impossible, or has a tie for the last seat, has none either.
@@ -68,3 +77,10 @@ None.
 - A view that skips sizes marks no reversals, and a jump zooms in from it to show every size.
 - What doesn't fit in a title or in a row of the ledger leaves an ellipsis. A long figure for people
   short takes room from the runner-up's name.
+- The briefing's counts of gaining and losing regions are in its own titles, and not in the chart's.
+- The briefing writes seats as the counts do, with no separators, and people with commas.
+- `b` goes back to the zoom that it came from, even after a jump.
+- Nobody is losing at an impossible size, so `k` keeps the selection at the first possible one. At
+  size 0, every region with a present seat is losing.
+- With 3,000 regions, moving about the briefing answers within a second, and `--table` within ten.
+- `--table` ends its lines with LF, and prints names just as they were read.
