@@ -46,13 +46,18 @@ pub data App {
   typed: Text = "",
 }
 
-// If no size is given, the chart opens at the first that could seat every region. Largest
-// remainders is compared with `method`, or shown alone if that's what `method` is.
+// Today's size, or if that's not on the axis, the first that could seat every region.
+pub fn opening_size(census: Census) -> ChamberSize {
+  ChamberSize.of(census.present_size())
+    else min(census.regions.sum(region => max(Int(region.minimum), 1)), max_seats)
+}
+
+// Largest remainders is compared with `method`, or shown alone if that's what `method` is.
 pub fn App.new(take census: Census, size: ChamberSize?, method: Method) -> App {
-  first = min(census.regions.sum(region => max(Int(region.minimum), 1)), max_seats)
+  first = size else opening_size(census)
   App {
     census: Frozen.of(census),
-    size: size else first,
+    size: first,
     divisor: if method is :remainders { :sainte_lague } else { method },
     panels: if method is :remainders { :remainders_only } else { :both },
   }

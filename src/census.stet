@@ -8,7 +8,8 @@ pub type Population = Int where 1 <= it <= max_population
 pub type Seats = Int where 0 <= it <= max_seats
 pub type ChamberSize = Int where 1 <= it <= max_seats
 
-pub data Region { name: Text, population: Population, minimum: Seats = 0 }
+// `present` is the seats that it holds today. A file gives those for every region or for none.
+pub data Region { name: Text, population: Population, minimum: Seats = 0, present: Seats? = none }
 
 // `reserved` is the number of seats that the minimums take.
 pub type Census {
@@ -30,6 +31,11 @@ pub fn Census.of(take regions: List<Region>) -> Census? {
   reserved = regions.sum(region => Int(region.minimum))
   Census { regions, population, reserved }
 }
+
+pub fn Census.has_present_seats(self) -> Bool { @regions.all(region => region.present is not none) }
+
+// The size of today's chamber, or 0 if there are no present seats.
+pub fn Census.present_size(self) -> Int { @regions.sum(region => Int(region.present else 0)) }
 
 // Returns none if that makes too many people in all.
 pub fn Census.with_more_people(self, index: Size, people: Size) -> Census? {

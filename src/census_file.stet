@@ -1,11 +1,11 @@
-// Reads a census from CSV, with the columns region, population and, if wanted, minimum.
+// Reads a census from CSV, with the columns region, population and, if wanted, minimum and present.
 import csv
 import unicode
 import ./census { Census, Population, Region, Seats, max_population, max_seats }
 
 part proofs/census_file
 
-const columns = ["region", "population", "minimum"]
+const columns = ["region", "population", "minimum", "present"]
 
 pub data BadFile { message: Text }
 
@@ -96,7 +96,9 @@ fn check_header(names: [Text]) {
   }
 
   if names.first_where(name => not columns.has(name)) is some(unknown) {
-    fail BadFile { message: "the column \"{unknown}\" isn't region, population or minimum" }
+    fail BadFile {
+      message: "the column \"{unknown}\" isn't region, population, minimum or present",
+    }
   }
 }
 
@@ -145,6 +147,10 @@ pub spec fn Sheet.says(self, cells: [Text], usual_minimum: Seats, region: Region
     } else {
       minimum.parse_digits(10) == region.minimum
     }
+    and match region.present {
+      some(seats) => @columns.has("present") and @cell(cells, "present").parse_digits(10) == seats
+      none => not @columns.has("present")
+    }
 }
 
 pub spec fn Sheet.is_valid(self, cells: [Text]) -> Bool {
@@ -153,6 +159,8 @@ pub spec fn Sheet.is_valid(self, cells: [Text]) -> Bool {
     and not is_named_like_a_total(@cell(cells, "region"))
     and @cell(cells, "population").parse_digits(10) is some(1..=1_000_000_000_000)
     and (minimum == "" or minimum.parse_digits(10) is some(0..=1_000_000))
+    and (not @columns.has("present")
+      or @cell(cells, "present").parse_digits(10) is some(0..=1_000_000))
 }
 
 fn read_region(sheet: Sheet, row: Row, usual_minimum: Seats) -> Region {
@@ -166,11 +174,16 @@ fn read_region(sheet: Sheet, row: Row, usual_minimum: Seats) -> Region {
   }
 
   population = read_number(sheet, row, "population", 1, max_population)
-  if sheet.cell(row.cells, "minimum").is_empty() {
-    return Region { name, population, minimum: usual_minimum }
+  var region = Region { name, population, minimum: usual_minimum }
+  if not sheet.cell(row.cells, "minimum").is_empty() {
+    region.minimum = read_number(sheet, row, "minimum", 0, max_seats)
   }
 
-  Region { name, population, minimum: read_number(sheet, row, "minimum", 0, max_seats) }
+  if sheet.columns.has("present") {
+    region.present = Seats(read_number(sheet, row, "present", 0, max_seats))
+  }
+
+  region
 }
 
 // The numbers can't tell a total from a large region. An accent that's typed as a character of its

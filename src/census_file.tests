@@ -33,6 +33,22 @@ test "a minimum has to be plain digits, and in range" {
     == "line 2: the minimum \"{cell}\" isn't a number from 0 to 1000000 in plain digits"
 }
 
+test "present seats are read, and aren't minimums" {
+  read = parse("Present,region,population,minimum\n0,A,5,3\n 1000000 ,B,70,\n", 0)
+  expect read.regions == [
+    Region { name: "B", population: 70, minimum: 0, present: 1_000_000 },
+    Region { name: "A", population: 5, minimum: 3, present: 0 },
+  ]
+  expect read.reserved == 3 and read.has_present_seats()
+  expect not parse("region,population\nA,5", 0).has_present_seats()
+}
+
+test "present seats have to be there, in plain digits, and in range" {
+  cell = each("", "4.0", "-1", "+4", "1000001")
+  expect problem("region,population,present\nA,1,4\nB,1,{cell}")
+    == "line 3: the present \"{cell}\" isn't a number from 0 to 1000000 in plain digits"
+}
+
 expect problem("region,population,minimum\nA,1000000000000,1000000") == "accepted"
 
 expect problem("region,population\nA,1000000000000\nB,1")
@@ -42,7 +58,7 @@ expect problem("") == "the first row has to name the columns region and populati
 expect problem("A,1\nB,2") == "the first row has to name the columns region and population"
 
 expect problem("region,population,min\nA,1,2")
-  == `the column "min" isn't region, population or minimum`
+  == `the column "min" isn't region, population, minimum or present`
 
 expect problem("region,population\n") == "there are no regions"
 expect problem("region,population\n ,4") == "line 2: the region has no name"
@@ -125,24 +141,35 @@ test "any rows are read or refused without a panic" (rows: Text) {
 const awkward_names = ["A", "B, C", "D;E;F", "G\tH", "I|J", `"K"`, "L\nM", "Åland", "12", "# N"]
 
 type Billions = Int where 1 <= it <= 100_000_000_000
-type Written = List<(Billions, Seats?)> where 1 <= it.size <= 10
+type Written = List<(Billions, Seats?, Seats)> where 1 <= it.size <= 10
 
 test "what's written is what's read, whatever the separator and the order of rows and columns" (
   written: Written,
   usual_minimum: Seats,
+  has_present: Bool,
   seed: u64,
 ) {
-  var rng = random.new(seed), order = [0, 1, 2]
+  var rng = random.new(seed), order = List.filled_by(3 + Int(has_present), column => column)
   rng.shuffle(edit order)
   var rows = List<List<Text>>(), wanted = List<Region>()
-  for i, (population, minimum) in written {
-    rows.push([awkward_names[i], " {population}", minimum.map(seats => "{seats} ") else ""])
-    if rng.below(4) == 0 { rows.push(["", " ", ""]) }
-    wanted.push(Region { name: awkward_names[i], population, minimum: minimum else usual_minimum })
+  for i, (population, minimum, held) in written {
+    rows.push([
+      awkward_names[i],
+      " {population}",
+      minimum.map(seats => "{seats} ") else "",
+      "{held}",
+    ])
+    if rng.below(4) == 0 { rows.push(["", " ", "", ""]) }
+    wanted.push(Region {
+      name: awkward_names[i],
+      population,
+      minimum: minimum else usual_minimum,
+      present: if has_present { held } else { none },
+    })
   }
 
   rng.shuffle(edit rows)
-  rows.insert(0, ["Region", "Population", "Minimum"])
+  rows.insert(0, ["Region", "Population", "Minimum", "Present"])
   separators: [csv.Separator; 3] = [',', ';', '\t']
   var file = csv.Writer.for_programs(separators[rng.below(3)])
   for row in rows { file.write_row(order.map(column => row[column])) }

@@ -15,7 +15,7 @@ import ./results { Results }
 import ./view
 
 // Charts how a chamber's seats would be shared among regions, at every size. FILE is a CSV file
-// with the columns region, population and, if you like, minimum.
+// with the columns region, population and, if you like, minimum and present.
 data Options {
   file: cli.File,
   size: ChamberSize?,              // the size of chamber to start at

@@ -1,5 +1,5 @@
 // Censuses for tests.
-import ./census { Census, Region }
+import ./census { Census, Region, Seats }
 
 // Names the regions A, B, C and so on. Those past the end of `minimums` have none.
 pub fn census_of(populations: [Int], minimums: [Int] = []) -> Census {
@@ -10,6 +10,16 @@ pub fn census_of(populations: [Int], minimums: [Int] = []) -> Census {
   })
 
   Census.of(regions) else panic("that isn't a census")
+}
+
+// Those past the end of `seats` hold none.
+pub fn with_present(census: Census, seats: [Int]) -> Census {
+  regions = List.filled_by(census.regions.size, i => Region {
+    ..census.regions[i],
+    present: Seats(seats.get(i) else 0),
+  })
+
+  Census.of(regions) else panic("it has the same people")
 }
 
 // Populations this small often tie.

@@ -1,5 +1,5 @@
 import ./census_file
-import ./samples { census_of }
+import ./samples { census_of, with_present }
 import ./screens { press, render, rows_after, style_at }
 
 const up = "\x1b[A"
@@ -136,6 +136,17 @@ test "each capital goes back for its own target" {
 test "without a size, the chart opens where every region could have its minimum and a seat" {
   expect App.new(census_of([5, 4, 3], [0, 1, 4]), none, :dean).size == 6
   expect App.new(census_of([5, 4], [1_000_000, 1]), none, :dean).size == 1_000_000
+}
+
+fn opened_with(present: [Int], size: Int?) -> Int {
+  read = with_present(census_of([5, 4, 3], [0, 1, 4]), present)
+  App.new(read, size.map(seats => census.ChamberSize(seats)), :dean).size
+}
+
+test "with present seats, it opens at their sum, if that's on the axis" {
+  expect opened_with([4, 4, 2], none) == 10 and opened_with([4, 4, 2], 7) == 7
+  expect opened_with([1, 0, 0], none) == 1 and opened_with([999_999, 1, 0], none) == 1_000_000
+  expect opened_with([0, 0, 0], none) == 6 and opened_with([1_000_000, 1, 0], none) == 6
 }
 
 test "a long search goes on between keys, and a key stops it" {
