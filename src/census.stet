@@ -51,6 +51,14 @@ pub fn Census.with_more_people(self, index: Size, people: Size) -> Census? {
   Census.of(regions)
 }
 
+pub fn Census.with_fewer_people(self, index: Size, people: Size) -> Census {
+  require index < @regions.size, people < @regions[index].population
+
+  var regions = @regions
+  regions[index].population -= people
+  Census.of(regions) else panic("somebody is left")
+}
+
 // The two differ at most in that this region has more people.
 pub spec fn Census.has_grown_from(self, before: Census, index: Int) -> Bool {
   @regions.size == before.regions.size

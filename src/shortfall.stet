@@ -211,7 +211,7 @@ pub fn would_gain(
 }
 
 // Under largest remainders, the seats that `other` must have before `own` can be sure of `seats`.
-fn seats_alongside(other: Region, own: Region, seats: Int, rate: Rate) -> Int {
+pub fn seats_alongside(other: Region, own: Region, seats: Int, rate: Rate) -> Int {
   require 1 <= seats <= max_seats + 1
   claim never panics
 
