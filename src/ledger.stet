@@ -93,7 +93,7 @@ fn draw_last_seat(
 
       // The number of people is for one runner-up, which is named first.
       rivals = wording.names(census, [miss.region] + runners_up.filter(i => i != miss.region))
-      people = miss.people.map(count => count.with_commas()) else "out of reach"
+      people = miss.people.map(count => count.with_commas()) else wording.out_of_reach
       room = min(layout.name_width, layout.miss_end - people.size - 1 - layout.runner_up)
       put_within(edit frame, layout.runner_up, row, room, rivals, style)
       put_right(edit frame, layout.miss_end, row, people, style)

@@ -7,12 +7,14 @@ import screen_io { ScreenIo }
 import system
 import terminal
 import extra/term_ui as ui
-import ./app { App }
-import ./census { ChamberSize, Seats }
+import ./app { App, opening_size }
+import ./census { Census, ChamberSize, Seats }
 import ./census_file { BadFile }
 import ./method { Method }
+import ./printout { briefing_csv }
 import ./results { Results }
 import ./view
+import ./wording
 
 // Charts how a chamber's seats would be shared among regions, at every size. FILE is a CSV file
 // with the columns region, population and, if you like, minimum and present.
@@ -21,10 +23,15 @@ data Options {
   size: ChamberSize?,              // the size of chamber to start at
   method: Method = :sainte_lague,  // the method to compare with largest remainders
   minimum: Seats = 0,              // the minimum for each region that has none in FILE
+  prints_table: Bool,              // print the briefing for that size and method as CSV, and exit
 }
 
 Options is cli.Cli {
-  file as "FILE", size as "--size SEATS", method as "--method", minimum as "--minimum SEATS"
+  file as "FILE",
+  size as "--size SEATS",
+  method as "--method",
+  minimum as "--minimum SEATS",
+  prints_table as "--table"
 }
 
 // How long the program has to finish after a signal such as SIGTERM.
@@ -46,6 +53,16 @@ fn run_on_screen(edit app: App) -> ui.Ending {
   ending
 }
 
+fn print_table(census: Census, method: Method, size: ChamberSize) -> u8 {
+  text = briefing_csv(census, method, size) else return io.report(
+    1,
+    "seats: that size is {system.unquoted_line(wording.impossible(census))}",
+  )
+
+  Stdout.write(text)
+  0
+}
+
 fn main() -> u8 {
   options = cli.read<Options>("seats") catch e { return cli.report(e) }
   path = options.file.path()
@@ -54,7 +71,10 @@ fn main() -> u8 {
     return io.report(1, "seats: {path}: {system.unquoted_line(bad.message)}")
   }
 
-  var app = App.new(census, options.size, options.method)
+  size = options.size else opening_size(census)
+  if options.prints_table { return print_table(census, options.method, size) }
+
+  var app = App.new(census, size, options.method)
   ending = run_on_screen(edit app) catch e {
     return io.report(1, "seats: can't use the terminal: {e}")
   }

@@ -2,6 +2,7 @@
 import sockets { FakeSignals }
 import system { FakeDisk, FakeEnv, FakeLog, FakeStdin, FakeStdout }
 import unix { FakeTerminal }
+import ./samples { house, islands }
 
 fn disk_with_census() -> FakeDisk {
   var disk = FakeDisk.new()
@@ -84,4 +85,76 @@ test "a size that's off the axis is refused" {
   run_as_written()
   Env.arguments = ["census.csv", "--size", each("0", "1000001")]
   expect main() == 2
+}
+
+const table_header = "region,population,present,seats,tied,change,short,spare\n"
+
+// Runs main on this file with no terminal, and returns its exit code and what it printed.
+fn run_on(file: Str, options: Str) -> (u8, Text) {
+  run_as_written()
+  Terminal.attached = false
+  Fs.files["census.csv"] = copy file.bytes
+  Env.arguments = "census.csv {options}".words().map(word => "{word}")
+  code = main()
+  (code, Stdout.out.utf8_lossy())
+}
+
+test "--table is for today's size under Sainte-Laguë, whatever the order of the rows" {
+  var rows = islands.lines()
+  rows.swap(1, each(1..=3))
+  rows.swap(2, each(2..=3))
+  expect run_on(rows.join("\n"), "--table")
+    == (
+      0,
+      table_header + """
+        Highlands,600000,4,4,yes,0,,
+        Lowlands,600000,4,4,yes,0,,
+        Isles,200000,2,1,yes,-1,,
+
+        """,
+    )
+}
+
+test "--table has each region's change and margins" {
+  file = "region,population,present,minimum\nNorth,5000,4,\n\"South, Upper\",3100,4,\nIsles,400,0,1"
+  expect run_on(file, "--table --method dhondt")
+    == (
+      0,
+      table_header + """
+        North,5000,4,4,no,0,167,1899
+        "South, Upper",3100,4,3,no,-1,1901,99
+        Isles,400,0,1,no,1,1667,all
+
+        """,
+    )
+}
+
+test "--table needs no present seats" {
+  file = "region,population,minimum\nNorth,5000,\n\"South, Upper\",3100,\nIsles,400,1"
+  expect run_on(file, "--table --method adams --size 2")
+    == (
+      0,
+      table_header + """
+        North,5000,,1,no,,out of reach,1899
+        "South, Upper",3100,,0,no,,1901,all
+        Isles,400,,1,no,,out of reach,all
+
+        """,
+    )
+}
+
+test "--table can be for largest remainders" {
+  (code, printed) = run_on(islands, "--table --method remainders --size 11")
+  expect code == 0 and printed.ends_with("\nIsles,200000,2,1,no,-1,14286,162499\n")
+}
+
+test "--table prints nothing for an impossible size, and gives the smallest possible one" {
+  expect run_on(house(), "--table --size 49") == (1, "")
+  expect Log.lines == ["seats: that size is impossible: the minimums need 50 seats"]
+}
+
+test "a bad figure for present seats is refused with its line, with or without --table" {
+  file = islands.replace("Lowlands,600000,4", "Lowlands,600000,{each("", "4.0", "-1", "1000001")}")
+  expect run_on(file, each("", "--table")) == (1, "")
+  expect Log.lines.any(line => line.contains("line 3: the present"))
 }

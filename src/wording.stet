@@ -2,12 +2,14 @@
 import ./allocation { Allocation, allocate }
 import ./census { Census, ChamberSize, Population }
 import ./last_seat { last_seat }
+import ./margin { Margin }
 import ./method { Method }
 import ./near_miss { NearMiss }
 import ./search { Search, changes_at }
 import ./shortfall { Miss }
 
 pub const all_reserved = "the minimums take every seat"
+pub const out_of_reach = "out of reach"
 
 pub fn impossible(census: Census) -> Text {
   "impossible: the minimums need {census.reserved.with_noun("seat")}"
@@ -63,6 +65,12 @@ pub fn near_miss(census: Census, miss: NearMiss) -> Text {
 // This follows the runner-up's figure.
 pub fn closer_miss(census: Census, miss: NearMiss) -> Text {
   "; {census.regions[miss.region].name} only {miss.people.with_commas()}"
+}
+
+// The briefing's short and spare, with each number written by `figure`.
+pub fn margin(found: Margin?, figure: fn(Size) -> Text) -> (Text, Text) {
+  known = found else return ("", "")
+  (known.short.map(figure) else out_of_reach, known.spare.map(figure) else "all")
 }
 
 // Says what a search found at the size that it reached.
