@@ -32,6 +32,8 @@ pub table Zoom | stride: Int {
 }
 
 // `region` is the selected region's place in the census. `notice` says how the last key turned out.
+// The briefing moves as the counts do, so it takes their zoom, and `zoom_behind` is the one that it
+// will go back to.
 pub data App {
   census: Frozen<Census>,
   size: ChamberSize,
@@ -39,6 +41,7 @@ pub data App {
   region: Size = 0,
   panels: Panels = :both,
   zoom: Zoom = :every_size,
+  zoom_behind: Zoom? = none,
   measure: Measure = :percent,
   search: Search? = none,
   notice: Text = "",
@@ -90,6 +93,15 @@ pub fn App.scroll(edit self, columns: Int) {
 // Stops at the closest view and the widest.
 pub fn App.zoom_out(edit self, levels: Int) {
   @zoom = Zoom.all[(Int(@zoom) + levels).clamp(0, Zoom.all.size - 1)]
+}
+
+pub fn App.is_briefing(self) -> Bool { @zoom_behind is not none }
+
+pub fn App.switch_briefing(edit self) {
+  match @zoom_behind.take() {
+    some(zoom) => @zoom = zoom
+    none => @zoom_behind = replace(edit @zoom, :counts)
+  }
 }
 
 pub fn App.next_measure(edit self) {

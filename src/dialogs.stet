@@ -16,6 +16,7 @@ const keys: List<(Text, Text)> = [
   ("/", "find a region by name"),
   ("Enter", "that region under every method, ties and near misses"),
   ("+ -", "zoom between colors, seat counts and the ledger"),
+  ("b", "the briefing, with gains, losses and margins; and back"),
   ("m", "compare with the next divisor method"),
   ("v", "show both methods, or one"),
   ("c", "color by percent or by seats, over the exact share"),

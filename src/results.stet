@@ -3,50 +3,57 @@
 import ./allocation { Allocation, allocate }
 import ./census { Census, ChamberSize, Seats }
 import ./change { Change, changes }
+import ./margin { Margin, margin }
 import ./method { Method }
 import ./near_miss { NearMiss, closest_near_miss, near_misses }
 import ./shortfall { Miss, runner_up_miss }
 
 // What has been asked for in this frame, and what's left from the one before.
-type Recent<V> {
-  current: Map<(Method, Seats), V> = Map(),
-  previous: Map<(Method, Seats), V> = Map(),
-}
+type Recent<K: Key, V> { current: Map<K, V> = Map(), previous: Map<K, V> = Map() }
 
-fn Recent.get<V: Copy + Owned>(edit self, key: (Method, Seats), work_out: fn() -> V) -> V {
+fn Recent.get<K: Key + Copy + Owned, V: Copy + Owned>(edit self, key: K, work_out: fn() -> V) -> V {
   @current.get_or_insert_by(key, () => @previous.swap_remove(key) else work_out())
 }
 
 fn Recent.next_frame(edit self) { @previous = replace(edit @current, Map()) }
 
-spec fn Recent.all_hold<V>(self, test: fn(Method, Seats, V) -> Bool) -> Bool {
-  (every key, value in @current { test(key.0, key.1, value) })
-    and every key, value in @previous { test(key.0, key.1, value) }
+spec fn Recent.all_hold<K: Key, V>(self, test: fn(K, V) -> Bool) -> Bool {
+  (every key, value in @current { test(key, value) })
+    and every key, value in @previous { test(key, value) }
 }
+
+type Chamber = (Method, Seats)
 
 pub type Results {
   pub readonly census: Frozen<Census>,
-  allocations: Recent<Frozen<Allocation>?> = Recent {},
-  misses: Recent<Miss?> = Recent {},
-  closest_misses: Recent<NearMiss?> = Recent {},
-  miss_lists: Recent<List<NearMiss>> = Recent {},
+  allocations: Recent<Chamber, Frozen<Allocation>?> = Recent {},
+  misses: Recent<Chamber, Miss?> = Recent {},
+  closest_misses: Recent<Chamber, NearMiss?> = Recent {},
+  miss_lists: Recent<Chamber, List<NearMiss>> = Recent {},
+  margins: Recent<(Method, Seats, Size), Margin?> = Recent {},
 }
   // Nothing that's remembered differs from what would be worked out.
-  claim @allocations.all_hold((method, size, kept) => is_allocation(kept, @census, method, size))
-  claim @misses.all_hold((method, size, kept) => {
+  claim @allocations.all_hold(((method, size), kept) => is_allocation(kept, @census, method, size))
+  claim @misses.all_hold(((method, size), kept) => {
     size > 0
       and allocate(@census, method, size) is some(made)
       and kept == runner_up_miss(@census, made, size)
   })
-  claim @closest_misses.all_hold((method, size, kept) => {
+  claim @closest_misses.all_hold(((method, size), kept) => {
     size > 0
       and allocate(@census, method, size) is some(made)
       and kept == closest_near_miss(@census, made, size)
   })
-  claim @miss_lists.all_hold((method, size, kept) => {
+  claim @miss_lists.all_hold(((method, size), kept) => {
     size > 0
       and allocate(@census, method, size) is some(made)
       and kept == near_misses(@census, made, size)
+  })
+  claim @margins.all_hold(((method, size, region), kept) => {
+    size > 0
+      and region < @census.regions.size
+      and allocate(@census, method, size) is some(made)
+      and kept == margin(@census, made, size, region)
   })
 
 pub spec fn is_allocation(
@@ -73,6 +80,7 @@ pub fn Results.next_frame(edit self) {
   @misses.next_frame()
   @closest_misses.next_frame()
   @miss_lists.next_frame()
+  @margins.next_frame()
 }
 
 // Returns none if the size is impossible.
@@ -124,6 +132,21 @@ pub fn Results.near_misses(edit self, method: Method, size: ChamberSize) -> List
 
   made = @allocation(method, size) else return []
   @miss_lists.get((method, size), () => near_misses(@census, made, size))
+}
+
+// Returns none if the size is impossible, or has a tie for the last seat.
+pub fn Results.margin(edit self, method: Method, size: ChamberSize, region: Size) -> Margin? {
+  require region < @census.regions.size
+  claim @census == old @census
+  claim result
+    == if allocate(@census, method, size) is some(made) {
+      margin(@census, made, size, region)
+    } else {
+      none
+    }
+
+  made = try @allocation(method, size)
+  @margins.get((method, size, region), () => margin(@census, made, size, region))
 }
 
 // Returns none if this size or the one before it is impossible.

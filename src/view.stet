@@ -2,6 +2,7 @@
 import extra/term_ui as ui
 import extra/tui { Frame, Style }
 import ./app { App }
+import ./briefing
 import ./census { max_seats }
 import ./chart
 import ./dialogs
@@ -15,6 +16,11 @@ import ./wording
 
 // How far Page Up, Page Down and Shift with an arrow go.
 const long_step = 10
+
+const chart_keys =
+  "←→ size  ↑↓ region  +- zoom  m method  r reversal  Enter details  ? help  q quit"
+
+const briefing_keys = "←→ size  ↑↓ region  b back  m method  Enter details  ? help  q quit"
 
 // This runs again after every key or timer, so change the state only inside a handler, such as
 // `if ui.is_pressed(…)` or `if ui.every(…)`.
@@ -30,10 +36,7 @@ pub fn show(edit app: App, edit results: Results) {
 
   match app.mode {
     :chart => {
-      ui.label(
-        "←→ size  ↑↓ region  +- zoom  m method  r reversal  Enter details  ? help  q quit",
-        style: muted,
-      )
+      ui.label(if app.is_briefing() { briefing_keys } else { chart_keys }, style: muted)
       handle_keys(edit app)
     }
     :asking_size => if prompt(edit app, "Go to size:") { app.go_to_typed_size() }
@@ -78,6 +81,12 @@ fn status_line(edit app: App) {
 }
 
 fn legend(app: App) -> List<tui.Run> {
+  if app.is_briefing() {
+    return [
+      tui.Run { text: "short: people needed for another seat  spare: people it could lose  ? tie" },
+    ]
+  }
+
   if app.zoom is not :ledger { return shading.legend(app.measure) }
   [
     tui.Run { text: "▲ gains a seat  " },
@@ -101,7 +110,9 @@ fn draw_panels(edit frame: Frame, app: App, edit results: Results) {
   for place, method in methods {
     draw_title(edit frame, place * height, app, edit results, method)
     var body = Frame.new((frame.columns, height - 1))
-    if app.zoom is :ledger {
+    if app.is_briefing() {
+      briefing.draw(edit body, app, edit results, method)
+    } else if app.zoom is :ledger {
       ledger.draw(edit body, app, edit results, method)
     } else {
       chart.draw(edit body, app, edit results, method)
@@ -119,6 +130,10 @@ fn draw_title(edit frame: Frame, row: Int, app: App, edit results: Results, meth
       wording.last_seat_summary(app.census, made, results.miss(method, app.size)),
       if made.open > 0 { tie_style } else { plain },
     )
+  }
+
+  if app.is_briefing() and results.allocation(method, app.size) is some(made) {
+    summary.insert(0, wording.gains_and_losses(app.census, made))
   }
 
   if results.closer_than_runner_up(method, app.size) is some(miss) {
@@ -141,9 +156,13 @@ fn handle_keys(edit app: App) {
   if ui.is_pressed(:down) { app.move_down(1) }
   if ui.is_pressed(:page_up) { app.move_down(-long_step) }
   if ui.is_pressed(:page_down) { app.move_down(long_step) }
-  if ui.is_pressed(:char('+')) or ui.is_pressed(:char('=')) { app.zoom_out(-1) }
-  if ui.is_pressed(:char('-')) { app.zoom_out(1) }
-  if ui.is_pressed(:char('c')) { app.next_measure() }
+  if not app.is_briefing() {
+    if ui.is_pressed(:char('+')) or ui.is_pressed(:char('=')) { app.zoom_out(-1) }
+    if ui.is_pressed(:char('-')) { app.zoom_out(1) }
+    if ui.is_pressed(:char('c')) { app.next_measure() }
+  }
+
+  if ui.is_pressed(:char('b')) { app.switch_briefing() }
   if ui.is_pressed(:char('m')) { app.next_divisor() }
   if ui.is_pressed(:char('v')) { app.next_panels() }
   if ui.is_pressed(:char('q')) { ui.quit() }

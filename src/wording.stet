@@ -5,6 +5,7 @@ import ./last_seat { last_seat }
 import ./margin { Margin }
 import ./method { Method }
 import ./near_miss { NearMiss }
+import ./present { net_gain }
 import ./search { Search, changes_at }
 import ./shortfall { Miss }
 
@@ -65,6 +66,18 @@ pub fn near_miss(census: Census, miss: NearMiss) -> Text {
 // This follows the runner-up's figure.
 pub fn closer_miss(census: Census, miss: NearMiss) -> Text {
   "; {census.regions[miss.region].name} only {miss.people.with_commas()}"
+}
+
+// This goes before the last seat's summary. It's empty if there are no present seats.
+pub fn gains_and_losses(census: Census, made: Allocation) -> Text {
+  var gaining = 0, losing = 0
+  for i, region in census.regions {
+    gain = net_gain(region, made.shares[i]) else return ""
+    gaining += Int(gain > 0)
+    losing += Int(gain < 0)
+  }
+
+  "gaining {gaining.with_commas()}, losing {losing.with_commas()}; "
 }
 
 // The briefing's short and spare, with each number written by `figure`.
