@@ -136,6 +136,11 @@ pub fn App.jump(edit self, target: Target, direction: Direction) {
   claim @is_jumping(old @size, target, direction)
 
   @search = none
+  if target is :turns_safe(_) and not @census.has_present_seats() {
+    @notice = "There are no present seats to compare with. They go in a column named present."
+    return
+  }
+
   methods = @methods().filter(method => target.can_happen_under(method))
   if methods.is_empty() {
     @notice = "{@divisor.title} never takes a seat away. Press v for largest remainders."

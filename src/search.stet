@@ -6,9 +6,11 @@ import ./change { Change, changes }
 import ./comparison { divisors_take_nothing_back }
 import ./method { Method }
 import ./near_miss { closest_near_miss }
+import ./present { last_loser }
 
-// A region is given by its place in the census.
-pub type Target = reversal | tie | near_miss | gain_for(Size) | loss_for(Size)
+// A region is given by its place in the census. `turns_safe` has the one to select if nobody was
+// losing at the size before.
+pub type Target = reversal | tie | near_miss | gain_for(Size) | loss_for(Size) | turns_safe(Size)
 
 // A divisor method's bids don't depend on the size, so a seat that it awards is never taken back.
 pub fn Target.can_happen_under(self, method: Method) -> Bool {
@@ -71,6 +73,7 @@ pub fn Target.find(self, census: Census, method: Method, size: ChamberSize) -> S
       :tie => result == made.shares.find_where(share => share.is_tied)
         and (result is none) == (made.open == 0)
       :near_miss => result == closest_near_miss(census, made, size)?.region
+      :turns_safe(otherwise) => result == last_loser(census, made, size, otherwise)
       :reversal | :gain_for(_) | :loss_for(_) => if allocate(census, method, size - 1)
           is some(before) {
         @is_first_change(result, before.shares, made.shares)
@@ -94,6 +97,7 @@ pub fn Target.find(self, census: Census, method: Method, size: ChamberSize) -> S
     :reversal => (try changes_at(census, made, size)).find_where(step => step.is_reversal())
     :tie => made.shares.find_where(share => share.is_tied)
     :near_miss => closest_near_miss(census, made, size)?.region
+    :turns_safe(otherwise) => last_loser(census, made, size, otherwise)
     :gain_for(region) => if (try changes_at(census, made, size))[region] is :gains {
       region
     } else {
@@ -120,7 +124,7 @@ pub spec fn Target.is_change(self, region: Int, before: Share, after: Share) -> 
     :reversal => falls
     :loss_for(wanted) => region == wanted and falls
     :gain_for(wanted) => region == wanted and after.seats > before.seats
-    :tie | :near_miss => false
+    :tie | :near_miss | :turns_safe(_) => false
   }
 }
 

@@ -186,6 +186,7 @@ fn handle_jumps(edit app: App) {
     ('n', 'N', Target.near_miss),
     ('w', 'W', Target.gain_for(app.region)),
     ('l', 'L', Target.loss_for(app.region)),
+    ('k', 'K', Target.turns_safe(app.region)),
   ]
 
   for (forward, back, target) in jumps {

@@ -94,6 +94,7 @@ pub fn finding(census: Census, search: Search, method: Method, region: Size) -> 
   event = match search.target {
     :tie => tie(census, made)
     :near_miss => "{name} just misses the last seat"
+    :turns_safe(_) => "nobody loses a present seat"
     :gain_for(_) => "{name} rises to {made.shares[region].seats.with_noun("seat")}"
     :reversal | :loss_for(_) => {
       steps = changes_at(census, made, size) else panic("a loss is from a possible size")
@@ -113,6 +114,7 @@ pub fn nothing_found(census: Census, search: Search) -> Text {
     :reversal => "reversal"
     :tie => "tie"
     :near_miss => "near miss"
+    :turns_safe(_) => "size that turns safe"
     :gain_for(region) => "gain for {census.regions[region].name}"
     :loss_for(region) => "loss for {census.regions[region].name}"
   }

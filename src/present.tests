@@ -1,0 +1,115 @@
+import ./app { App, DivisorMethod, Panels }
+import ./census_file
+import ./method { Method }
+import ./model
+import ./samples { SmallRows, census_of, house, islands, small_census, with_present }
+import ./screens { press, rows_after }
+
+fn opened(file: Str, method: Method, size: ChamberSize) -> App {
+  App.new(census_file.parse(file, 0), size, method)
+}
+
+// Presses the keys, and lets any search end.
+fn after(take app: App, keys: Str) -> App {
+  _ = press(edit app, keys)
+  while app.search is not none { app.continue_search() }
+  app
+}
+
+fn stop(app: App, keys: Str) -> (Int, Text) {
+  moved = after(app, keys)
+  (Int(moved.size), moved.census.regions[moved.region].name)
+}
+
+test "the House turns safe at 454 by Huntington-Hill, and at 467 by largest remainders" {
+  app = after(opened(house(), :huntington_hill, 435), each("", "++", "---", "b"))
+  expect stop(app, "k") == (454, "West Virginia")
+  expect after(app, "k").notice == "Huntington-Hill, at 454: nobody loses a present seat"
+  expect after(app, "kk").notice == "Largest remainders, at 467: nobody loses a present seat"
+  expect stop(app, "kkK") == (454, "West Virginia")
+}
+
+test "the islands turn safe twice by largest remainders" {
+  app = opened(islands, :remainders, 1)
+  expect stop(app, "k") == (10, "Isles")
+  expect stop(app, "kk") == (12, "Isles")
+  stayed = after(app, "kkk")
+  expect stayed.size == 12
+  expect stayed.notice
+    == "No size that turns safe in any larger chamber, as far as 1,000,000 seats."
+}
+
+test "a region that's only tied for a present seat is losing" {
+  expect stop(opened(islands, :sainte_lague, 1), "vvk") == (12, "Isles")
+}
+
+test "without present seats, they stay put and say why" {
+  app = App.new(census_of([5000, 3100, 400], [0, 0, 1]), 4, :dean)
+  key = each("k", "K")
+  expect stop(app, key) == (4, "A")
+  expect rows_after(app, key).any(row => row.starts_with("There are no present seats"))
+}
+
+test "the selection stays if nobody was losing" {
+  file = "region,population,minimum,present\nA,9,2,1\nB,5,2,1"
+  expect stop(opened(file, :dean, 1), "/B\rk") == (4, "B")
+  expect stop(opened("region,population,present\nA,9,0\nB,5,0", :dean, 5), "/B\rK") == (1, "B")
+}
+
+test "the help lists b and k, and still fits on the screen" {
+  rows = rows_after(opened(islands, :dean, 10), "?")
+  for wanted in ["│ b the briefing", "│ k K next or previous", "│ Esc closes this"] {
+    expect rows.any(row => row.contains(wanted))
+  }
+}
+
+// The regions that would have fewer seats than today, by some way of settling a tie.
+fn model_losers(regions: [Region], method: Method, size: Int) -> List<Int> {
+  found = model.outcomes(regions, method, size)
+  List.filled_by(regions.size, i => i).filter(i => {
+    found.any(seats => seats[i] < (regions[i].present else panic("they all have some")))
+  })
+}
+
+fn model_is_safe(regions: [Region], method: Method, size: Int) -> Bool {
+  size > 0
+    and size >= regions.sum(region => Int(region.minimum))
+    and model_losers(regions, method, size).is_empty()
+}
+
+type Held = Int where 0 <= it <= 3
+
+test "k and K stop just where the model turns safe, and select its first loser" (
+  rows: SmallRows,
+  held: [Held; 6],
+  divisor: DivisorMethod,
+  panels: Panels,
+) {
+  read = with_present(small_census(rows), held.map(seats => Int(seats)))
+  last = rows.size - 1
+  app = App { ..App.new(read, 31, divisor), panels, region: last }
+  var turns = List<(Int, Int)>()
+  for size in 1..=30 {
+    method = app.methods().first_where(shown => {
+      model_is_safe(read.regions, shown, size) and not model_is_safe(read.regions, shown, size - 1)
+    }) else continue
+
+    turns.push((size, model_losers(read.regions, method, size - 1).first() else last))
+  }
+
+  var from = 31
+  for turn in turns.reversed() {
+    back = after(App { ..app, size: from }, "K")
+    expect (Int(back.size), Int(back.region)) == turn
+    from = turn.0
+  }
+
+  expect after(App { ..app, size: from }, "K").size == from
+
+  from = 1
+  for turn in turns.filter(((size, _)) => size > 1) {
+    forth = after(App { ..app, size: from }, "k")
+    expect (Int(forth.size), Int(forth.region)) == turn
+    from = turn.0
+  }
+}
