@@ -8,6 +8,7 @@ import ./comparison {
 import ./last_seat { last_bid, last_winners, runner_up }
 import ./method { Bid, bids_fall, people_count }
 import ./quota { Rate, fair_rate, grows, scaled_quota }
+import ./threshold { guess_population, max_guesses }
 
 part proofs/shortfall
 
@@ -59,7 +60,7 @@ pub fn people_short(
   }
 
   proof none_is_too_few(census, made, size, region)
-  guess = estimate(census, made, region, most)
+  var guess = estimate(census, made, region, most), guesses = 1
   var too_few = 0, enough = most + 1
   while enough - too_few > 1 {
     invariant 0 <= too_few < enough <= most + 1
@@ -70,6 +71,14 @@ pub fn people_short(
 
     tried = next_try(guess, too_few, enough)
     if would_gain(census, made, size, region, tried) { enough = tried } else { too_few = tried }
+    if made.contest.method is :remainders
+        and guesses < max_guesses
+        and not too_few < guess <= enough {
+      near = census.with_more_people(region, tried) else panic("the census has room for them")
+      needed = guess_population(near, size, region, made.shares[region].seats + 1)
+      guess = (needed - census.regions[region].population).clamp(0, most + 1)
+      guesses += 1
+    }
   }
 
   if enough <= most { enough } else { none }

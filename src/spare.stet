@@ -2,7 +2,8 @@
 import ./allocation { Allocation }
 import ./census { Census, ChamberSize }
 import ./quota { fair_rate }
-import ./shortfall { seats_alongside }
+import ./shortfall { next_try, seats_alongside }
+import ./threshold { guess_population, max_guesses }
 
 // Returns the most people that the region could lose and still be sure of as many seats, if no
 // other region changed. It's none if one person left would do.
@@ -10,9 +11,21 @@ pub fn people_spare(census: Census, made: Allocation, size: ChamberSize, region:
   proved require made.is_for(census, size), made.open == 0, region < census.regions.size
 
   population = census.regions[region].population
-  var harmless = 0, too_many = Int(population)
+  held = made.shares[region].seats
+  if held == census.regions[region].minimum { return none }
+
+  // `guess` is at the fewest that would cost it a seat.
+  var harmless = 0, too_many = Int(population), tried = 0, guess = 0, guesses = 0
   while too_many - harmless > 1 {
-    tried = (harmless + too_many) / 2
+    if made.contest.method is :remainders
+        and guesses < max_guesses
+        and not harmless < guess <= too_many {
+      needed = guess_population(census.with_fewer_people(region, tried), size, region, held)
+      guess = (population - needed + 1).clamp(0, population)
+      guesses += 1
+    }
+
+    tried = next_try(guess, harmless, too_many)
     if would_keep(census, made, size, region, tried) { harmless = tried } else { too_many = tried }
   }
 
@@ -29,9 +42,9 @@ fn would_keep(
 ) -> Bool {
   proved require made.is_for(census, size), made.open == 0, region < census.regions.size
   proved require people < census.regions[region].population
+  proved require made.shares[region].seats > census.regions[region].minimum
 
   held = made.shares[region].seats
-  if held == census.regions[region].minimum { return true }
   if made.contest.method is :remainders {
     // Fewer people in one region change every quota.
     shrunk = census.with_fewer_people(region, people)

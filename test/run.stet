@@ -65,6 +65,26 @@ fn play_crowd() {
   _ = play([("3,000 regions", "1\r\r"), ("has 2,999 near misses", "qq")])
 }
 
+// 3,000 regions of all sizes, some of which are held up by their minimums.
+fn play_briefing() {
+  var rows = "region,population,minimum,present\n"
+  for i in 0..3000 {
+    rows.add("Region {i},{1 + i * i * 7919 % 600_000_007},{i % 4},10\n")
+  }
+
+  io.save("census.csv", rows)
+  slowest = play([
+    (" 30,000 seats ", "b"),
+    ("1-8 of 3000", "\x1b[C"),
+    (" 30,001 seats ", "\x1b[6~"),
+    ("7-14 of 3000", "\x1b[F"),
+    (" 1,000,000 seats ", "m"),
+    ("D'Hondt  gaining", "q"),
+  ])
+
+  if slowest > 1s { panic("the briefing took {slowest} to answer") }
+}
+
 fn main() {
   io.save("census.csv", "region,population\nNorth,600\nSouth,600\nIsles,200\n")
   _ = play([("Isles", "5\rr"), ("at 11: Isles loses a seat", "++"), ("runner-up", "q")])
@@ -88,4 +108,5 @@ fn main() {
   ])
 
   play_crowd()
+  play_briefing()
 }

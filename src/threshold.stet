@@ -1,0 +1,49 @@
+// Guesses the population at which largest remainders would make a region sure of so many seats.
+// Finding it by halving takes dozens of tries, each of which works out every quota, and that's too
+// slow for thousands of regions. Nothing relies on a guess being right.
+import sorted
+import ./census { Census, ChamberSize, Seats, max_seats }
+import ./quota { fair_rate }
+import ./shortfall { seats_alongside }
+
+// A guess is nearly always right by the second. After this many, a search just halves.
+pub const max_guesses = 6
+
+// The guess is right if, on the way there from the region's population in `near`, no quota crosses
+// its minimum and the region doesn't pass two bids of the same rival.
+pub fn guess_population(near: Census, size: ChamberSize, region: Size, seats: Int) -> Int {
+  require region < near.regions.size, near.reserved <= size, 1 <= seats <= max_seats + 1
+  claim never panics
+  claim terminates
+
+  rate = fair_rate(near, size)
+  own = near.regions[region]
+
+  // Until its quota is up to its minimum, more people change nothing.
+  if rate.seats > 0 and own.population * rate.seats < own.minimum * rate.people {
+    return (own.minimum * rate.people).ceil_div(rate.seats)
+  }
+
+  taken = near.regions.map(other => seats_alongside(other, own, seats, rate))
+  excess = taken.sum(count => i128(count)) - size
+  is_short = excess > 0
+
+  // For each rival, the population that would just outbid it for the nearest of its seats.
+  others = max(rate.people - own.population, 0)
+  var thresholds = List<Int>()
+  for i, rival in near.regions {
+    held = Seats.of(taken[i] - Int(is_short)) else continue
+    lead = seats - 1 - held
+    if i == region or held < rival.minimum or lead >= rate.seats { continue }
+    thresholds.push((rival.population * rate.seats + lead * others) / (rate.seats - lead) + 1)
+  }
+
+  if thresholds.is_empty() { return own.population }
+
+  // It has to rise past the bids that are in excess, or can fall behind as many as there's room
+  // for.
+  rank = if is_short { excess - 1 } else { thresholds.size - 1 + excess }
+  at = Int(rank.clamp(0, thresholds.size - 1))
+  sorted.select_nth(edit thresholds, at, (a, b) => a < b)
+  thresholds[at]
+}
