@@ -164,6 +164,7 @@ pub fn App.continue_search(edit self) {
   }
 
   var search = @search.take() else return
+  search.leap(@census)
   match search.advance(@census, search_batch.ceil_div(@census.regions.size)) {
     :still_looking => @search = search
     :no_more => @notice = wording.nothing_found(@census, search)

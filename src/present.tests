@@ -56,6 +56,14 @@ test "the selection stays if nobody was losing" {
   expect stop(opened("region,population,present\nA,9,0\nB,5,0", :dean, 5), "/B\rK") == (1, "B")
 }
 
+test "a search of the rest of the axis takes only a few batches" {
+  (from, key, reached) = each((467, "k", 467), (1_000_000, "K", 467), (454, "K", 454))
+  var app = opened(house(), :huntington_hill, from)
+  _ = press(edit app, key)
+  for _ in 0..20 { app.continue_search() }
+  expect app.search is none and app.size == reached
+}
+
 test "the help lists b and k, and still fits on the screen" {
   rows = rows_after(opened(islands, :dean, 10), "?")
   for wanted in ["│ b the briefing", "│ k K next or previous", "│ Esc closes this"] {
@@ -111,5 +119,22 @@ test "k and K stop just where the model turns safe, and select its first loser" 
     forth = after(App { ..app, size: from }, "k")
     expect (Int(forth.size), Int(forth.region)) == turn
     from = turn.0
+  }
+}
+
+type NearbySize = Int where 0 <= it <= 30
+
+test "no size that's leapt over turns safe in the model" (
+  rows: SmallRows,
+  held: [Held; 6],
+  method: Method,
+  smaller: NearbySize,
+  larger: NearbySize,
+) {
+  read = with_present(small_census(rows), held.map(seats => Int(seats)))
+  if not cannot_turn_safe(read, method, smaller, larger) { return }
+  for before in smaller..larger {
+    expect model_is_safe(read.regions, method, before)
+      or not model_is_safe(read.regions, method, before + 1)
   }
 }

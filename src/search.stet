@@ -6,7 +6,7 @@ import ./change { Change, changes }
 import ./comparison { divisors_take_nothing_back }
 import ./method { Method }
 import ./near_miss { closest_near_miss }
-import ./present { last_loser }
+import ./present { cannot_turn_safe, last_loser }
 
 // A region is given by its place in the census. `turns_safe` has the one to select if nobody was
 // losing at the size before.
@@ -60,6 +60,24 @@ pub fn Search.advance(edit self, census: Census, count: Size) -> Progress {
   }
 
   :still_looking
+}
+
+// Passes over sizes that plainly don't turn safe, in strides that double. Nearly all of the axis is
+// like that, and would take minutes to look at among thousands of regions.
+pub fn Search.leap(edit self, census: Census) {
+  if @target is not :turns_safe(_) { return }
+  var stride = 1
+  while ChamberSize.of(@reached + stride * @direction.step) is some(far) {
+    (smaller, larger) = if far > @reached {
+      (Int(@reached), Int(far))
+    } else {
+      (far - 1, @reached - 1)
+    }
+
+    if not @methods.all(method => cannot_turn_safe(census, method, smaller, larger)) { return }
+    @reached = far
+    stride *= 2
+  }
 }
 
 // Whether `size` is past `from`, and no further than `to`.
