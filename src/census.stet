@@ -53,6 +53,8 @@ pub fn Census.with_more_people(self, index: Size, people: Size) -> Census? {
 
 pub fn Census.with_fewer_people(self, index: Size, people: Size) -> Census {
   require index < @regions.size, people < @regions[index].population
+  claim never panics
+  claim @has_grown_from(result, index) and result.population == @population - people
 
   var regions = @regions
   regions[index].population -= people

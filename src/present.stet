@@ -1,14 +1,68 @@
 // A chamber's seats against those that the regions hold today.
 import ./allocation { Allocation, Share, allocate }
 import ./census { Census, ChamberSize, Region, Seats }
+import ./comparison { divisors_take_nothing_back }
 import ./method { Method }
-import ./quota { whole_quota }
+import ./proportion { is_a_seat_over, is_a_seat_under, remainders_round_the_quotas }
+import ./quota { Rate, quotas_never_fall, whole_quota }
+
+part proofs/present
 
 // The seats that it's sure of, less its present ones. It's none if there are no present seats.
 pub fn net_gain(region: Region, share: Share) -> Int? { share.seats - try region.present }
 
+pub spec fn is_losing(region: Region, share: Share) -> Bool {
+  region.present is some(today) and share.seats < today
+}
+
+// Without present seats, no size is safe.
+pub spec fn is_safe(census: Census, method: Method, size: Seats) -> Bool {
+  size > 0 and allocate(census, method, size) is some(made) and every i, region in census.regions {
+    region.present is some(today) and made.shares[i].seats >= today
+  }
+}
+
+// It's 0, or it's impossible, or a region is losing.
+pub spec fn is_unsafe(census: Census, method: Method, size: Seats) -> Bool {
+  size == 0
+    or size < census.regions.sum(region => region.minimum)
+    or (allocate(census, method, size) is some(made)
+      and any i, region in census.regions { is_losing(region, made.shares[i]) })
+}
+
+pub spec fn turns_safe(census: Census, method: Method, size: ChamberSize) -> Bool {
+  is_safe(census, method, size) and is_unsafe(census, method, size - 1)
+}
+
+// `chosen` is the first region that's losing at this size, or `otherwise` if none is.
+pub spec fn is_first_loser(
+  chosen: Size,
+  census: Census,
+  method: Method,
+  size: Seats,
+  otherwise: Size,
+) -> Bool {
+  made = allocate(census, method, size) else return chosen == otherwise
+  if every i, region in census.regions { not is_losing(region, made.shares[i]) } {
+    return chosen == otherwise
+  }
+
+  chosen < census.regions.size
+    and is_losing(census.regions[chosen], made.shares[chosen])
+    and every i in 0..chosen { not is_losing(census.regions[i], made.shares[i]) }
+}
+
 // Returns the first region that's sure of fewer seats than it has today.
-pub fn first_loser(census: Census, made: Allocation) -> Size? {
+fn first_loser(census: Census, made: Allocation) -> Size? {
+  require made.shares.size == census.regions.size
+  claim if result is some(i) {
+    i < census.regions.size and is_losing(census.regions[i], made.shares[i])
+  }
+
+  claim every i in 0..(result else census.regions.size) {
+    not is_losing(census.regions[i], made.shares[i])
+  }
+
   for i, region in census.regions {
     if net_gain(region, made.shares[i]) is some(gain) and gain < 0 { return i }
   }
@@ -19,6 +73,12 @@ pub fn first_loser(census: Census, made: Allocation) -> Size? {
 // If `made` is safe and the size before isn't, returns the first region that was losing there, or
 // `otherwise` if none was.
 pub fn last_loser(census: Census, made: Allocation, size: ChamberSize, otherwise: Size) -> Size? {
+  spec method = made.contest.method
+  claim if allocate(census, method, size) == some(made) {
+    (result is not none) == turns_safe(census, method, size)
+      and if result is some(chosen) { is_first_loser(chosen, census, method, size - 1, otherwise) }
+  }
+
   if not census.has_present_seats() or first_loser(census, made) is not none { return none }
   before = allocate(census, made.contest.method, size - 1) else return otherwise
   if first_loser(census, before) is some(loser) { return loser }
@@ -31,17 +91,50 @@ pub fn last_loser(census: Census, made: Allocation, size: ChamberSize, otherwise
 // safe. A divisor method takes no seat back as the chamber grows, and largest remainders keeps to
 // quotas that never fall.
 pub fn cannot_turn_safe(census: Census, method: Method, smaller: Seats, larger: Seats) -> Bool {
+  claim every size: ChamberSize {
+    if result and smaller < size <= larger { not turns_safe(census, method, size) }
+  }
+
   is_unsafe_up_to(census, method, larger) or is_safe_from(census, method, smaller)
 }
 
 fn is_unsafe_up_to(census: Census, method: Method, size: Seats) -> Bool {
+  claim every smaller: Seats {
+    if result and smaller <= size { not is_safe(census, method, smaller) }
+  }
+
+  prove every smaller: Seats {
+    if is_safe(census, method, smaller) { smaller >= census.present_size() }
+  } by {
+    safe_size_has_room(census, method, smaller)
+  }
+
   if not census.has_present_seats() or size < census.present_size() { return true }
   made = allocate(census, method, size) else return true
-  if method is not :remainders { return first_loser(census, made) is not none }
-  census.regions.any(region => whole_quota(region, made.contest.rate) + 1 < (region.present else 0))
+  loser = if method is :remainders {
+    census.regions.find_where(
+      region => whole_quota(region, made.contest.rate) + 1 < (region.present else 0)
+    )
+  } else {
+    first_loser(census, made)
+  }
+
+  prove every smaller: Seats {
+    if loser is not none and smaller <= size { not is_safe(census, method, smaller) }
+  } by {
+    if loser is some(i) and smaller <= size { smaller_is_unsafe(census, method, size, smaller, i) }
+  }
+
+  loser is not none
 }
 
 fn is_safe_from(census: Census, method: Method, size: Seats) -> Bool {
+  claim every larger: Seats {
+    if result and larger >= size { not is_unsafe(census, method, larger) }
+  } by {
+    if result and larger >= size { larger_is_safe(census, method, size, larger) }
+  }
+
   if not census.has_present_seats() or size == 0 { return false }
   made = allocate(census, method, size) else return false
   if method is not :remainders { return first_loser(census, made) is none }

@@ -60,6 +60,28 @@ pub proof fn fair_rate_is_unique(regions: [Region], size: Int, a: Rate, b: Rate)
   some_quota_does_not_grow(regions, b, regions, a, size)
 }
 
+// A larger chamber lowers nobody's quota.
+pub proof fn quotas_never_fall(
+  regions: [Region],
+  smaller: Int,
+  was: Rate,
+  larger: Int,
+  now: Rate,
+  i: Size,
+) {
+  require smaller < larger, i < regions.size
+  require regions.sum(region => scaled_quota(region, was)) == smaller * was.people
+  require regions.sum(region => scaled_quota(region, now)) == larger * now.people
+  claim whole_quota(regions[i], was) <= whole_quota(regions[i], now)
+
+  if now.seats * was.people < was.seats * now.people {
+    quotas_grow(regions, now, regions, was, regions.size)
+  }
+
+  prove was.seats * now.people <= now.seats * was.people
+  prove scaled_quota(regions[i], was) * now.people <= scaled_quota(regions[i], now) * was.people
+}
+
 // The same number of seats can't give every region's people more than before.
 pub proof fn some_quota_does_not_grow(
   before: [Region],

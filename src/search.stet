@@ -6,7 +6,7 @@ import ./change { Change, changes }
 import ./comparison { divisors_take_nothing_back }
 import ./method { Method }
 import ./near_miss { closest_near_miss }
-import ./present { cannot_turn_safe, last_loser }
+import ./present { cannot_turn_safe, is_first_loser, last_loser, turns_safe }
 
 // A region is given by its place in the census. `turns_safe` has the one to select if nobody was
 // losing at the size before.
@@ -65,6 +65,14 @@ pub fn Search.advance(edit self, census: Census, count: Size) -> Progress {
 // Passes over sizes that plainly don't turn safe, in strides that double. Nearly all of the axis is
 // like that, and would take minutes to look at among thousands of regions.
 pub fn Search.leap(edit self, census: Census) {
+  claim @target == old @target and @methods == old @methods and @direction == old @direction
+  claim (@reached - old @reached) * @direction.step >= 0
+  claim every size: ChamberSize {
+    if is_between(old @reached, size, @reached) {
+      every method in @methods { @target.find(census, method, size) is none }
+    }
+  }
+
   if @target is not :turns_safe(_) { return }
   var stride = 1
   while ChamberSize.of(@reached + stride * @direction.step) is some(far) {
@@ -91,7 +99,10 @@ pub fn Target.find(self, census: Census, method: Method, size: ChamberSize) -> S
       :tie => result == made.shares.find_where(share => share.is_tied)
         and (result is none) == (made.open == 0)
       :near_miss => result == closest_near_miss(census, made, size)?.region
-      :turns_safe(otherwise) => result == last_loser(census, made, size, otherwise)
+      :turns_safe(otherwise) => (result is not none) == turns_safe(census, method, size)
+        and if result is some(chosen) {
+          is_first_loser(chosen, census, method, size - 1, otherwise)
+        }
       :reversal | :gain_for(_) | :loss_for(_) => if allocate(census, method, size - 1)
           is some(before) {
         @is_first_change(result, before.shares, made.shares)

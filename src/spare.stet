@@ -1,22 +1,39 @@
 // How many people a region could lose without losing a seat.
 import ./allocation { Allocation }
-import ./census { Census, ChamberSize }
-import ./quota { fair_rate }
-import ./shortfall { next_try, seats_alongside }
+import ./census { Census, ChamberSize, Population, max_population }
+import ./comparison { defends_against, keeps_what_it_defends, more_people_never_hurt }
+import ./method { bids_are_ranked, people_count }
+import ./quota { Rate, fair_rate, scaled_quota }
+import ./shortfall {
+  agrees, another_falls, has_room, next_try, room_gives_seats, room_stays, seats_alongside,
+  seats_need_room,
+}
 import ./threshold { guess_population, max_guesses }
+
+part proofs/spare
 
 // Returns the most people that the region could lose and still be sure of as many seats, if no
 // other region changed. It's none if one person left would do.
 pub fn people_spare(census: Census, made: Allocation, size: ChamberSize, region: Size) -> Size? {
   proved require made.is_for(census, size), made.open == 0, region < census.regions.size
+  claim never panics
+  claim terminates
+  claim is_spare(result, census, made, size, region)
 
   population = census.regions[region].population
   held = made.shares[region].seats
   if held == census.regions[region].minimum { return none }
 
+  proof can_lose_nobody(census, made, size, region)
+
   // `guess` is at the fewest that would cost it a seat.
   var harmless = 0, too_many = Int(population), tried = 0, guess = 0, guesses = 0
   while too_many - harmless > 1 {
+    invariant 0 <= harmless < too_many <= population and 0 <= tried < population
+    invariant 0 <= guess <= population
+    invariant can_lose(census, made, size, region, harmless)
+      and (too_many == population or cannot_lose(census, made, size, region, too_many))
+
     if made.contest.method is :remainders
         and guesses < max_guesses
         and not harmless < guess <= too_many {
@@ -32,6 +49,72 @@ pub fn people_spare(census: Census, made: Allocation, size: ChamberSize, region:
   if too_many < population { harmless } else { none }
 }
 
+// It can lose just so many people and no more, or if that's none, all but one.
+pub spec fn is_spare(
+  spare: Size?,
+  census: Census,
+  made: Allocation,
+  size: ChamberSize,
+  region: Size,
+) -> Bool {
+  region < census.regions.size and match spare {
+    some(people) => people + 1 < census.regions[region].population
+      and can_lose(census, made, size, region, people)
+      and cannot_lose(census, made, size, region, people + 1)
+    none => can_lose(census, made, size, region, census.regions[region].population - 1)
+  }
+}
+
+// With at most so many fewer people, and no other change, the region would be sure of its seats.
+pub spec fn can_lose(
+  census: Census,
+  made: Allocation,
+  size: ChamberSize,
+  region: Size,
+  people: Int,
+) -> Bool {
+  region < census.regions.size and made.is_for(census, size) and every shrunk: Census {
+    every again: Allocation {
+      if is_rerun_with_fewer(again, shrunk, made, census, size, region)
+          and shrunk.population >= census.population - people {
+        again.shares[region].seats >= made.shares[region].seats
+      }
+    }
+  }
+}
+
+// With at least so many fewer, it wouldn't.
+pub spec fn cannot_lose(
+  census: Census,
+  made: Allocation,
+  size: ChamberSize,
+  region: Size,
+  people: Int,
+) -> Bool {
+  region < census.regions.size and made.is_for(census, size) and every shrunk: Census {
+    every again: Allocation {
+      if is_rerun_with_fewer(again, shrunk, made, census, size, region)
+          and shrunk.population <= census.population - people {
+        again.shares[region].seats < made.shares[region].seats
+      }
+    }
+  }
+}
+
+// `again` is the same chamber by the same method, after only this region has shrunk.
+pub spec fn is_rerun_with_fewer(
+  again: Allocation,
+  shrunk: Census,
+  made: Allocation,
+  census: Census,
+  size: ChamberSize,
+  region: Size,
+) -> Bool {
+  census.has_grown_from(shrunk, region)
+    and again.is_for(shrunk, size)
+    and again.contest.method == made.contest.method
+}
+
 // Whether the region would still be sure of its seats with so many fewer people.
 fn would_keep(
   census: Census,
@@ -43,6 +126,13 @@ fn would_keep(
   proved require made.is_for(census, size), made.open == 0, region < census.regions.size
   proved require people < census.regions[region].population
   proved require made.shares[region].seats > census.regions[region].minimum
+  claim never panics
+  claim terminates
+  claim if result {
+    can_lose(census, made, size, region, people)
+  } else {
+    cannot_lose(census, made, size, region, people)
+  }
 
   held = made.shares[region].seats
   if made.contest.method is :remainders {
@@ -50,10 +140,12 @@ fn would_keep(
     shrunk = census.with_fewer_people(region, people)
     rate = fair_rate(shrunk, size)
     own = shrunk.regions[region]
+    proof room_decides(census, made, size, region, shrunk, rate)
     return shrunk.regions.sum(other => i128(seats_alongside(other, own, held, rate))) <= size
   }
 
   // No other bid changes, so its last one only has to beat those that lost.
+  proof staying_ahead_decides(census, made, size, region, people)
   left = census.regions[region].population - people
   bid = made.contest.method.bid(made.contest.rate, left, held - 1)
   for rival, other in census.regions {

@@ -2,7 +2,7 @@
 // Finding it by halving takes dozens of tries, each of which works out every quota, and that's too
 // slow for thousands of regions. Nothing relies on a guess being right.
 import sorted
-import ./census { Census, ChamberSize, Seats, max_seats }
+import ./census { Census, ChamberSize, Population, Seats, max_population, max_seats }
 import ./quota { fair_rate }
 import ./shortfall { seats_alongside }
 
@@ -11,7 +11,7 @@ pub const max_guesses = 6
 
 // The guess is right if, on the way there from the region's population in `near`, no quota crosses
 // its minimum and the region doesn't pass two bids of the same rival.
-pub fn guess_population(near: Census, size: ChamberSize, region: Size, seats: Int) -> Int {
+pub fn guess_population(near: Census, size: ChamberSize, region: Size, seats: Int) -> Population {
   require region < near.regions.size, near.reserved <= size, 1 <= seats <= max_seats + 1
   claim never panics
   claim terminates
@@ -21,7 +21,7 @@ pub fn guess_population(near: Census, size: ChamberSize, region: Size, seats: In
 
   // Until its quota is up to its minimum, more people change nothing.
   if rate.seats > 0 and own.population * rate.seats < own.minimum * rate.people {
-    return (own.minimum * rate.people).ceil_div(rate.seats)
+    return (own.minimum * rate.people).ceil_div(rate.seats).clamp(1, max_population)
   }
 
   taken = near.regions.map(other => seats_alongside(other, own, seats, rate))
@@ -45,5 +45,5 @@ pub fn guess_population(near: Census, size: ChamberSize, region: Size, seats: In
   rank = if is_short { excess - 1 } else { thresholds.size - 1 + excess }
   at = Int(rank.clamp(0, thresholds.size - 1))
   sorted.select_nth(edit thresholds, at, (a, b) => a < b)
-  thresholds[at]
+  thresholds[at].clamp(1, max_population)
 }

@@ -78,7 +78,7 @@ pub proof fn gain_is_from_a_rival(
   }
 }
 
-proof fn another_falls(before: [Share], after: [Share], i: Int) {
+pub proof fn another_falls(before: [Share], after: [Share], i: Int) {
   require before.size == after.size, 0 <= i < after.size, after[i].seats > before[i].seats
   require after.sum(share => share.seats) <= before.sum(share => share.seats)
   claim any j in 0..after.size { after[j].seats < before[j].seats }
@@ -189,7 +189,7 @@ proof fn outbidding_decides(
 
 // More than enough is still enough, and fewer than too few is too few. So one try settles half of
 // the range.
-spec fn agrees(gains: Bool, people: Int, other_gains: Bool, other_people: Int) -> Bool {
+pub spec fn agrees(gains: Bool, people: Int, other_gains: Bool, other_people: Int) -> Bool {
   if gains {
     other_people < people or other_gains
   } else {
@@ -282,7 +282,7 @@ proof fn takes_rivals_seat(
   keeps_what_it_defends(again, grown, size, moved, region)
 }
 
-spec fn has_room(census: Census, rate: Rate, size: Int, i: Int, seats: Int) -> Bool {
+pub spec fn has_room(census: Census, rate: Rate, size: Int, i: Int, seats: Int) -> Bool {
   0 <= i < census.regions.size
     and census.regions[i].minimum < seats <= max_seats + 1
     and census.regions.sum(other => seats_alongside(other, census.regions[i], seats, rate)) <= size
@@ -335,7 +335,7 @@ proof fn room_decides(
 }
 
 // As the region grows, the others' quotas fall and its own doesn't.
-proof fn room_stays(
+pub proof fn room_stays(
   census: Census,
   was: Rate,
   grown: Census,
@@ -406,7 +406,7 @@ proof fn alongside_is_outbid(
     == (held >= seats_alongside(other, own, seats, contest.rate))
 }
 
-proof fn seats_need_room(made: Allocation, census: Census, size: Seats, i: Size, seats: Int) {
+pub proof fn seats_need_room(made: Allocation, census: Census, size: Seats, i: Size, seats: Int) {
   require made.is_for(census, size), made.contest.method is :remainders, i < census.regions.size
   require census.regions[i].minimum < seats <= made.shares[i].seats
 
@@ -426,7 +426,7 @@ proof fn seats_need_room(made: Allocation, census: Census, size: Seats, i: Size,
   }
 }
 
-proof fn room_gives_seats(made: Allocation, census: Census, size: Seats, i: Size, seats: Int) {
+pub proof fn room_gives_seats(made: Allocation, census: Census, size: Seats, i: Size, seats: Int) {
   require made.is_for(census, size), made.contest.method is :remainders, i < census.regions.size
   require has_room(census, made.contest.rate, size, i, seats)
   claim made.shares[i].seats >= seats
