@@ -103,12 +103,6 @@ fn is_unsafe_up_to(census: Census, method: Method, size: Seats) -> Bool {
     if result and smaller <= size { not is_safe(census, method, smaller) }
   }
 
-  prove every smaller: Seats {
-    if is_safe(census, method, smaller) { smaller >= census.present_size() }
-  } by {
-    safe_size_has_room(census, method, smaller)
-  }
-
   if not census.has_present_seats() or size < census.present_size() { return true }
   made = allocate(census, method, size) else return true
   loser = if method is :remainders {

@@ -5,8 +5,7 @@ import ./comparison { defends_against, keeps_what_it_defends, more_people_never_
 import ./method { bids_are_ranked, people_count }
 import ./quota { Rate, fair_rate, scaled_quota }
 import ./shortfall {
-  agrees, another_falls, has_room, next_try, room_gives_seats, room_stays, seats_alongside,
-  seats_need_room,
+  agrees, has_room, next_try, room_gives_seats, room_stays, seats_alongside, seats_need_room,
 }
 import ./threshold { guess_population, max_guesses }
 
@@ -30,7 +29,6 @@ pub fn people_spare(census: Census, made: Allocation, size: ChamberSize, region:
   var harmless = 0, too_many = Int(population), tried = 0, guess = 0, guesses = 0
   while too_many - harmless > 1 {
     invariant 0 <= harmless < too_many <= population and 0 <= tried < population
-    invariant 0 <= guess <= population
     invariant can_lose(census, made, size, region, harmless)
       and (too_many == population or cannot_lose(census, made, size, region, too_many))
 

@@ -71,14 +71,3 @@ proof fn smaller_is_unsafe(census: Census, method: Method, size: Seats, smaller:
 
   if smaller >= census.reserved { seats_stay_in_bounds(census, method, smaller, size, i) }
 }
-
-proof fn safe_size_has_room(census: Census, method: Method, size: Seats) {
-  claim if is_safe(census, method, size) { size >= census.present_size() }
-
-  if is_safe(census, method, size) and allocate(census, method, size) is some(made) {
-    prove every n in 0..=census.regions.size {
-      census.regions[..n].sum(region => Int(region.present else 0))
-        <= made.shares[..n].sum(share => share.seats)
-    }
-  }
-}

@@ -78,7 +78,7 @@ pub proof fn gain_is_from_a_rival(
   }
 }
 
-pub proof fn another_falls(before: [Share], after: [Share], i: Int) {
+proof fn another_falls(before: [Share], after: [Share], i: Int) {
   require before.size == after.size, 0 <= i < after.size, after[i].seats > before[i].seats
   require after.sum(share => share.seats) <= before.sum(share => share.seats)
   claim any j in 0..after.size { after[j].seats < before[j].seats }

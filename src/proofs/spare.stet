@@ -72,7 +72,6 @@ proof fn staying_ahead_decides(
         ahead_keeps_seats(census, made, size, region, shrunk, again)
       } else if now <= left and again.shares[region].seats >= made.shares[region].seats {
         keeping_needs_ahead(census, made, size, region, shrunk, again)
-        more_stay_ahead(census, made, region, now, left)
       }
     }
   }
@@ -129,9 +128,7 @@ proof fn keeping_needs_ahead(
     }
   }
 
-  prove every j in 0..census.regions.size { again.shares[j].seats == made.shares[j].seats } by {
-    if again.shares[j].seats > made.shares[j].seats { another_falls(made.shares, again.shares, j) }
-  }
+  prove every j in 0..census.regions.size { again.shares[j].seats == made.shares[j].seats }
 }
 
 proof fn others_keep_seats(
