@@ -73,6 +73,7 @@
 - Being tied for the same seat at two sizes in a row isn't a reversal, even if the rivals change.
 - Jumps look at the methods on the screen, one size at a time, so among thousands of regions a long
   one takes minutes. Any key stops one that's still searching, and then does what it usually does.
+  `k` and `K` first leap over the sizes that plainly don't turn safe.
 - With one method on the screen, `≠` still compares it with the one that's hidden.
 - A view that skips sizes marks no reversals, and a jump zooms in from it to show every size.
 - What doesn't fit in a title or in a row of the ledger leaves an ellipsis. A long figure for people

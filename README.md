@@ -2,7 +2,8 @@
 
 A terminal chart of how a chamber's seats would be shared among regions at every size from 1 to
 1,000,000. It sets largest remainders above a method that awards seats one at a time (Sainte-Laguë,
-D'Hondt, Huntington-Hill, Dean or Adams), and shows their reversals, ties and near misses.
+D'Hondt, Huntington-Hill, Dean or Adams), and shows their reversals, ties and near misses. A
+briefing gives each region's gain or loss against today's seats, and its margins.
 
     stet release
     out/main examples/us-2020.csv --size 435 --method huntington-hill
@@ -13,14 +14,18 @@ lose a seat as the chamber grows from 10 to 11.
 
 ## The file
 
-    region,population,minimum
-    Highlands,600000,
-    Lowlands,600000,
-    Isles,200000,2
+    region,population,minimum,present
+    Highlands,600000,,4
+    Lowlands,600000,,4
+    Isles,200000,2,2
 
 It's CSV in UTF-8, with commas, semicolons or tabs, and numbers in plain digits. The `minimum` column
 can be left out, and a region with no minimum gets the one from `--minimum`, or 0. There can be up
 to a trillion people in all.
+
+The `present` column can be left out too. It has the seats that each region holds today, from 0 to
+1,000,000, and can't have blanks. They aren't minimums. Without `--size`, the chart opens at their
+sum.
 
 Leave out rows of totals. A file is refused if a row's name has "total" or "totals" as a whole word,
 in any mix of capitals. That goes by the name alone, so a total under another name, such as "United
@@ -51,9 +56,38 @@ ledger's row name it too, as in "Texas 8,904 people short; Maine only 540".
 | Enter | Shows that region under all six methods, any ties in full, and every near miss under the methods on the screen. Page Up and Page Down scroll a long list |
 | `r`, `t`, `n` | Jumps to the next reversal, tie or near miss. A capital goes back |
 | `w`, `l` | Jumps to the next seat that the selected region wins or loses. A capital goes back |
+| `k` | Jumps to the next size that turns safe. A capital goes back |
+| `b` | Switches to the briefing, and back |
 | `m`, `v` | Changes the divisor method, or shows just one method |
 | `c` | Colors by seats in place of percent, which suits large chambers |
 | `?`, `q` | Lists the keys, or quits |
+
+## The briefing
+
+`b` shows a row for each region at the cursor's size, under each method on the screen. The keys work
+as in the counts, but for `+`, `-` and `c`, which do nothing.
+
+| Column | What it has |
+|-|-|
+| present | The seats that it holds today |
+| seats | Its seats at this size, with `4?` and `x` as in the counts |
+| change | The seats that it's sure of, less its present ones |
+| short | The fewest more people that would make it sure of another seat, or "out of reach" |
+| spare | The most people that it could lose and still be sure of as many seats, or "all" if one person left would do |
+
+Short and spare suppose that no other region changes, and are blank where there's a tie for the last
+seat. The title counts the regions that are gaining and losing.
+
+A size is **safe** if it's possible and every region is sure of its present seats, and it **turns
+safe** if the size before isn't. `k` and `K` stop at those sizes in any view, and select the largest
+region that was losing at the size before. Among thousands of regions, that can take a while under
+largest remainders. Any key stops it.
+
+    out/main examples/us-2020.csv --table --size 435 --method huntington-hill
+
+`--table` prints the briefing as CSV, and needs no terminal. It's for the size that the chart would
+open at, and the method that `--method` names, or Sainte-Laguë. Its `seats` are the sure ones, and
+`tied` is `yes` or `no`. An impossible size is an error, with exit code 1.
 
 [NOTES.md](NOTES.md) has the rules for minimums and other fine points.
 
@@ -75,6 +109,7 @@ ledger's row name it too, as in "Texas 8,904 people short; Maine only 540".
 - No region does worse than one with no more people and no higher minimum, or than it would with
   fewer people of its own. A divisor method never takes a seat away as the chamber grows.
 - Shuffling the regions changes nobody's seats, and no tie.
+- Present seats change nobody's seats, no tie and no margin.
 
 **The figures that get quoted:**
 
@@ -82,6 +117,9 @@ ledger's row name it too, as in "Texas 8,904 people short; Maine only 540".
   just those of the others with the best losing claim.
 - "People short" is for the smallest runner-up. That many more people would make it sure of another
   seat, and no smaller number would. It's "out of reach" only if no number within the limit would.
+- Every region has a margin unless there's a tie, and it's exact. Its short is as "people short" is.
+  It could lose its spare people and still be sure of its seats, and couldn't lose one more. That's
+  "all" only if one person left would do.
 - Where there's no tie, the list of near misses has every region that 1/500 of the people per seat
   would make sure of another seat, within the census's limit, and no other. Each is there once,
   closest first, and its figure is exact: that many more people would do, and one fewer wouldn't.
@@ -97,10 +135,13 @@ miss the closest. If it finds nothing, there's nothing as far as the end of the 
 a search gets further. A reversal is a fall in the seats that a region is sure of, or in the most
 that it could get, so being tied for the same seat at two sizes in a row isn't one.
 
+The same goes for `k` and `K`, which skip no size that turns safe and stop at no other. They select
+the first region that was losing at the size before, or keep the selection if none was.
+
 **The file,** once it has been split into rows of cells:
 
-- Each row becomes one region, with the name, population and minimum that are written there. Only a
-  blank or missing minimum gets the usual one.
+- Each row becomes one region, with the name, population, minimum and present seats that are written
+  there. Only a blank or missing minimum gets the usual one.
 - It's refused exactly when it has no rows, a row with no name or one that's named like a total, a
   repeated name, a number that isn't plain digits in range, or too many people in all.
 - Two accepted files with the same rows in any order give the very same census, largest first and
@@ -108,10 +149,10 @@ that it could get, so being tied for the same seat at two sizes in a row isn't o
 
 ## Where the proofs stop
 
-- Working out the seats, the last seat, "people short" and the near misses is proved never to panic.
-  The other claims are about calls that return. In reading, searching and drawing, an index or a sum
-  that isn't proved safe is checked as the program runs, and would stop it. No proof covers time or
-  memory.
+- Working out the seats, the last seat, "people short", the margins and the near misses is proved
+  never to panic. The other claims are about calls that return. In reading, searching and drawing,
+  an index or a sum that isn't proved safe is checked as the program runs, and would stop it. No
+  proof covers time or memory.
 - The textbook's definitions, and the reading of minimums in NOTES.md, are taken as right. They're
   tested against a separate slow model, Balinski and Young's example and the 2020 House.
 
@@ -123,11 +164,15 @@ that it could get, so being tied for the same seat at two sizes in a row isn't o
 - That the proved figures reach the screen, in the right place and under the right method. For small
   generated censuses, the counts, colors, ledgers and details of both panels are compared with the
   model and with those figures. So are the near misses that they mark, name and list.
+- The briefing's rows, its changes and its counts of gaining and losing regions, against the model.
+  What `--table` prints, and the size that a file opens at, on examples.
+- That a jump prefers the upper method where both have what it's looking for.
 - That text which doesn't fit leaves an ellipsis, in the ledger at any width.
 - The wording, the legend, and the rounding of exact shares and people per seat.
 - The options, and what each key does: which methods it shows, which jump it starts and which way,
   and that any key stops one.
-- The largest inputs, and the ledger's speed with 3,000 regions, on a real terminal.
+- The largest inputs, and the speed of the ledger and the briefing with 3,000 regions, on a real
+  terminal, and of `--table`.
 
 ## The code
 
@@ -137,7 +182,10 @@ that it could get, so being tied for the same seat at two sizes in a row isn't o
 | quota, method, award, allocation | Quotas, bids, awarding the seats and opening the ties |
 | textbook, proportion, comparison | Only claims: the methods' definitions, seats against quotas, and one allocation against another |
 | last_seat, shortfall, near_miss | The last seat, how many people short a region is, and which misses are near |
+| margin, spare, threshold | A region's margins, the people that it could spare, and guesses that make both quick |
+| present | Gains and losses against today's seats, and safe sizes |
 | change, balance, search | Reversals, overrepresentation and jumps |
 | app, results | Where the user is, and the results on the screen |
-| view, chart, ledger, dialogs, shading, drawing, wording | The screen and its keys |
+| view, chart, ledger, briefing, dialogs, shading, drawing, wording | The screen and its keys |
+| printout | The briefing as CSV |
 | proofs/ | The lemmas behind the claims |

@@ -92,7 +92,8 @@ pub fn Search.leap(edit self, census: Census) {
 spec fn is_between(from: Int, size: Int, to: Int) -> Bool { from < size <= to or to <= size < from }
 
 // Returns the first region that this happens to at this size, or for a near miss the closest.
-// Nothing happens at an impossible size, and nothing changes at the first possible one.
+// For a size that turns safe, it's the first that was losing. Nothing happens at an impossible
+// size, and nobody gains or loses a seat at the first possible one.
 pub fn Target.find(self, census: Census, method: Method, size: ChamberSize) -> Size? {
   claim if allocate(census, method, size) is some(made) {
     match self {
