@@ -2,9 +2,9 @@
 
 ## Open questions about the spec
 
-- The briefing's title has "gaining 6, losing 7; " "where there are changes". Does that include a
-  size at which every change is 0? For now it does: the title says "gaining 0, losing 0; " there,
-  and leaves the counts out only where the column of changes is blank.
+- `--keep-present` "makes each region's present seats its minimum". What if the file or `--minimum`
+  gives a region a higher minimum than that? For now the higher one stands, since rules 2 and 6 say
+  that a supplied minimum is met and never dropped. So today's size can be impossible with the option.
 
 ## Rules that must always hold
 
@@ -26,7 +26,8 @@
     with one more lost it wouldn't. Its short would make it sure of another seat, and one fewer
     wouldn't.
 11. `k` and `K` skip no size that turns safe, and stop at no other.
-12. Present seats never change anyone's seats, ties or margins.
+12. Without `--keep-present`, present seats never change anyone's seats, ties or margins.
+13. With `--keep-present`, no region is losing at any possible size, under any method.
 
 ## Other rules
 
@@ -34,7 +35,8 @@
   minimum gets just that minimum, and the quotas of the others are worked out again from the seats
   that are left, until none is below.
 - With fewer seats than regions, first seats go in order of population under Huntington-Hill, Dean
-  and Adams, which divide by zero for them. Only the supplied minimums make a size impossible.
+  and Adams, which divide by zero for them. Only the supplied minimums, and present seats that are
+  kept, make a size impossible.
 - The axis ends at 1,000,000 seats, and a census at a trillion people, so that exact comparisons fit
   in 128 bits.
 - A file is refused if it has an unknown column (it might be the minimums, misspelled), a population
@@ -48,7 +50,7 @@
 - Regions are listed largest first, and then by name.
 - Without `--size`, the chart opens at the sum of the present seats, even if that size is impossible.
   If there are none, or their sum is off the axis, it opens at the first size that could give every
-  region its minimum and at least one seat.
+  region its minimum and at least one seat. `--keep-present` doesn't change that size.
 - A region's exact share is the size times its part of the population. It ignores minimums, so a
   region that a minimum lifts shows as overrepresented. Shares and people per seat are rounded only
   to be printed.
@@ -78,10 +80,14 @@
 - A view that skips sizes marks no reversals, and a jump zooms in from it to show every size.
 - What doesn't fit in a title or in a row of the ledger leaves an ellipsis. A long figure for people
   short takes room from the runner-up's name.
+- If a top line with "present seats kept" is too long, it leaves out the count of regions, and then
+  cuts the number of people short. The details can cover that line, so their title has those words too.
 - The briefing's counts of gaining and losing regions are in its own titles, and not in the chart's.
+  They say "gaining 0, losing 0; " where every change is 0, and are left out where changes are blank.
 - The briefing writes seats as the counts do, with no separators, and people with commas.
 - `b` goes back to the zoom that it came from, even after a jump.
 - Nobody is losing at an impossible size, so `k` keeps the selection at the first possible one. At
   size 0, every region with a present seat is losing.
 - With 3,000 regions, moving about the briefing answers within a second, and `--table` within ten.
+  `k` and `K` have no such limit, since any key stops them.
 - `--table` ends its lines with LF, and prints names just as they were read.
