@@ -24,7 +24,7 @@ const keys: List<(Text, Text)> = [
   ("t T", "next or previous tie for the last seat"),
   ("n N", "next or previous near miss, within 1/{near_miss_ratio} of a seat"),
   ("w W, l L", "next or previous seat that the region wins, or loses"),
-  ("k K", "next or previous size at which nobody is losing any more"),
+  ("k K", "next or previous size where nobody is losing any more"),
   ("q", "quit"),
 ]
 

@@ -1,7 +1,7 @@
 import ./allocation { allocate }
 import ./app { DivisorMethod }
 import ./model
-import ./samples { SmallRows, small_census }
+import ./samples { SmallRows, census_of, small_census }
 import ./screens { rows_after }
 import ./shortfall { runner_up_miss }
 
@@ -35,4 +35,11 @@ test "the details have the model's seats under every method, and each method's o
     expect rows.any(row => row.contains("│ {method.title}: {summary}. │"))
       == (method is :remainders or method == divisor or made.open > 0)
   }
+}
+
+test "at 80 columns and 24 rows, every line of the help is whole" {
+  rows = rows_after(App.new(census_of([5, 3]), 4, :dean), "?")
+  for (key, meaning) in keys { expect rows.any(row => row.contains("│ {key} {meaning} │")) }
+  expect rows.any(row => row.contains("│ Esc closes this │"))
+  expect not rows.any(row => row.contains("…"))
 }
