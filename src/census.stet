@@ -11,11 +11,13 @@ pub type ChamberSize = Int where 1 <= it <= max_seats
 // `present` is the seats that it holds today. A file gives those for every region or for none.
 pub data Region { name: Text, population: Population, minimum: Seats = 0, present: Seats? = none }
 
-// `reserved` is the number of seats that the minimums take.
+// `reserved` is the number of seats that the minimums take. `keeps_present` says that the minimums
+// have been raised to the present seats.
 pub type Census {
   pub readonly regions: List<Region>,
   pub readonly population: Population,
   pub readonly reserved: Int,
+  pub readonly keeps_present: Bool = false,
 }
   claim @regions.size > 0
   claim @population == @regions.sum(region => region.population)
@@ -36,6 +38,18 @@ pub fn Census.has_present_seats(self) -> Bool { @regions.all(region => region.pr
 
 // The size of today's chamber, or 0 if there are no present seats.
 pub fn Census.present_size(self) -> Int { @regions.sum(region => Int(region.present else 0)) }
+
+// Raises each minimum to the region's present seats. One that's already higher stands. Returns none
+// if there are no present seats.
+pub fn Census.keeping_present(self) -> Census? {
+  if not @has_present_seats() { return none }
+  regions = @regions.map(region => Region {
+    ..region,
+    minimum: max(region.minimum, region.present else panic("they all have some")),
+  })
+
+  Census { ..Census.of(regions) else panic("it has the same people"), keeps_present: true }
+}
 
 // Returns none if that makes too many people in all.
 pub fn Census.with_more_people(self, index: Size, people: Size) -> Census? {

@@ -23,6 +23,7 @@ data Options {
   size: ChamberSize?,              // the size of chamber to start at
   method: Method = :sainte_lague,  // the method to compare with largest remainders
   minimum: Seats = 0,              // the minimum for each region that has none in FILE
+  keeps_present: Bool,             // raise each region's minimum to its present seats in FILE
   prints_table: Bool,              // print the briefing for that size and method as CSV, and exit
 }
 
@@ -31,6 +32,7 @@ Options is cli.Cli {
   size as "--size SEATS",
   method as "--method",
   minimum as "--minimum SEATS",
+  keeps_present as "--keep-present",
   prints_table as "--table"
 }
 
@@ -67,11 +69,17 @@ fn main() -> u8 {
   options = cli.read<Options>("seats") catch e { return cli.report(e) }
   path = options.file.path()
   text = io.read_text(path) catch e { return io.report(1, "seats: {e}") }
-  census = census_file.parse(text, options.minimum) catch BadFile(bad) {
+  var census = census_file.parse(text, options.minimum) catch BadFile(bad) {
     return io.report(1, "seats: {path}: {system.unquoted_line(bad.message)}")
   }
 
+  // This comes first, so that keeping the present seats doesn't move it.
   size = options.size else opening_size(census)
+  if options.keeps_present {
+    census = census.keeping_present()
+      else return io.report(1, "seats: {path}: --keep-present needs a column named present")
+  }
+
   if options.prints_table { return print_table(census, options.method, size) }
 
   var app = App.new(census, size, options.method)

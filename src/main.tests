@@ -158,3 +158,75 @@ test "a bad figure for present seats is refused with its line, with or without -
   expect run_on(file, each("", "--table")) == (1, "")
   expect Log.lines.any(line => line.contains("line 3: the present"))
 }
+
+test "--keep-present gives the House's new seats to those that are next in line" {
+  (code, printed) = run_on(house(), "--keep-present --method huntington-hill --size 440 --table")
+  expect code == 0 and printed.starts_with(table_header)
+  for row in [
+    "California,39576757,53,53,no,0,1851214,all",
+    "Texas,29183290,36,38,no,2,628150,210549",
+    "Oregon,4241500,5,6,no,1,780415,9384",
+    "Montana,1085407,1,1,no,0,9744,all",
+  ] {
+    expect printed.lines().has(row)
+  }
+}
+
+test "--keep-present makes a smaller chamber impossible" {
+  expect run_on(house(), "--keep-present --table --size 434") == (1, "")
+  expect Log.lines == ["seats: that size is impossible: the minimums need 435 seats"]
+}
+
+test "--keep-present leaves no seat to tie for at today's size" {
+  expect run_on(islands, "--keep-present --table")
+    == (
+      0,
+      table_header + """
+        Highlands,600000,4,4,no,0,out of reach,all
+        Lowlands,600000,4,4,no,0,out of reach,all
+        Isles,200000,2,2,no,0,out of reach,all
+
+        """,
+    )
+}
+
+test "--keep-present saves the Isles' seat at 11, and the others tie" {
+  expect run_on(islands, "--keep-present --table --method remainders --size 11")
+    == (
+      0,
+      table_header + """
+        Highlands,600000,4,4,yes,0,,
+        Lowlands,600000,4,4,yes,0,,
+        Isles,200000,2,2,no,0,,
+
+        """,
+    )
+}
+
+test "--keep-present is refused without present seats, with or without --table" {
+  file = "region,population\nHighlands,600000\nLowlands,600000\nIsles,200000\n"
+  expect run_on(file, "--keep-present {each("", "--table")}") == (1, "")
+  expect Log.lines == [`seats: census.csv: --keep-present needs a column named present`]
+}
+
+test "--keep-present lowers no minimum, from the file or from --minimum" {
+  (minimum, option) = each(("3", ""), ("", "--minimum 3"))
+  file = "region,population,present,minimum\nNorth,900,4,0\nIsles,1,1,{minimum}"
+  (code, printed) = run_on(file, "--keep-present --table --size 8 {option}")
+  expect code == 0 and printed.contains("\nNorth,900,4,5,") and printed.contains("\nIsles,1,1,3,")
+}
+
+test "--keep-present opens at today's size, even if a higher minimum makes that impossible" {
+  file = "region,population,present,minimum\nNorth,900,4,\nIsles,1,1,3"
+  expect run_on(file, "--keep-present --table") == (1, "")
+  expect Log.lines == ["seats: that size is impossible: the minimums need 7 seats"]
+}
+
+test "--keep-present doesn't move the opening size when today's is off the axis" {
+  run_as_written()
+  Fs.files["census.csv"] = copy "region,population,present\nA,5,1000000\nB,4,1".bytes
+  Env.arguments = ["census.csv", "--keep-present"]
+  Stdin.after(1s, "q")
+  expect main() == 0 and Stdout.out.contains(" 2 seats ")
+  expect Stdout.out.contains("impossible: the minimums need 1,000,001 seats")
+}

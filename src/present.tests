@@ -2,7 +2,7 @@ import ./app { App, DivisorMethod, Panels }
 import ./census_file
 import ./method { Method }
 import ./model
-import ./samples { SmallRows, census_of, house, islands, small_census, with_present }
+import ./samples { SmallRows, census_of, house, islands, kept, small_census, with_present }
 import ./screens { press, rows_after }
 
 fn opened(file: Str, method: Method, size: ChamberSize) -> App {
@@ -136,5 +136,33 @@ test "no size that's leapt over turns safe in the model" (
   for before in smaller..larger {
     expect model_is_safe(read.regions, method, before)
       or not model_is_safe(read.regions, method, before + 1)
+  }
+}
+
+test "with present seats kept, the House is impossible at 434, and k goes to 435" {
+  app = App.new(kept(census_file.parse(house(), 0)), 434, :huntington_hill)
+  expect rows_after(app, "").has("Huntington-Hill impossible: the minimums need 435 seats")
+  expect stop(app, "k") == (435, "California")
+  expect stop(app, "kk") == (435, "California")
+}
+
+type ExtraSeats = Int where -2 <= it <= 12
+
+test "with present seats kept, the seats are the model's, and nobody is below either floor" (
+  rows: SmallRows,
+  held: [Held; 6],
+  method: Method,
+  extra: ExtraSeats,
+) {
+  read = with_present(small_census(rows), held.map(seats => Int(seats)))
+  floors = List.filled_by(rows.size, i => max(Int(rows[i].1), held[i]))
+  by_hand = census_of(rows.map(row => Int(row.0)), floors)
+  size = max(floors.sum() + extra, 1)
+  found = model.outcomes(by_hand.regions, method, size)
+  made = allocate(kept(read), method, size)
+  expect (made is none) == found.is_empty()
+  for i, share in (made else return).shares {
+    expect (Int(share.seats), share.at_most()) == model.seat_range(found, i)
+    expect share.seats >= held[i] and share.seats >= rows[i].1
   }
 }

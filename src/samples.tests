@@ -22,6 +22,10 @@ pub fn with_present(census: Census, seats: [Int]) -> Census {
   Census.of(regions) else panic("it has the same people")
 }
 
+pub fn kept(census: Census) -> Census {
+  census.keeping_present() else panic("it has no present seats")
+}
+
 // Populations this small often tie.
 type SmallPopulation = Int where 1 <= it <= 12
 type SmallMinimum = Int where 0 <= it <= 3
