@@ -4,7 +4,7 @@ import ./census { ChamberSize }
 import ./census_file
 import ./margin { margin }
 import ./model
-import ./samples { SmallRows, census_of, house, islands, small_census, with_present }
+import ./samples { SmallRows, census_of, house, islands, kept, small_census, with_present }
 import ./screens { press, rows_after, style_at }
 
 const up = "\x1b[A"
@@ -33,6 +33,17 @@ test "the House opens at 435, and its briefing has each state's change and margi
   ]
   expect rows.has("New York 27 26 -1 89 781,912") and rows.has("Minnesota 8 8 0 802,691 25")
   expect rows[52] == "Wyoming 1 1 0 501,323 all"
+}
+
+test "with present seats kept, four states share the House's five new seats, and none loses" {
+  usual = opened(house(), :huntington_hill, 440)
+  expect rows_after(usual, "bvv")[1].starts_with("Huntington-Hill gaining 7, losing 5; ")
+
+  rows = rows_after(App.new(kept(usual.census), 440, :huntington_hill), "bvv", (80, 60))
+  expect rows[1].starts_with("Huntington-Hill gaining 4, losing 0; last seat to Oregon")
+  expect rows.filter(row => row.contains(" +")).map(row => "{row.cut('+').0}")
+    == ["Texas 36 38 ", "Florida 27 28 ", "North Carolina 13 14 ", "Oregon 5 6 "]
+  expect rows.has("Texas 36 38 +2 628,150 210,549") and rows.count(row => row.contains(" +1 ")) == 3
 }
 
 test "an impossible size has only the present seats" {

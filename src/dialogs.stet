@@ -47,7 +47,10 @@ pub fn help(edit app: App) {
 // The answer to a member's question: what the selected region would get at this size.
 pub fn details(edit app: App, edit results: Results) {
   census = app.census
-  title = "{census.regions[app.region].name} in a chamber of {app.size.with_commas()}"
+  var title = "{census.regions[app.region].name} in a chamber of {app.size.with_commas()}"
+
+  // A tall dialog covers the top line, and a long title loses its end.
+  if census.keeps_present { title.insert(0, "{wording.present_kept}: ") }
   ui.dialog("details", title, width: :fixed(76), () => {
     ui.text(wording.region_summary(census, app.region, app.size))
     ui.label("")

@@ -2,6 +2,7 @@
 import sockets { FakeSignals }
 import system { FakeDisk, FakeEnv, FakeLog, FakeStdin, FakeStdout }
 import unix { FakeTerminal }
+import extra/tui
 import ./samples { house, islands }
 
 fn disk_with_census() -> FakeDisk {
@@ -157,6 +158,22 @@ test "a bad figure for present seats is refused with its line, with or without -
   file = islands.replace("Lowlands,600000,4", "Lowlands,600000,{each("", "4.0", "-1", "1000001")}")
   expect run_on(file, each("", "--table")) == (1, "")
   expect Log.lines.any(line => line.contains("line 3: the present"))
+}
+
+test "--keep-present reaches the screen" {
+  run_as_written()
+  Fs.files["census.csv"] = copy islands.bytes
+  is_kept = each(false, true)
+  if is_kept { Env.arguments.push("--keep-present") }
+  Stdin.after(1s, "q")
+  expect main() == 0
+
+  // The chart is gone once the terminal has been put back, so this plays what came before.
+  var screen = tui.Pane.new(80, 24, 0)
+  _ = screen.push(Stdout.out.cut_bytes("\x1b[?1049l").0)
+  rows = screen.frame(0).text().lines().map(line => "{line.trim()}")
+  expect rows[0].ends_with(if is_kept { "people, present seats kept" } else { "people" })
+  expect rows[21].ends_with(if is_kept { "4.29 seats, minimum 4" } else { "4.29 seats" })
 }
 
 test "--keep-present gives the House's new seats to those that are next in line" {

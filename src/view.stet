@@ -59,15 +59,20 @@ fn prompt(edit app: App, question: Str) -> Bool {
 }
 
 fn heading(app: App) {
-  regions = app.census.regions.size.with_noun("region", "regions")
-  people = app.census.population.with_noun("person", "people")
-  ui.row(gap: 2, () => {
-    ui.label(" {app.size.with_noun("seat", "seats")} ", style: selected)
-    ui.label("{regions}, {people}", width: :fill)
-    if app.zoom.stride > 1 {
-      ui.label("one size in {app.zoom.stride.with_commas()}", style: muted)
-    }
-  })
+  gap = 2
+  size = " {app.size.with_noun("seat", "seats")} "
+  stride: Text? = if app.zoom.stride > 1 {
+    "one size in {app.zoom.stride.with_commas()}"
+  } else {
+    none
+  }
+
+  taken = size.size + gap + (stride.map(note => gap + note.size) else 0)
+  ui.with_size(height: :fixed(1), (columns, _) => ui.row(gap: gap, () => {
+    ui.label(size, style: selected)
+    ui.label(wording.census_summary(app.census, columns - taken), width: :fill)
+    if stride is some(note) { ui.label(note, style: muted) }
+  }))
 }
 
 fn status_line(edit app: App) {

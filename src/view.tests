@@ -1,5 +1,5 @@
 import ./census_file
-import ./samples { census_of, with_present }
+import ./samples { census_of, house, kept, with_present }
 import ./screens { press, render, rows_after, style_at }
 
 const up = "\x1b[A"
@@ -236,4 +236,37 @@ test "any keys can be pressed on a screen of any size" (columns: u8, rows: u8, c
     _ = render(edit session, edit app)
     expect app.region < 3
   }
+}
+
+fn kept_house(size: Int) -> App {
+  App.new(kept(census_file.parse(house(), 0)), size, :huntington_hill)
+}
+
+test "the top line of every view says if the present seats are kept" {
+  keys = each("", "+", "++", "b")
+  rows = rows_after(kept_house(440), keys)
+  expect rows[0] == "440 seats 50 regions, 331,108,434 people, present seats kept"
+  expect rows[21].starts_with("California: ") and rows[21].ends_with(", minimum 53")
+
+  usual = rows_after(App.new(census_file.parse(house(), 0), 440, :huntington_hill), keys)
+  expect usual[0] == "440 seats 50 regions, 331,108,434 people"
+  expect usual[21].ends_with(", minimum 1")
+}
+
+test "a crowded top line gives up the regions and then the people, and keeps those words" {
+  expect rows_after(kept_house(440), "----")[0]
+    == "440 seats 50 regions, 331,108,434 people, present seats kept one size in 100"
+  expect rows_after(kept_house(1_000_000), "------")[0]
+    == "1,000,000 seats 331,108,434 people, present seats kept one size in 20,000"
+
+  largest = App.new(kept(with_present(census_of([999_999_999_999, 1]), [])), 1_000_000, :dean)
+  expect rows_after(largest, "------")[0]
+    == "1,000,000 seats 1,000,000,000,000 pe…, present seats kept one size in 20,000"
+  expect rows_after(largest, "------", (each(57..=120), 24))[0].contains("present seats kept")
+}
+
+test "details that cover the top line still say that the present seats are kept" {
+  crowd = with_present(census_of(List.filled_by(26, i => 100_000_000 - i)), [1])
+  top = rows_after(App.new(kept(crowd), 3, :dean), "\r")[0]
+  expect top.contains("╭ present seats kept: A in a chamber of 3 ─")
 }

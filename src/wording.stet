@@ -1,4 +1,5 @@
 // Results in words.
+import extra/tui
 import ./allocation { Allocation, allocate }
 import ./census { Census, ChamberSize, Population }
 import ./last_seat { last_seat }
@@ -11,6 +12,21 @@ import ./shortfall { Miss }
 
 pub const all_reserved = "the minimums take every seat"
 pub const out_of_reach = "out of reach"
+pub const present_kept = "present seats kept"
+
+// Figures with the present seats kept mustn't pass for the ordinary ones, so those words are the
+// last to give way if there aren't enough columns.
+pub fn census_summary(census: Census, columns: Int) -> Text {
+  regions = census.regions.size.with_noun("region", "regions")
+  people = census.population.with_noun("person", "people")
+  counts = "{regions}, {people}"
+  if not census.keeps_present { return counts }
+
+  ending = ", {present_kept}"
+  room = columns - ending.size
+  if room <= 0 { return present_kept }
+  "{if counts.size <= room { counts } else { tui.truncate(people, room) }}{ending}"
+}
 
 pub fn impossible(census: Census) -> Text {
   "impossible: the minimums need {census.reserved.with_noun("seat")}"
