@@ -11,3 +11,9 @@ for options in "--method remainders" "--method remainders --size 4510" "--method
   timeout 10 "$PROGRAM" census.csv --table $options > table.csv
   test "$(grep -Ec ',[0-9]+,([0-9]+|all)$' table.csv)" = 3000
 done
+
+# The present seats take 30,000, so with them kept, nearly every region is at its minimum here.
+for options in "--method remainders --size 30005" "--method dean --size 30005"; do
+  timeout 10 "$PROGRAM" census.csv --table --keep-present $options > table.csv
+  test "$(grep -Ec ',no,[0-9]+,[0-9]+,([0-9]+|all)$' table.csv)" = 3000
+done
