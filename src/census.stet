@@ -22,6 +22,9 @@ pub type Census {
   claim @regions.size > 0
   claim @population == @regions.sum(region => region.population)
   claim @reserved == @regions.sum(region => region.minimum)
+  claim if @keeps_present {
+    every region in @regions { region.present is some(today) and region.minimum >= today }
+  }
 
 // Returns none if there are no regions, or too many people in all.
 pub fn Census.of(take regions: List<Region>) -> Census? {
@@ -42,6 +45,15 @@ pub fn Census.present_size(self) -> Int { @regions.sum(region => Int(region.pres
 // Raises each minimum to the region's present seats. One that's already higher stands. Returns none
 // if there are no present seats.
 pub fn Census.keeping_present(self) -> Census? {
+  claim never panics
+  claim (result is none) == @regions.any(region => region.present is none)
+  claim if result is some(kept) {
+    kept.keeps_present and kept.regions.size == @regions.size and every i, region in @regions {
+      region.present is some(today)
+        and kept.regions[i] == Region { ..region, minimum: max(region.minimum, today) }
+    }
+  }
+
   if not @has_present_seats() { return none }
   regions = @regions.map(region => Region {
     ..region,

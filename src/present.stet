@@ -52,6 +52,18 @@ pub spec fn is_first_loser(
     and every i in 0..chosen { not is_losing(census.regions[i], made.shares[i]) }
 }
 
+// With the present seats kept, every possible size gives each region those, and the minimum that it
+// had before, however a tie is settled.
+pub proof fn keeping_costs_nobody_a_seat(census: Census, method: Method, size: Seats) {
+  claim if census.keeping_present() is some(kept) and allocate(kept, method, size) is some(made) {
+    every i, region in census.regions {
+      region.present is some(today)
+        and made.shares[i].seats >= today
+        and made.shares[i].seats >= region.minimum
+    }
+  }
+}
+
 // Returns the first region that's sure of fewer seats than it has today.
 fn first_loser(census: Census, made: Allocation) -> Size? {
   require made.shares.size == census.regions.size
