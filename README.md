@@ -24,8 +24,8 @@ can be left out, and a region with no minimum gets the one from `--minimum`, or 
 to a trillion people in all.
 
 The `present` column can be left out too. It has the seats that each region holds today, from 0 to
-1,000,000, and can't have blanks. They aren't minimums. Without `--size`, the chart opens at their
-sum.
+1,000,000, and can't have blanks. They aren't minimums, unless you give `--keep-present`. Without
+`--size`, the chart opens at their sum.
 
 Leave out rows of totals. A file is refused if a row's name has "total" or "totals" as a whole word,
 in any mix of capitals. That goes by the name alone, so a total under another name, such as "United
@@ -89,6 +89,18 @@ largest remainders. Any key stops it.
 open at, and the method that `--method` names, or Sainte-Laguë. Its `seats` are the sure ones, and
 `tied` is `yes` or `no`. An impossible size is an error, with exit code 1.
 
+## Keeping the present seats
+
+    out/main FILE --keep-present --size 440
+
+`--keep-present` shows who would get the new seats if no region could lose one. It makes each
+region's present seats its minimum, unless the file or `--minimum` gives it a higher one. Seats, ties,
+impossible sizes, margins, near misses and jumps all follow from those minimums, in every view and in
+`--table`. Changes are still counted from the present seats, and the chart opens at the same size.
+
+These aren't the ordinary figures, so the top line says "present seats kept". `--table` has its usual
+columns, and no such mark. A file with no `present` column is refused, with exit code 1.
+
 [NOTES.md](NOTES.md) has the rules for minimums and other fine points.
 
 ## What's proved
@@ -109,7 +121,10 @@ open at, and the method that `--method` names, or Sainte-Laguë. Its `seats` are
 - No region does worse than one with no more people and no higher minimum, or than it would with
   fewer people of its own. A divisor method never takes a seat away as the chamber grows.
 - Shuffling the regions changes nobody's seats, and no tie.
-- Present seats change nobody's seats, no tie and no margin.
+- Present seats change nobody's seats, no tie and no margin, unless they're made minimums.
+- Keeping the present seats makes each minimum the higher of the region's own and its present seats,
+  and changes nothing else about a region. It's refused exactly when there are no present seats. At
+  every possible size, each region is then sure of its present seats and of its own minimum.
 
 **The figures that get quoted:**
 
@@ -169,6 +184,7 @@ the first region that was losing at the size before, or keep the selection if no
 - That a jump prefers the upper method where both have what it's looking for.
 - That text which doesn't fit leaves an ellipsis, in the ledger at any width.
 - The wording, the legend, and the rounding of exact shares and people per seat.
+- That the present seats are kept with `--keep-present` and only then, and that the screen says so.
 - The options, and what each key does: which methods it shows, which jump it starts and which way,
   and that any key stops one.
 - The largest inputs, and the speed of the ledger and the briefing with 3,000 regions, on a real
@@ -178,7 +194,7 @@ the first region that was losing at the size before, or keep the selection if no
 
 | In src/ | What it has |
 |-|-|
-| census, census_file | The regions, and reading them |
+| census, census_file | The regions, reading them, and keeping their present seats |
 | quota, method, award, allocation | Quotas, bids, awarding the seats and opening the ties |
 | textbook, proportion, comparison | Only claims: the methods' definitions, seats against quotas, and one allocation against another |
 | last_seat, shortfall, near_miss | The last seat, how many people short a region is, and which misses are near |
