@@ -110,48 +110,57 @@ columns, and no such mark. A file with no `present` column is refused, with exit
 - There's always an answer. Working it out ends, and nothing in it overflows or goes out of range.
 - The seats, with those that are tied for, add up to the size. Every region has its minimum. A size
   is impossible exactly when it's below the sum of the minimums.
+- The regions' **quotas** add up to the size. A quota is a region's part of the chamber, in fractions
+  of a seat, after allowing for minimums. If some seats are left after the minimums, and no minimum
+  is above its region's exact share, the quotas are the exact shares. Otherwise, as is usual with
+  `--keep-present`, a quota can be well away from the exact share on the screen.
 - Each method ranks claims to a seat as src/textbook.stet defines it, by its divisor or by what's
-  left of the quota. The quotas add up to the size. They're the exact shares whenever each of those
-  covers its region's minimum, and the minimums don't take every seat.
+  left of the quota.
 - Every seat above a minimum was won by a claim strictly better than every losing one. A seat is
   left open only if more regions share the best losing claim than there are open seats, and just
   those regions are tied.
-- Largest remainders gives each region its quota, rounded down or up. No method leaves one region a
-  whole seat over its quota and another a whole seat under.
-- No region does worse than one with no more people and no higher minimum, or than it would with
-  fewer people of its own. A divisor method never takes a seat away as the chamber grows.
+- Largest remainders gives each region its quota, rounded down or up. Under another method, the
+  seats that regions are sure of can be a whole seat over their quotas, or a whole seat under, but
+  never both in one chamber.
+- A region does at least as well as any other that has no more people and no higher minimum. Gaining
+  people never costs it a seat, if no other region changes.
+- Only largest remainders can take a seat away as the chamber grows.
 - Shuffling the regions changes nobody's seats, and no tie.
 - Present seats change nobody's seats, no tie and no margin, unless they're made minimums.
-- Keeping the present seats makes each minimum the higher of the region's own and its present seats,
-  and changes nothing else about a region. It's refused exactly when there are no present seats. At
-  every possible size, each region is then sure of its present seats and of its own minimum.
+- With the present seats kept, each region is sure of those and of its own minimum at every possible
+  size. Its minimum becomes the higher of the two, and nothing else about it changes. Keeping them is
+  refused exactly when the file has none.
 
-**The figures that get quoted:**
+**The figures that get quoted,** at every possible size. Here "more people" stops at the limit of a
+trillion in all.
 
-- The last seat's winners are just the regions with the weakest winning claim. The runners-up are
-  just those of the others with the best losing claim.
+- Where there's no tie, the last seat's winners are just the regions with the weakest claim that won
+  a seat above a minimum. Of the other regions, the runners-up are just those with the best losing
+  claim.
 - "People short" is for the smallest runner-up. That many more people would make it sure of another
-  seat, and no smaller number would. It's "out of reach" only if no number within the limit would.
-- Every region has a margin unless there's a tie, and it's exact. Its short is as "people short" is.
-  It could lose its spare people and still be sure of its seats, and couldn't lose one more. That's
+  seat, and no smaller number would. It's "out of reach" only if no number would.
+- Unless there's a tie, every region has a short and a spare. Its short is exact in the same way. It
+  could lose its spare people and still be sure of its seats, and couldn't lose one more. Spare is
   "all" only if one person left would do.
 - Where there's no tie, the list of near misses has every region that 1/500 of the people per seat
-  would make sure of another seat, within the census's limit, and no other. Each is there once,
-  closest first, and its figure is exact: that many more people would do, and one fewer wouldn't.
+  would make sure of another seat, and no other. Each is there once, closest first, and its figure
+  is exact: that many more people would do, and one fewer wouldn't.
 - The closest near miss is found whenever there is one. Its figure is exact too, and no region is
   closer.
-- What's remembered between frames is what would be worked out afresh.
-- A shade is on the right side, and begins exactly at 1%, 3%, 10% or 25% of the exact share, or at
-  a tenth, a quarter, a half or the whole of a seat.
+- A figure that's remembered as you scroll is the same as one worked out afresh.
+- A region is shaded as over or under only if it is. Each shade begins exactly at 1%, 3%, 10% or 25%
+  from the exact share, or with `c` at a tenth, a quarter, a half or the whole of a seat.
 
-**A jump** goes to the nearest size that has its reversal, tie, near miss, gain or loss, under any
-method on the screen, and selects the first region that it happens to under that method, or for a near
-miss the closest. If it finds nothing, there's nothing as far as the end of the axis. Each batch of
-a search gets further. A reversal is a fall in the seats that a region is sure of, or in the most
-that it could get, so being tied for the same seat at two sizes in a row isn't one.
+**The jumps,** under the methods on the screen:
 
-The same goes for `k` and `K`, which skip no size that turns safe and stop at no other. They select
-the first region that was losing at the size before, or keep the selection if none was.
+- A jump goes to the nearest size that has its reversal, tie, near miss, gain or loss, or that turns
+  safe. If it finds nothing, there's nothing as far as that end of the axis. Each step of a
+  search gets further.
+- A gain is a rise in the seats that a region is sure of. A reversal or a loss is a fall in those, or
+  in the most that it could get. So being tied for the same seat at two sizes in a row isn't one.
+- A jump selects the largest region that's affected, under one of those methods. For a near miss it
+  selects the closest, and for a size that turns safe, the largest that was losing at the size
+  before, if any was.
 
 **The file,** once it has been split into rows of cells:
 
@@ -165,9 +174,8 @@ the first region that was losing at the size before, or keep the selection if no
 ## Where the proofs stop
 
 - Working out the seats, the last seat, "people short", the margins and the near misses is proved
-  never to panic. The other claims are about calls that return. In reading, searching and drawing,
-  an index or a sum that isn't proved safe is checked as the program runs, and would stop it. No
-  proof covers time or memory.
+  never to crash. Reading, searching and drawing aren't: there, an index or a sum that isn't proved
+  safe is checked as the program runs, and a bad one would stop it. No proof covers time or memory.
 - The textbook's definitions, and the reading of minimums in NOTES.md, are taken as right. They're
   tested against a separate slow model, Balinski and Young's example and the 2020 House.
 
@@ -181,7 +189,8 @@ the first region that was losing at the size before, or keep the selection if no
   model and with those figures. So are the near misses that they mark, name and list.
 - The briefing's rows, its changes and its counts of gaining and losing regions, against the model.
   What `--table` prints, and the size that a file opens at, on examples.
-- That a jump prefers the upper method where both have what it's looking for.
+- That a jump prefers the upper method where both have what it's looking for, and that `k` and `K`
+  keep the selection if nobody was losing.
 - That text which doesn't fit leaves an ellipsis, in the ledger at any width.
 - The wording, the legend, and the rounding of exact shares and people per seat.
 - That the present seats are kept with `--keep-present` and only then, and that the screen says so.
