@@ -2,9 +2,7 @@
 
 ## Open questions about the spec
 
-- `--keep-present` "makes each region's present seats its minimum". What if the file or `--minimum`
-  gives a region a higher minimum than that? For now the higher one stands, since rules 2 and 6 say
-  that a supplied minimum is met and never dropped. So today's size can be impossible with the option.
+None.
 
 ## Rules that must always hold
 

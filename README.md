@@ -96,7 +96,8 @@ open at, and the method that `--method` names, or Sainte-Laguë. Its `seats` are
 `--keep-present` shows who would get the new seats if no region could lose one. It makes each
 region's present seats its minimum, unless the file or `--minimum` gives it a higher one. Seats, ties,
 impossible sizes, margins, near misses and jumps all follow from those minimums, in every view and in
-`--table`. Changes are still counted from the present seats, and the chart opens at the same size.
+`--table`. Changes are still counted from the present seats, and the chart opens at the same size,
+even if a higher minimum makes that size impossible.
 
 These aren't the ordinary figures, so the top line says "present seats kept". `--table` has its usual
 columns, and no such mark. A file with no `present` column is refused, with exit code 1.
