@@ -247,3 +247,29 @@ test "--keep-present doesn't move the opening size when today's is off the axis"
   expect main() == 0 and Stdout.out.contains(" 2 seats ")
   expect Stdout.out.contains("impossible: the minimums need 1,000,001 seats")
 }
+
+test "a Turkish name that's repeated in capitals is refused" {
+  (name, again) = each(("İzmir", "İZMİR"), ("Aydın", "AYDIN"), ("Işık", "IŞIK"))
+  file = "region,population\nAnkara,5700000\n{name},4400000\n"
+  expect run_on("{file}{again},4400000\n", "--table --size 100") == (1, "")
+  expect Log.lines == ["seats: census.csv: line 4: {again} is listed twice"]
+
+  (code, printed) = run_on(file, "--table --size 100")
+  expect code == 0
+  expect printed.contains("\nAnkara,5700000,,56,") and printed.contains("\n{name},4400000,,44,")
+}
+
+test "a second New York is refused, whatever its spaces and invisible characters" {
+  name = each("New  York", "New\u{a0}York", "New York\u{200b}", "New Yo\u{ad}rk")
+  expect run_on("{us_2020.utf8_lossy()}{name},20215751,1\n", "--table") == (1, "")
+  expect Log.lines.any(line => line.contains("line 52: ") and line.ends_with(" is listed twice"))
+}
+
+test "an accent tells two names apart, and a name is printed as it was read" {
+  file = "region,population\nQuébec,600\nQuebec,400\nNew  York,1000\n"
+  (code, printed) = run_on(file, "--table --size 10")
+  expect code == 0
+  for row in ["\nNew  York,1000,,5,", "\nQuébec,600,,3,", "\nQuebec,400,,2,"] {
+    expect printed.contains(row)
+  }
+}

@@ -182,6 +182,13 @@ test "a slash finds a region by its whole name, its start or any part" {
   expect after(app, "/Kent\r").notice == "No region is called Kent."
 }
 
+test "a slash finds a Turkish name in either case, and a name with two spaces from one" {
+  text = "region,population\nAnkara,9\nİzmir,8\nNew  York,7\nQuébec,6\nQuebec,5"
+  app = App.new(census_file.parse(text, 0), none, :dean)
+  (typed, region) = each(("izmir", 1), ("İZMİR", 1), ("new york", 2), ("quebec", 4))
+  expect after(app, "/{typed}\r").region == region
+}
+
 test "Enter shows the selected region under every method, with its ties" {
   rows = rows_after(paradox(12), down + down + "\r")
   for wanted in [
