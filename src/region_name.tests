@@ -1,0 +1,87 @@
+// Which names are the same, both in a file and to the / key.
+import sim
+import unicode
+import ./app { App }
+import ./census_file { BadFile }
+
+fn file_of(first: Str, second: Str) -> Text { "region,population\n\"{first}\",2\n\"{second}\",1" }
+
+fn is_listed_twice(first: Str, second: Str) -> Bool {
+  _ = census_file.parse(file_of(first, second), 0) catch BadFile(bad) {
+    expect bad.message.ends_with(" is listed twice")
+    return true
+  }
+
+  false
+}
+
+// Whether typing this selects the name, from the region above it.
+fn finds(typed: Str, name: Str) -> Bool {
+  var app = App { ..App.new(census_file.parse(file_of("0", name), 0), 1, :dean), typed }
+  app.select_typed_region()
+  app.region == 1
+}
+
+// Each row has the ways to write one thing, and no two rows are the same thing.
+table Piece | spellings: Str {
+  i         | "i|I|İ|ı|I\u{307}|i\u{307}"
+  i_acute   | "í|Í|i\u{301}|ı\u{301}|İ\u{301}"
+  i_below   | "ị|Ị|ı\u{323}|İ\u{323}"
+  e         | "e|E"
+  e_acute   | "é|É|e\u{301}|E\u{ad}\u{301}"
+  e_dot     | "ė|Ė|e\u{307}"
+  sharp_s   | "ß|ẞ|ss|SS"
+  sigma     | "σ|ς|Σ"
+  hyphen    | "-"
+  spaced    | "x y|X  Y|x\u{a0}y|x\t\ny|x \u{200b} y|x\u{3000}\u{2009}y"
+  joined    | "xy|XY|x\u{200b}y"
+}
+
+const invisibles = ["", "", "\u{200b}", "\u{ad}", "\u{feff}\u{200e}", "\u{fe0f}", "\x7f"]
+const margins = ["", " ", "\u{a0}", "\u{200b} ", " \u{2060}\t\u{2060}"]
+
+type Pieces = List<Piece> where 1 <= it.size <= 3
+
+fn spell(pieces: [Piece]) -> Text {
+  var name = "{margins[Sim.below(margins.size)]}"
+  for piece in pieces {
+    spellings = piece.spellings.split('|').list()
+    name.add(spellings[Sim.below(spellings.size)])
+    name.add(invisibles[Sim.below(invisibles.size)])
+  }
+
+  name + margins[Sim.below(margins.size)]
+}
+
+test "a name is the same however it's cased, spaced or padded with the invisible" (pieces: Pieces) {
+  (name, again) = (spell(pieces), spell(pieces))
+  expect is_listed_twice(name, again)
+  expect finds(again, name)
+}
+
+test "any other difference tells two names apart" (start: Pieces, a: Piece, b: Piece) {
+  expect is_listed_twice(spell(start + [a]), spell(start + [b])) == (a == b)
+}
+
+test "no letter differs from its own capital" {
+  for code in 0..0x20000 {
+    letter = Char.of(u32(code)) else continue
+    if not unicode.is_lower(letter) { continue }
+    expect is_listed_twice("{letter}", unicode.upper("{letter}"))
+  }
+}
+
+test "all white space is a space, and all that Unicode calls invisible is nothing" {
+  for code in 0..0xe1000 {
+    c = Char.of(u32(code)) else continue
+    if c.is_space() { expect is_listed_twice("a b", "a{c}{c}b") }
+    if unicode.is_default_ignorable(c) { expect is_listed_twice("ab", "a{c}b") }
+  }
+}
+
+test "typing only what counts for nothing leaves the selection alone" {
+  app = App.new(census_file.parse(file_of("A", "B"), 0), 1, :dean)
+  var asked = App { ..app, region: 1, typed: each("\u{200b}", "\u{a0}") }
+  asked.select_typed_region()
+  expect asked.region == 1
+}
