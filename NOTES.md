@@ -26,6 +26,7 @@ None.
 11. `k` and `K` skip no size that turns safe, and stop at no other.
 12. Without `--keep-present`, present seats never change anyone's seats, ties or margins.
 13. With `--keep-present`, no region is losing at any possible size, under any method.
+14. No accepted file has two names that are the same, by the rule in README.md.
 
 ## Other rules
 
@@ -38,8 +39,10 @@ None.
 - The axis ends at 1,000,000 seats, and a census at a trillion people, so that exact comparisons fit
   in 128 bits.
 - A file is refused if it has an unknown column (it might be the minimums, misspelled), a population
-  of 0, a number with separators, or two names that differ only in case. Names that differ in
-  their inner spaces are different regions.
+  of 0, or a number with separators.
+- The invisible characters in a name are those that Unicode calls default ignorable, and the control
+  and format characters that aren't white space. An accent is the same whether it's typed as one
+  character or two, and a dot above an i isn't one. `/` does nothing if all that's typed is invisible.
 - The word "total" or "totals" is whole if it has no letter, of any script, just before or after it.
   An accented letter counts whether it's typed as one character or two. Such a row is refused as a
   total even if its numbers are bad too.

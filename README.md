@@ -31,6 +31,15 @@ Leave out rows of totals. A file is refused if a row's name has "total" or "tota
 in any mix of capitals. That goes by the name alone, so a total under another name, such as "United
 States", is still read as a region.
 
+A file is also refused if it lists a region twice. Two names are the same if they differ only in:
+
+- case, with I, İ, ı and i all counted as one letter
+- invisible characters, such as a zero-width space or a soft hyphen, which count for nothing
+- spacing, where any run of white space counts as one space, and as none at either end
+
+`/` compares names in the same way, but they're shown and printed as they were read. Accents and
+spelling still tell names apart, so Québec and Quebec are read as two regions, with no warning.
+
 ## The chart
 
 There are three ways to look, and `+` and `-` zoom between them.
@@ -183,7 +192,9 @@ trillion in all.
 ## What's only tested
 
 - Splitting the file into cells: its separator, quotes and header, and skipping empty rows.
-  Generated files are written and read back. A library trims the cells and compares the names.
+  Generated files are written and read back. A library trims the cells.
+- Which names are the same, in a file and to `/`. That's tested on generated spellings, and on every
+  letter, space and default ignorable character in Unicode.
 - Which names are like a total's, on generated names.
 - That the proved figures reach the screen, in the right place and under the right method. For small
   generated censuses, the counts, colors, ledgers and details of both panels are compared with the
@@ -204,7 +215,7 @@ trillion in all.
 
 | In src/ | What it has |
 |-|-|
-| census, census_file | The regions, reading them, and keeping their present seats |
+| census, census_file, region_name | The regions, reading them, telling their names apart, and keeping their present seats |
 | quota, method, award, allocation | Quotas, bids, awarding the seats and opening the ties |
 | textbook, proportion, comparison | Only claims: the methods' definitions, seats against quotas, and one allocation against another |
 | last_seat, shortfall, near_miss | The last seat, how many people short a region is, and which misses are near |

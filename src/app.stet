@@ -1,9 +1,9 @@
 // Where the user is on the chart, and how they can move. This module knows nothing about the
 // screen.
-import unicode
 import ./balance { Measure }
 import ./census { Census, ChamberSize, max_seats }
 import ./method { Method }
+import ./region_name
 import ./search { Direction, Search, Target }
 import ./wording
 
@@ -230,8 +230,9 @@ pub fn App.go_to_typed_size(edit self) {
 // A whole name comes first, then the start of one, then any part. So "virginia" can find Virginia,
 // even if West Virginia is above it.
 pub fn App.select_typed_region(edit self) {
-  wanted = unicode.name_key(@typed)
-  names = @census.regions.map(region => unicode.name_key(region.name))
+  wanted = region_name.key(@typed)
+  if wanted.is_empty() { return }
+  names = @census.regions.map(region => region_name.key(region.name))
   found = names.find(wanted)
     else names.find_where(name => name.starts_with(wanted))
     else names.find_where(name => name.contains(wanted))

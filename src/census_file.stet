@@ -2,6 +2,7 @@
 import csv
 import unicode
 import ./census { Census, Population, Region, Seats, max_population, max_seats }
+import ./region_name
 
 part proofs/census_file
 
@@ -108,27 +109,28 @@ pub fn read_regions(sheet: Sheet, usual_minimum: Seats) -> List<Region> {
     result.size == sheet.rows.size
       and (every i, region in result { sheet.says(sheet.rows[i].cells, usual_minimum, region) })
       and result.all_distinct(region => region.name)
+      and result.all_distinct(region => region_name.key(region.name))
   }
 
   // Only a bad row or a repeated name is refused.
   claim succeeds
     == (sheet.rows.all(row => sheet.is_valid(row.cells))
-      and sheet.rows.all_distinct(row => unicode.name_key(sheet.cell(row.cells, "region"))))
+      and sheet.rows.all_distinct(row => region_name.key(sheet.cell(row.cells, "region"))))
 
   var regions = List<Region>(), names = Set<Text>()
   for done, row in sheet.rows {
     invariant regions.size == done
     invariant every i, region in regions { sheet.says(sheet.rows[i].cells, usual_minimum, region) }
     invariant every i in 0..done { sheet.is_valid(sheet.rows[i].cells) }
-    invariant every region in regions { names.has(unicode.name_key(region.name)) }
+    invariant every region in regions { names.has(region_name.key(region.name)) }
     invariant every key in names {
-      any region in regions { key == unicode.name_key(region.name) }
+      any region in regions { key == region_name.key(region.name) }
     }
 
-    invariant regions.all_distinct(region => unicode.name_key(region.name))
+    invariant regions.all_distinct(region => region_name.key(region.name))
 
     region = read_region(sheet, row, usual_minimum)
-    if not names.add(unicode.name_key(region.name)) {
+    if not names.add(region_name.key(region.name)) {
       fail bad_row(row, "{region.name} is listed twice")
     }
 

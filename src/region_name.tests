@@ -1,6 +1,5 @@
 // Which names are the same, both in a file and to the / key.
 import sim
-import unicode
 import ./app { App }
 import ./census_file { BadFile }
 
