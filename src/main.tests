@@ -273,3 +273,20 @@ test "an accent tells two names apart, and a name is printed as it was read" {
     expect printed.contains(row)
   }
 }
+
+test "a number that its comma splits in two is refused, with its line" {
+  (file, line) = each(
+    ("region,population,minimum\nA,600,000\nB,400000,1", 2),
+    ("region,population,present\nA,600000,6\nB,40,050", 3),
+  )
+
+  expect run_on(file, "--table --size 110") == (1, "")
+  expect Log.lines.any(text => text.contains("line {line}: ") and text.contains("separators"))
+}
+
+test "a minimum can have three digits, or begin with 0" {
+  file = "region,population,minimum\nA,600000,100\nB,400000,01"
+  (code, printed) = run_on(file, "--table --size 110")
+  expect code == 0
+  expect printed.contains("\nA,600000,,100,") and printed.contains("\nB,400000,,10,")
+}
