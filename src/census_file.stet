@@ -160,9 +160,13 @@ pub spec fn Sheet.is_valid(self, cells: [Text]) -> Bool {
   @cell(cells, "region") != ""
     and not is_named_like_a_total(@cell(cells, "region"))
     and @cell(cells, "population").parse_digits(10) is some(1..=1_000_000_000_000)
-    and (minimum == "" or minimum.parse_digits(10) is some(0..=1_000_000))
-    and (not @columns.has("present")
-      or @cell(cells, "present").parse_digits(10) is some(0..=1_000_000))
+    and (minimum == "" or is_count_of_seats(minimum))
+    and (not @columns.has("present") or is_count_of_seats(@cell(cells, "present")))
+}
+
+// Three digits that begin with 0 are taken for the end of a larger number, as in 600,050.
+pub spec fn is_count_of_seats(cell: Str) -> Bool {
+  cell.parse_digits(10) is some(0..=1_000_000) and not (cell.size == 3 and cell[0] == '0')
 }
 
 fn read_region(sheet: Sheet, row: Row, usual_minimum: Seats) -> Region {

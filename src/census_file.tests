@@ -49,6 +49,31 @@ test "present seats have to be there, in plain digits, and in range" {
     == "line 3: the present \"{cell}\" isn't a number from 0 to 1000000 in plain digits"
 }
 
+type Thousands = Int where 1 <= it <= 999
+type Group = Int where 0 <= it <= 999
+type Groups = List<Group> where 1 <= it.size <= 2
+
+test "a population that spills into the next columns is refused if a group begins with 0" (
+  first: Thousands,
+  rest: Groups,
+  is_present_first: Bool,
+) {
+  headings = if is_present_first { ["present", "minimum"] } else { ["minimum", "present"] }
+  population = rest.map(group => ",{group.zero_pad(3)}").join("")
+  said = problem("region,population,{headings[..rest.size].join(",")}\nA,{first}{population}")
+  if rest.all(group => group >= 100) {
+    expect said == "accepted"
+  } else {
+    expect said.starts_with("line 2: ") and said.ends_with("write numbers without separators")
+  }
+}
+
+test "any other count of seats can have leading zeros" {
+  (cell, seats) = each(("0", 0), ("00", 0), ("07", 7), ("0000", 0), ("0050", 50), ("0100", 100))
+  expect parse("region,population,minimum,present\nA,050,{cell},{cell}", 0).regions
+    == [Region { name: "A", population: 50, minimum: seats, present: Seats(seats) }]
+}
+
 expect problem("region,population,minimum\nA,1000000000000,1000000") == "accepted"
 
 expect problem("region,population\nA,1000000000000\nB,1")
