@@ -15,7 +15,7 @@ None.
 4. A tie for the last seat is shown as a tie. The order of the file never changes anything.
 5. A jump stops at the nearest size where adding a seat costs a region one, and skips none.
 6. A file is read as it was meant or is refused. No population, minimum or present seat is guessed
-   at or dropped.
+   at or dropped. README.md gives the slips that can't be told from a good file.
 7. Every file that's accepted gets an answer at every size, under every method.
 8. A jump to a near miss skips none, whichever region has it, and stops at no size without one.
 9. Every near miss's figure is exact: that many more people would make the region sure of another
@@ -39,7 +39,8 @@ None.
 - The axis ends at 1,000,000 seats, and a census at a trillion people, so that exact comparisons fit
   in 128 bits.
 - A file is refused if it has an unknown column (it might be the minimums, misspelled), a population
-  of 0, or a number with separators.
+  of 0, or a number with separators. A minimum or present cell such as 050 is refused whatever the
+  file's separator and the order of its columns, and even in quotes. A population such as 050 isn't.
 - The invisible characters in a name are those that Unicode calls default ignorable, and the control
   and format characters that aren't white space. An accent is the same whether it's typed as one
   character or two, and a dot above an i isn't one. `/` does nothing if all that's typed is invisible.

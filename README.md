@@ -27,6 +27,10 @@ The `present` column can be left out too. It has the seats that each region hold
 1,000,000, and can't have blanks. They aren't minimums, unless you give `--keep-present`. Without
 `--size`, the chart opens at their sum.
 
+Write numbers without separators. A comma splits a number in two, so a file is refused if a minimum
+or present cell has exactly three digits and begins with 0, as in `A,600,000`. That can't catch every
+slip: `A,600,250`, or a file that's cut off inside its last number, is read as it stands.
+
 Leave out rows of totals. A file is refused if a row's name has "total" or "totals" as a whole word,
 in any mix of capitals. That goes by the name alone, so a total under another name, such as "United
 States", is still read as a region.
@@ -177,7 +181,8 @@ trillion in all.
 - Each row becomes one region, with the name, population, minimum and present seats that are written
   there. Only a blank or missing minimum gets the usual one.
 - It's refused exactly when it has no rows, a row with no name or one that's named like a total, a
-  repeated name, a number that isn't plain digits in range, or too many people in all.
+  repeated name, a number that isn't plain digits in range, a minimum or present cell of three digits
+  that begins with 0, or too many people in all.
 - Two accepted files with the same rows in any order give the very same census, largest first and
   then by name.
 

@@ -182,12 +182,10 @@ fn read_region(sheet: Sheet, row: Row, usual_minimum: Seats) -> Region {
   population = read_number(sheet, row, "population", 1, max_population)
   var region = Region { name, population, minimum: usual_minimum }
   if not sheet.cell(row.cells, "minimum").is_empty() {
-    region.minimum = read_number(sheet, row, "minimum", 0, max_seats)
+    region.minimum = read_seats(sheet, row, "minimum")
   }
 
-  if sheet.columns.has("present") {
-    region.present = Seats(read_number(sheet, row, "present", 0, max_seats))
-  }
+  if sheet.columns.has("present") { region.present = read_seats(sheet, row, "present") }
 
   region
 }
@@ -198,6 +196,20 @@ pub fn is_named_like_a_total(name: Str) -> Bool {
   unicode
     .split_where(unicode.nfc(name), c => not unicode.is_letter(c))
     .any(word => word.equals_no_case_ascii("total") or word.equals_no_case_ascii("totals"))
+}
+
+// In the row A,600,000 the population's comma splits it, and its end lands in the next column.
+fn read_seats(sheet: Sheet, row: Row, column: Str) -> Seats {
+  seats = read_number(sheet, row, column, 0, max_seats)
+  digits = sheet.cell(row.cells, column)
+  if digits.size == 3 and digits.starts_with("0") {
+    fail bad_row(
+      row,
+      "the {column} \"{digits}\" looks like the end of a larger number; write numbers without separators",
+    )
+  }
+
+  seats
 }
 
 // Only digits are accepted, since 1,500 and 1.500 mean different things in different countries.
