@@ -4,6 +4,7 @@ import system { FakeDisk, FakeEnv, FakeLog, FakeStdin, FakeStdout }
 import unix { FakeTerminal }
 import extra/tui
 import ./samples { house, islands }
+import ./screens { style_at }
 
 fn disk_with_census() -> FakeDisk {
   var disk = FakeDisk.new()
@@ -160,6 +161,13 @@ test "a bad figure for present seats is refused with its line, with or without -
   expect Log.lines.any(line => line.contains("line 3: the present"))
 }
 
+// The chart is gone once the terminal has been put back, so this plays what came before.
+fn last_screen() -> tui.Frame {
+  var screen = tui.Pane.new(Terminal.columns, Terminal.rows, 0)
+  _ = screen.push(Stdout.out.cut_bytes("\x1b[?1049l").0)
+  screen.frame(0)
+}
+
 test "--keep-present reaches the screen" {
   run_as_written()
   Fs.files["census.csv"] = copy islands.bytes
@@ -168,10 +176,7 @@ test "--keep-present reaches the screen" {
   Stdin.after(1s, "q")
   expect main() == 0
 
-  // The chart is gone once the terminal has been put back, so this plays what came before.
-  var screen = tui.Pane.new(80, 24, 0)
-  _ = screen.push(Stdout.out.cut_bytes("\x1b[?1049l").0)
-  rows = screen.frame(0).text().lines().map(line => "{line.trim()}")
+  rows = last_screen().text().lines().map(line => "{line.trim()}")
   expect rows[0].ends_with(if is_kept { "people, present seats kept" } else { "people" })
   expect rows[21].ends_with(if is_kept { "4.29 seats, minimum 4" } else { "4.29 seats" })
 }
@@ -289,4 +294,33 @@ test "a minimum can have three digits, or begin with 0" {
   (code, printed) = run_on(file, "--table --size 110")
   expect code == 0
   expect printed.contains("\nA,600000,,100,") and printed.contains("\nB,400000,,10,")
+}
+
+// The House under Huntington-Hill alone, on this kind of terminal, with a row for every state.
+fn house_on(term: Str, keys: Str) -> tui.Frame {
+  run_as_written()
+  Env.vars["TERM"] = "{term}"
+  Env.arguments = ["census.csv", "--method", "huntington-hill"]
+  Fs.files["census.csv"] = copy house().bytes
+  Terminal.rows = 60
+  Stdin.after(1s, "vv{keys}")
+  Stdin.after(2s, "q")
+  expect main() == 0
+  last_screen()
+}
+
+// The cursor's cell is a line or a dot in the colors, and is underlined in the counts.
+fn color_at_cursor(frame: tui.Frame, state: Str) -> tui.Color {
+  row = frame.text().lines().find_where(line => line.starts_with(state)) else panic("it has a row")
+  cell = frame.runs()[row]
+    .first_where(run => run.style.underline or run.text.contains("│") or run.text.contains("●"))
+  (cell else panic("it has the cursor")).style.background
+}
+
+test "with 16 colors, a state that's nearly even doesn't look like one that's far from it" {
+  frame = house_on("xterm", "")
+  most_under = style_at(frame, "under ".size, 58).background
+  expect color_at_cursor(frame, "New York") != most_under
+  expect color_at_cursor(frame, "New York") != color_at_cursor(frame, "Delaware")
+  expect color_at_cursor(frame, "Colorado") != color_at_cursor(frame, "Wyoming")
 }
