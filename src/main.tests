@@ -3,6 +3,8 @@ import sockets { FakeSignals }
 import system { FakeDisk, FakeEnv, FakeLog, FakeStdin, FakeStdout }
 import unix { FakeTerminal }
 import extra/tui
+import ./allocation { allocate }
+import ./balance { Balance, Measure }
 import ./samples { house, islands }
 import ./screens { style_at }
 
@@ -323,4 +325,44 @@ test "with 16 colors, a state that's nearly even doesn't look like one that's fa
   expect color_at_cursor(frame, "New York") != most_under
   expect color_at_cursor(frame, "New York") != color_at_cursor(frame, "Delaware")
   expect color_at_cursor(frame, "Colorado") != color_at_cursor(frame, "Wyoming")
+}
+
+// Where each shade begins in the legend, from the most under to the most over.
+table legend_columns(measure: Measure) -> [Int; 9] {
+  :percent => [6, 11, 16, 20, 24, 26, 30, 34, 39]
+  :seats   => [12, 15, 18, 21, 26, 28, 33, 36, 39]
+}
+
+// Some terminals, such as the Linux console, show a bright background as the plain one.
+fn look(color: tui.Color) -> tui.Color {
+  plain: [tui.Color; 8] = [:black, :red, :green, :yellow, :blue, :magenta, :cyan, :white]
+  if color is :numbered(number) and number < 16 { plain[number % 8] } else { color }
+}
+
+test "on any terminal, only neighbors on one side look alike, and the cells match the legend" {
+  (term, most_alike) = each(("xterm", 1), ("screen", 1), ("linux", 1), ("xterm-256color", 0))
+  (measure, key) = each((Measure.percent, ""), (Measure.seats, "c"))
+  frame = house_on(term, key + each("", "+"))
+  legend = legend_columns(measure).map(column => style_at(frame, column, 58).background)
+  tie = frame.runs()[58].first_where(run => run.text == "?") else panic("the legend has a tie")
+  for a in -4..=4 {
+    expect look(legend[a + 4]) != look(tie.style.background)
+    for b in -4..=4 {
+      may_be_alike = a.sign() == b.sign() and (a - b).abs() <= most_alike
+      expect may_be_alike or look(legend[a + 4]) != look(legend[b + 4])
+    }
+  }
+
+  states = census_file.parse(house(), 0)
+  made = allocate(states, :huntington_hill, 435) else panic("every state has a seat")
+  for i, state in states.regions {
+    balance = Balance {
+      seats: made.shares[i].seats,
+      size: 435,
+      population: state.population,
+      total: states.population,
+    }
+
+    expect color_at_cursor(frame, state.name) == legend[balance.shade(measure) + 4]
+  }
 }
