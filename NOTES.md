@@ -79,6 +79,8 @@ None.
   one takes minutes. Any key stops one that's still searching, and then does what it usually does.
   `k` and `K` first leap over the sizes that plainly don't turn safe.
 - With one method on the screen, `≠` still compares it with the one that's hidden.
+- With 16 colors, two shades may look alike only if they're neighbors on the same side of even. With
+  256, all nine differ.
 - A view that skips sizes marks no reversals, and a jump zooms in from it to show every size.
 - What doesn't fit in a title or in a row of the ledger leaves an ellipsis. A long figure for people
   short takes room from the runner-up's name.

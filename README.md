@@ -49,7 +49,8 @@ spelling still tell names apart, so Québec and Quebec are read as two regions, 
 There are three ways to look, and `+` and `-` zoom between them.
 
 - **Colors** show who is overrepresented (blue) or underrepresented (orange) against their exact
-  share. Further out, a column shows one size in 2, 5, 20 and so on.
+  share. Further out, a column shows one size in 2, 5, 20 and so on. On a terminal with 16 colors,
+  neighboring shades share one: red and yellow for under, white for even, and cyan and blue for over.
 - **Counts** show each region's seats. `▲` is a gain on the size before, `▼` a loss, and `▽` a loss
   that depends on a tie. `4?` is sure of four seats and tied for a fifth, and `x` is an impossible
   size. `≠` marks a region on which the two methods disagree.
@@ -209,6 +210,7 @@ trillion in all.
 - That a jump prefers the upper method where both have what it's looking for, and that `k` and `K`
   keep the selection if nobody was losing.
 - That text which doesn't fit leaves an ellipsis, in the ledger at any width.
+- Which shades look alike with 16 colors, and that none do with 256.
 - The wording, the legend, and the rounding of exact shares and people per seat.
 - That the present seats are kept with `--keep-present` and only then, and that the screen says so.
 - The options, and what each key does: which methods it shows, which jump it starts and which way,

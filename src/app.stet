@@ -1,5 +1,5 @@
-// Where the user is on the chart, and how they can move. This module knows nothing about the
-// screen.
+// Where the user is on the chart, and how they can move. This module draws nothing.
+import colors { ColorSupport }
 import ./balance { Measure }
 import ./census { Census, ChamberSize, max_seats }
 import ./method { Method }
@@ -43,6 +43,7 @@ pub data App {
   zoom: Zoom = :every_size,
   zoom_behind: Zoom? = none,
   measure: Measure = :percent,
+  palette: ColorSupport = :ansi256,
   search: Search? = none,
   notice: Text = "",
   mode: Mode = :chart,

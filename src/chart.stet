@@ -147,7 +147,7 @@ fn shade_cell(app: App, column: Column, region: Int) -> Run {
     return Run { text: if region == app.region { "●" } else { "│" }, style }
   }
 
-  shading.swatch(shade_of(app, column.size, region, share))
+  shading.swatch(shade_of(app, column.size, region, share), app.palette)
 }
 
 // A tied region has no shade, since that would settle the tie.
@@ -155,7 +155,7 @@ fn cell_style(app: App, size: ChamberSize, region: Int, share: Share) -> Style {
   if share.is_tied {
     shading.tie_cell
   } else {
-    shading.text_style(shade_of(app, size, region, share))
+    shading.text_style(shade_of(app, size, region, share), app.palette)
   }
 }
 

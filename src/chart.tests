@@ -1,4 +1,5 @@
 // Every cell of both charts, against the textbook model.
+import colors { ColorSupport }
 import ./app { DivisorMethod, Zoom }
 import ./balance { Measure }
 import ./census { Census }
@@ -27,7 +28,7 @@ fn model_style(app: App, size: Int, region: Int, cell: Cell) -> Style {
   if cell.is_tied { return shading.tie_cell }
   population = app.census.regions[region].population
   balance = Balance { seats: cell.seats, size, population, total: app.census.population }
-  shading.text_style(balance.shade(app.measure))
+  shading.text_style(balance.shade(app.measure), app.palette)
 }
 
 fn first_region_row(frame: Frame, method: Method) -> Int {
@@ -44,8 +45,9 @@ test "each count has the model's seats and marks, on its own shade" (
   regions: SmallRows,
   divisor: DivisorMethod,
   measure: Measure,
+  palette: ColorSupport,
 ) {
-  var app = App { ..App.new(small_census(regions), 1, divisor), zoom: :counts, measure }
+  var app = App { ..App.new(small_census(regions), 1, divisor), zoom: :counts, measure, palette }
   frame = press(edit app, "", screen)
   for method in app.methods() {
     top = first_region_row(frame, method)
@@ -71,10 +73,11 @@ test "each colored cell has the model's shade, tie or loss, and skipped sizes ma
   regions: SmallRows,
   divisor: DivisorMethod,
   measure: Measure,
+  palette: ColorSupport,
   skips_sizes: Bool,
 ) {
   zoom = if skips_sizes { Zoom.every_2 } else { Zoom.every_size }
-  var app = App { ..App.new(small_census(regions), zoom.stride, divisor), zoom, measure }
+  var app = App { ..App.new(small_census(regions), zoom.stride, divisor), zoom, measure, palette }
   frame = press(edit app, "", screen)
   for method in app.methods() {
     top = first_region_row(frame, method)

@@ -45,6 +45,7 @@ fn run_on_screen(edit app: App) -> ui.Ending {
   options = ui.Options { uses_mouse: false, uses_alt: false }
   var results = Results.new(app.census)
   (ending, received) = terminal.full_screen(time_to_stop, screen => with ScreenIo = screen.io() {
+    app.palette = ScreenIo.palette()
     ui.run_without_undo(options, (edit provider) => with ui.View = edit provider {
       view.show(edit app, edit results)
     })

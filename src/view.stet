@@ -92,7 +92,7 @@ fn legend(app: App) -> List<tui.Run> {
     ]
   }
 
-  if app.zoom is not :ledger { return shading.legend(app.measure) }
+  if app.zoom is not :ledger { return shading.legend(app.measure, app.palette) }
   [
     tui.Run { text: "▲ gains a seat  " },
     tui.Run { text: "▼ loses one  ▽ may lose one, by a tie  ", style: reversal_style },

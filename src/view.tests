@@ -77,8 +77,8 @@ test "zoomed out, colors and their glyphs show who is overrepresented" {
   frame = press(edit app, "")
   expect frame.text().lines()[4].starts_with("A          6  xx=?-? ?+-+-?●")
   expect frame.text().lines()[6].starts_with("C          2  xx#### ==#▼#+│")
-  expect style_at(frame, 16, 4) == shading.swatch(-3).style
-  expect style_at(frame, 16, 6) == shading.swatch(4).style
+  expect style_at(frame, 16, 4) == shading.swatch(-3, app.palette).style
+  expect style_at(frame, 16, 6) == shading.swatch(4, app.palette).style
   expect style_at(frame, 17, 4) == shading.tie_cell
   expect press(edit app, "c").text().contains("seats under")
 }
