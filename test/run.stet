@@ -12,7 +12,10 @@ const patience = 60s
 
 // Plays the program's output on `screen`, which is a terminal emulator, until that shows `text`.
 fn wait_for(terminal: net.Conn, edit screen: tui.Pane, text: Str) {
+  // A search keeps drawing its progress, so the limit is on the whole wait.
+  deadline = Clock.monotonic() + patience
   while not screen.frame(0).text().contains(text) {
+    if Clock.monotonic() > deadline { panic("it took over {patience} to show {text}") }
     output = tasks.limit_waits(patience, () => terminal.next()) catch _ { none }
     _ = screen.push(output else panic("it didn't show {text}, but {screen.frame(0).text()}"))
   }
@@ -85,6 +88,26 @@ fn play_briefing() {
   if slowest > 1s { panic("the briefing took {slowest} to answer") }
 }
 
+// Among 3,000 counties, the smallest waits for its first seat until the chamber is very large.
+fn play_counties() {
+  var rows = "region,population\nTiny,300\n"
+  for i in 1..=3000 { rows.add("R{i},{30_000_000 / i}\n") }
+  io.save("census.csv", rows)
+  slowest = play([
+    ("3,001 regions", "vv3000\r/tiny\r"),
+    ("Tiny: 300 people", "w"),
+    ("Sainte-Laguë, at 429,190: Tiny rises to 1 seat", "w"),
+    ("No gain for Tiny in any larger chamber", "W"),
+    ("No gain for Tiny in any smaller chamber", "\x1b[F"),
+    (" 1,000,000 seats ", "W"),
+    (" 429,190 seats ", "m3000\r"),
+    (" 3,000 seats ", "w"),
+    ("D'Hondt, at 856,883: Tiny rises to 1 seat", "q"),
+  ])
+
+  if slowest > 2s { panic("a jump to a county's seat took {slowest}") }
+}
+
 fn main() {
   io.save("census.csv", "region,population\nNorth,600\nSouth,600\nIsles,200\n")
   _ = play([("Isles", "5\rr"), ("at 11: Isles loses a seat", "++"), ("runner-up", "q")])
@@ -109,4 +132,5 @@ fn main() {
 
   play_crowd()
   play_briefing()
+  play_counties()
 }
