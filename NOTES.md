@@ -27,6 +27,7 @@ None.
 12. Without `--keep-present`, present seats never change anyone's seats, ties or margins.
 13. With `--keep-present`, no region is losing at any possible size, under any method.
 14. No accepted file has two names that are the same, by the rule in README.md.
+15. `w` and `W` stop at the nearest size where the selected region gains a seat, and skip none.
 
 ## Other rules
 
@@ -78,6 +79,8 @@ None.
 - Jumps look at the methods on the screen, one size at a time, so among thousands of regions a long
   one takes minutes. Any key stops one that's still searching, and then does what it usually does.
   `k` and `K` first leap over the sizes that plainly don't turn safe.
+- With a divisor method alone on the screen, `w` and `W` answer within two seconds among 3,000
+  regions, however far they go, and also when they find nothing.
 - With one method on the screen, `≠` still compares it with the one that's hidden.
 - With 16 colors, two shades may look alike only if they're neighbors on the same side of even. With
   256, all nine differ.

@@ -76,6 +76,10 @@ ledger's row name it too, as in "Texas 8,904 people short; Maine only 540".
 | `c` | Colors by seats in place of percent, which suits large chambers |
 | `?`, `q` | Lists the keys, or quits |
 
+While largest remainders is on the screen, `w` and `W` can take minutes among thousands of regions,
+and any key stops them. It's quicker to hide it with `v`: under a divisor method alone, they answer
+within two seconds among 3,000 regions, however far they go.
+
 ## The briefing
 
 `b` shows a row for each region at the cursor's size, under each method on the screen. The keys work
@@ -215,8 +219,8 @@ trillion in all.
 - That the present seats are kept with `--keep-present` and only then, and that the screen says so.
 - The options, and what each key does: which methods it shows, which jump it starts and which way,
   and that any key stops one.
-- The largest inputs, and the speed of the ledger and the briefing with 3,000 regions, on a real
-  terminal, and of `--table`.
+- The largest inputs, and the speed of the ledger, the briefing, `w` and `W` with 3,000 regions, on a
+  real terminal, and of `--table`.
 
 ## The code
 

@@ -1,7 +1,7 @@
 // Looks along the axis for the nearest size at which something happens. The answer may be a million
 // sizes away, so a search goes a few at a time, and the screen stays live.
 import ./allocation { Allocation, Share, allocate }
-import ./census { Census, ChamberSize, max_seats }
+import ./census { Census, ChamberSize, Seats, max_seats }
 import ./change { Change, changes }
 import ./comparison { divisors_take_nothing_back }
 import ./method { Method }
@@ -62,8 +62,8 @@ pub fn Search.advance(edit self, census: Census, count: Size) -> Progress {
   :still_looking
 }
 
-// Passes over sizes that plainly don't turn safe, in strides that double. Nearly all of the axis is
-// like that, and would take minutes to look at among thousands of regions.
+// Passes over sizes that plainly don't have the target, which would take minutes to look at among
+// thousands of regions. The stride doubles while it can, and halves to close in on where they end.
 pub fn Search.leap(edit self, census: Census) {
   claim @target == old @target and @methods == old @methods and @direction == old @direction
   claim (@reached - old @reached) * @direction.step >= 0
@@ -73,19 +73,64 @@ pub fn Search.leap(edit self, census: Census) {
     }
   }
 
-  if @target is not :turns_safe(_) { return }
   var stride = 1
-  while ChamberSize.of(@reached + stride * @direction.step) is some(far) {
-    (smaller, larger) = if far > @reached {
-      (Int(@reached), Int(far))
+  while stride > 0 {
+    if ChamberSize.of(@reached + stride * @direction.step) is some(far)
+        and @can_leap_to(census, far) {
+      @reached = far
+      stride *= 2
     } else {
-      (far - 1, @reached - 1)
+      stride /= 2
     }
-
-    if not @methods.all(method => cannot_turn_safe(census, method, smaller, larger)) { return }
-    @reached = far
-    stride *= 2
   }
+}
+
+fn Search.can_leap_to(self, census: Census, far: ChamberSize) -> Bool {
+  claim every size: ChamberSize {
+    if result and is_between(@reached, size, far) {
+      every method in @methods { @target.find(census, method, size) is none }
+    }
+  }
+
+  (smaller, larger) = if far > @reached {
+    (Int(@reached), Int(far))
+  } else {
+    (far - 1, @reached - 1)
+  }
+
+  match @target {
+    :turns_safe(_) => @methods.all(method => cannot_turn_safe(census, method, smaller, larger))
+    :gain_for(region) =>
+      @methods.all(method => cannot_gain(census, method, region, smaller, larger))
+    :reversal | :tie | :near_miss | :loss_for(_) => false
+  }
+}
+
+// Whether it's plain from these two sizes alone that the region gains at none past `smaller`, as
+// far as `larger`. A divisor method takes no seat back, so a gain on the way would still show at
+// the end.
+fn cannot_gain(
+  census: Census,
+  method: Method,
+  region: Size,
+  smaller: Seats,
+  larger: Seats,
+) -> Bool {
+  claim every size: ChamberSize {
+    if result and smaller < size <= larger {
+      Target.gain_for(region).find(census, method, size) is none
+    }
+  } by {
+    if result and smaller < size <= larger and size > census.reserved {
+      divisors_take_nothing_back(census, method, max(smaller, census.reserved), size - 1, region)
+      divisors_take_nothing_back(census, method, size, larger, region)
+    }
+  }
+
+  if method is :remainders { return false }
+  after = allocate(census, method, larger) else return true
+  before = allocate(census, method, max(smaller, census.reserved)) else panic("the minimums fit")
+  before.shares[region].seats == after.shares[region].seats
 }
 
 // Whether `size` is past `from`, and no further than `to`.
