@@ -277,3 +277,26 @@ test "details that cover the top line still say that the present seats are kept"
   top = rows_after(App.new(kept(crowd), 3, :dean), "\r")[0]
   expect top.contains("╭ present seats kept: A in a chamber of 3 ─")
 }
+
+const too_short = "window too short"
+
+test "in a short window, each method has California's row, or the screen says that it's short" {
+  (keys, wanted) = each(
+    ("", "California 52"),
+    ("+", "California 52"),
+    ("++", "435 Minnesota"),
+    ("b", "California 53 52"),
+  )
+
+  app = App.new(census_file.parse(house(), 0), 435, :huntington_hill)
+  rows = rows_after(app, keys, (80, each(6..=12)))
+  expect rows.count(row => row.starts_with(wanted)) == 2 or rows.has(too_short)
+  expect not rows.any(row => row.contains("1-0 of 50"))
+}
+
+test "twelve rows are enough for the colors of both methods, and ten for one" {
+  (keys, height, panels) = each(("", 12, 2), ("v", 10, 1))
+  app = App.new(census_file.parse(house(), 0), 435, :huntington_hill)
+  rows = rows_after(app, keys, (80, height))
+  expect rows.count(row => row.starts_with("California 52")) == panels and not rows.has(too_short)
+}
