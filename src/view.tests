@@ -1,3 +1,5 @@
+import ./app { Panels, Zoom }
+import ./census { ChamberSize }
 import ./census_file
 import ./samples { census_of, house, kept, with_present }
 import ./screens { press, render, rows_after, style_at }
@@ -299,4 +301,40 @@ test "twelve rows are enough for the colors of both methods, and ten for one" {
   app = App.new(census_file.parse(house(), 0), 435, :huntington_hill)
   rows = rows_after(app, keys, (80, height))
   expect rows.count(row => row.starts_with("California 52")) == panels and not rows.has(too_short)
+}
+
+type RegionCount = Int where 1 <= it <= 26
+
+test "at every height, each method has the cursor's row, unless there's no room and it says so" (
+  regions: RegionCount,
+  choice: u8,
+  size: ChamberSize,
+  zoom: Zoom,
+  panels: Panels,
+  is_briefing: Bool,
+  is_asking: Bool,
+) {
+  read = census_of(List.filled_by(regions, i => 100 - i), [3])
+  var app = App { ..App.new(read, size, :dean), region: choice % regions, zoom, panels }
+  if is_briefing { app.switch_briefing() }
+  if is_asking { app.enter(:asking_region) }
+  label: Text = if app.zoom is :ledger { "{size}" } else { read.regions[app.region].name }
+
+  // Four rows are outside the panels. Each has a title, headings or an axis of two, and the cursor.
+  needed = 4 + app.methods().size * if is_briefing or zoom is :ledger { 3 } else { 4 }
+  for height in 6..=20 {
+    frame = press(edit app, "", (80, height))
+    expect frame.text().contains(too_short) == (height < needed)
+    if height < needed { continue }
+
+    // The titles and the cursor's labels, from the top.
+    landmarks = frame.runs()[1..].filter_map(row => {
+      first = try row.first_where(run => not run.text.is_blank())
+      is_title = Method.all.any(method => first.text.starts_with(method.title))
+      is_cursor = first.style == selected and first.text.trim() == label
+      if is_title or is_cursor { "{first.text.trim()}" } else { none }
+    })
+
+    expect landmarks == app.methods().flat_map(method => ["{method.title}", label])
+  }
 }
