@@ -84,6 +84,8 @@ None.
 - With one method on the screen, `≠` still compares it with the one that's hidden.
 - With 16 colors, two shades may look alike only if they're neighbors on the same side of even. With
   256, all nine differ.
+- "window too short" takes the place of the panels and their titles, and says how many more rows the
+  view needs. It's promised for windows of 6 rows or more.
 - A view that skips sizes marks no reversals, and a jump zooms in from it to show every size.
 - What doesn't fit in a title or in a row of the ledger leaves an ellipsis. A long figure for people
   short takes room from the runner-up's name.

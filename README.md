@@ -57,6 +57,9 @@ There are three ways to look, and `+` and `-` zoom between them.
 - **The ledger** has a row for each size, with its last seat's winner and runner-up, and how many
   more people the runner-up needed. A size with a near miss is yellow.
 
+A window with no room for the cursor's row under each method says "window too short", and the keys
+still work. Twelve rows are enough for any view, or eight with one method.
+
 Any region has a **near miss** if no more than 1/500 of the chamber's people per seat, added to its
 own, would make it sure of another seat. The closest is the one that needs the fewest people, then
 the smallest, then the first by name. If that isn't the runner-up, the method's title and the
@@ -214,6 +217,7 @@ trillion in all.
 - That a jump prefers the upper method where both have what it's looking for, and that `k` and `K`
   keep the selection if nobody was losing.
 - That text which doesn't fit leaves an ellipsis, in the ledger at any width.
+- That the cursor's row shows under each method, or else that the window is too short.
 - Which shades look alike with 16 colors, and that none do with 256.
 - The wording, the legend, and the rounding of exact shares and people per seat.
 - That the present seats are kept with `--keep-present` and only then, and that the screen says so.

@@ -105,6 +105,19 @@ fn legend(app: App) -> List<tui.Run> {
 fn draw_panels(edit frame: Frame, app: App, edit results: Results) {
   results.next_frame()
   methods = app.methods()
+  missing = methods.size * min_panel_rows(app) - frame.rows
+  if missing > 0 {
+    put_text(edit frame, 0, 0, "window too short", strong)
+    put_text(
+      edit frame,
+      0,
+      1,
+      "This view needs {missing.with_noun("more row", "more rows")}.",
+      plain,
+    )
+    return
+  }
+
   room = frame.rows / methods.size
   height = if app.zoom is :ledger {
     room
@@ -125,6 +138,11 @@ fn draw_panels(edit frame: Frame, app: App, edit results: Results) {
 
     frame.put_frame(0, place * height + 1, body)
   }
+}
+
+// The title, a row of headings or the chart's axis, and the cursor's row.
+fn min_panel_rows(app: App) -> Int {
+  if app.is_briefing() or app.zoom is :ledger { 3 } else { chart.axis_rows + 2 }
 }
 
 // The method's name, and what became of the last seat at the cursor.

@@ -303,6 +303,12 @@ test "twelve rows are enough for the colors of both methods, and ten for one" {
   expect rows.count(row => row.starts_with("California 52")) == panels and not rows.has(too_short)
 }
 
+test "the keys work in a window that's too short, which says how much room it needs" {
+  expect rows_after(paradox(3), "", (80, 10))[1..3] == [too_short, "This view needs 2 more rows."]
+  rows = rows_after(paradox(3), "r" + right + up, (80, 6))
+  expect rows[0].starts_with("12 seats") and rows[1] == too_short and rows[3].starts_with("B: ")
+}
+
 type RegionCount = Int where 1 <= it <= 26
 
 test "at every height, each method has the cursor's row, unless there's no room and it says so" (
