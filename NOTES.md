@@ -78,9 +78,9 @@ None.
 - Being tied for the same seat at two sizes in a row isn't a reversal, even if the rivals change.
 - Jumps look at the methods on the screen, one size at a time, so among thousands of regions a long
   one takes minutes. Any key stops one that's still searching, and then does what it usually does.
-  `k` and `K` first leap over the sizes that plainly don't turn safe.
-- With a divisor method alone on the screen, `w` and `W` answer within two seconds among 3,000
-  regions, however far they go, and also when they find nothing.
+  `k` and `K` first leap over the sizes that plainly don't turn safe. With a divisor method alone on
+  the screen, `w` and `W` leap all the way, and answer within two seconds among 3,000 regions, even
+  when they find nothing.
 - With one method on the screen, `≠` still compares it with the one that's hidden.
 - With 16 colors, two shades may look alike only if they're neighbors on the same side of even. With
   256, all nine differ.

@@ -207,7 +207,7 @@ trillion in all.
 - Splitting the file into cells: its separator, quotes and header, and skipping empty rows.
   Generated files are written and read back. A library trims the cells.
 - Which names are the same, in a file and to `/`. That's tested on generated spellings, and on every
-  letter, space and default ignorable character in Unicode.
+  small letter, space and default ignorable character in Unicode.
 - Which names are like a total's, on generated names.
 - That the proved figures reach the screen, in the right place and under the right method. For small
   generated censuses, the counts, colors, ledgers and details of both panels are compared with the
