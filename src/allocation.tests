@@ -1,10 +1,6 @@
 import random
 import ./model
-import ./samples { SmallRows, census_of, small_census }
-
-fn allocated(read: Census, method: Method, size: Seats) -> Allocation {
-  allocate(read, method, size) else panic("that size is impossible")
-}
+import ./samples { SmallRows, allocated, census_of, small_census }
 
 fn sure(seats: Seats) -> Share { Share { seats } }
 fn tied(seats: Seats) -> Share { Share { seats, is_tied: true } }
@@ -76,11 +72,11 @@ test "censuses with very unequal populations agree with the model" {
 test "the order of the regions changes nothing" (
   rows: SmallRows,
   method: Method,
-  spare: Seats,
+  extra: Seats,
   seed: u64,
 ) {
   read = small_census(rows)
-  size = min(read.reserved + spare, 1_000_000)
+  size = min(read.reserved + extra, 1_000_000)
   var order = List.filled_by(rows.size, i => i), rng = random.new(seed)
   rng.shuffle(edit order)
   shuffled = Census.of(order.map(i => read.regions[i])) else panic("it has the same regions")

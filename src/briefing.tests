@@ -1,10 +1,11 @@
-import ./allocation { allocate }
 import ./app { DivisorMethod }
 import ./census { ChamberSize }
 import ./census_file
 import ./margin { margin }
 import ./model
-import ./samples { SmallRows, census_of, house, islands, kept, small_census, with_present }
+import ./samples {
+  FewExtraSeats, SmallRows, allocated, census_of, house, islands, kept, small_census, with_present,
+}
 import ./screens { press, rows_after, style_at }
 
 const up = "\x1b[A"
@@ -112,14 +113,13 @@ test "at 80 columns the longest figures are whole, and the name gives way" {
   expect rows[4] == "B 1000000 0 -1000000 200,000 all"
 }
 
-type ExtraSeats = Int where -1 <= it <= 12
 type Held = Int where 0 <= it <= 4
 
 test "both panels have the model's seats and changes, and each region's own margins" (
   regions: SmallRows,
   held: [Held; 6]?,
   divisor: DivisorMethod,
-  extra: ExtraSeats,
+  extra: FewExtraSeats,
 ) {
   bare = small_census(regions)
   read = held.map(seats => with_present(bare, seats.map(count => Int(count)))) else bare
@@ -146,7 +146,7 @@ test "both panels have the model's seats and changes, and each region's own marg
 
       // These come from the census that has no present seats.
       if found.size == 1 {
-        made = allocate(bare, method, size) else panic("the minimums fit")
+        made = allocated(bare, method, size)
         own = margin(bare, made, size, i) else panic("there's no tie")
         words.push(own.short.map(people => people.with_commas()) else "out of reach")
         words.push(own.spare.map(people => people.with_commas()) else "all")

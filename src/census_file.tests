@@ -1,5 +1,5 @@
 import random
-import ./allocation { allocate }
+import ./samples { allocated }
 
 fn problem(text: Str) -> Text {
   _ = parse(text, 0) catch BadFile(bad) { return bad.message }
@@ -154,7 +154,7 @@ test "a row is refused just if its name has the word total, whatever its place a
 
 test "a region can have as many people as all the others" {
   read = parse("region,population\nNorth,500\nSouth,300\nIsles,200", 0)
-  made = allocate(read, :remainders, 10) else panic("there are no minimums")
+  made = allocated(read, :remainders, 10)
   expect made.shares.map(share => Int(share.seats)) == [5, 3, 2]
 }
 

@@ -1,20 +1,20 @@
-import ./allocation { allocate }
 import ./app { DivisorMethod }
 import ./model
-import ./samples { SmallRows, census_of, small_census }
+import ./samples { SmallRows, allocated, census_of, small_census }
 import ./screens { rows_after }
 import ./shortfall { runner_up_miss }
 
-type Spare = Int where 0 <= it <= 12
+// The details have seats to show only at a possible size.
+type PossibleExtraSeats = Int where 0 <= it <= 12
 
 test "the details have the model's seats under every method, and each method's own last seat" (
   regions: SmallRows,
   divisor: DivisorMethod,
-  spare: Spare,
+  extra: PossibleExtraSeats,
   pick: u8,
 ) {
   read = small_census(regions)
-  size = max(read.reserved + spare, 1)
+  size = max(read.reserved + extra, 1)
   region = pick % regions.size
   rows = rows_after(App { ..App.new(read, size, divisor), region }, "\r", (100, 40))
   for method in Method.all {
@@ -30,7 +30,7 @@ test "the details have the model's seats under every method, and each method's o
     expect rows.any(row => row.contains("│ {method.title} {figures} │"))
 
     // A method that isn't on the chart only gets a sentence for a tie.
-    made = allocate(read, method, size) else panic("the minimums fit")
+    made = allocated(read, method, size)
     summary = wording.last_seat_summary(read, made, runner_up_miss(read, made, size))
     expect rows.any(row => row.contains("│ {method.title}: {summary}. │"))
       == (method is :remainders or method == divisor or made.open > 0)

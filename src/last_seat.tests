@@ -1,12 +1,7 @@
-import ./allocation { allocate }
 import ./census { ChamberSize }
 import ./method { Method }
 import ./model
-import ./samples { SmallRows, census_of, small_census }
-
-fn allocated(read: Census, method: Method, size: ChamberSize) -> Allocation {
-  allocate(read, method, size) else panic("that size is impossible")
-}
+import ./samples { ExtraSeats, SmallRows, allocated, census_of, small_census }
 
 fn last_seat_at(read: Census, method: Method, size: ChamberSize) -> LastSeat {
   last_seat(read, allocated(read, method, size))
@@ -31,20 +26,15 @@ test "level bids are a tie until there are seats for them all" {
 expect last_seat_at(census_of([5, 3], [1, 1]), :adams, 2) == :reserved
 expect last_seat_at(census_of([5]), :dean, 3) == :won([0], [])
 
-type Spare = Int where 1 <= it <= 30
-
-fn sure_seats(read: Census, method: Method, size: Int, region: Size) -> Int {
-  model.seat_range(model.outcomes(read.regions, method, size), region).0
-}
-
 test "under a divisor method, a lone winner is who the new seat went to" (
   rows: SmallRows,
   method: Method,
-  spare: Spare,
+  extra: ExtraSeats,
 ) {
   read = small_census(rows)
-  size = read.reserved + spare
+  size = read.reserved + extra
   if method is not :remainders and last_seat_at(read, method, size) is :won([winner], _) {
-    expect sure_seats(read, method, size, winner) == sure_seats(read, method, size - 1, winner) + 1
+    expect model.sure_seats(read.regions, method, size, winner)
+      == model.sure_seats(read.regions, method, size - 1, winner) + 1
   }
 }

@@ -4,7 +4,7 @@ import ./app { DivisorMethod }
 import ./census { ChamberSize }
 import ./census_file
 import ./model
-import ./samples { SmallRows, census_of, small_census }
+import ./samples { SmallRows, census_of, small_census, us_2020 }
 import ./screens { press, rows_after, style_at }
 import ./shortfall { runner_up_miss }
 
@@ -74,8 +74,6 @@ test "only a near miss is highlighted" {
   expect style_at(frame, column + 1, 3) == if needed == 20 { near_miss_style } else { plain }
 }
 
-const us_2020: [u8] = embed "../examples/us-2020.csv"
-
 // The row for `size`, in the ledger of just this method.
 fn row_at(file: Str, method: Method, size: ChamberSize, columns: Int) -> Text {
   var app = App { ..App.new(census_file.parse(file, 0), size, method), zoom: :ledger }
@@ -85,7 +83,7 @@ fn row_at(file: Str, method: Method, size: ChamberSize, columns: Int) -> Text {
 }
 
 test "changes that don't fit aren't dropped without a mark" {
-  states = us_2020.utf8() else panic("it's text")
+  states = us_2020()
   expect row_at(states, :remainders, 107, 120).ends_with("▼South Carolina ▲California ▲Texas")
   expect row_at(states, :remainders, 107, 80).ends_with("▼South Carolina ▲California…")
 }
@@ -134,8 +132,7 @@ fn uneven_census(rows: NamedRows) -> Census {
 type Columns = Int where 1 <= it <= 130
 
 test "a near miss that doesn't fit leaves an ellipsis, in the title and in the row" {
-  var app =
-    App.new(census_file.parse(us_2020.utf8() else panic("it's text"), 0), 607, :sainte_lague)
+  var app = App.new(census_file.parse(us_2020(), 0), 607, :sainte_lague)
   app.panels = :divisor_only
   wholes = rows_after(app, "++", (400, 12))
   for columns in 1..=120 {
@@ -146,11 +143,11 @@ test "a near miss that doesn't fit leaves an ellipsis, in the title and in the r
 test "at any width, whatever is left out of a row leaves an ellipsis" (
   regions: NamedRows,
   divisor: DivisorMethod,
-  spare: u8,
+  extra: u8,
   columns: Columns,
 ) {
   read = uneven_census(regions)
-  app = App.new(read, max(read.reserved + spare, 1), divisor)
+  app = App.new(read, max(read.reserved + extra, 1), divisor)
   wholes = rows_after(app, "++", (400, 24))
   for i, shown in rows_after(app, "++", (columns, 24)) { expect abridges(shown, wholes[i]) }
 }

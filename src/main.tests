@@ -3,9 +3,8 @@ import sockets { FakeSignals }
 import system { FakeDisk, FakeEnv, FakeLog, FakeStdin, FakeStdout }
 import unix { FakeTerminal }
 import extra/tui
-import ./allocation { allocate }
 import ./balance { Balance, Measure }
-import ./samples { house, islands }
+import ./samples { allocated, house, islands, us_2020 }
 import ./screens { style_at }
 
 fn disk_with_census() -> FakeDisk {
@@ -54,11 +53,9 @@ test "a bad file is refused, with its line" {
   expect main() == 1 and Log.lines.any(line => line.ends_with("line 3: A is listed twice"))
 }
 
-const us_2020: [u8] = embed "../examples/us-2020.csv"
-
 test "the states with their total are refused" {
   run_as_written()
-  Fs.files["census.csv"] = concat([us_2020, "Total,331108434,\n"])
+  Fs.files["census.csv"] = concat([us_2020(), "Total,331108434,\n"])
   Stdin.after(1s, "q")
   expect main() == 1 and Log.lines.any(line => line.contains(`line 52: "Total"`))
 }
@@ -268,7 +265,7 @@ test "a Turkish name that's repeated in capitals is refused" {
 
 test "a second New York is refused, whatever its spaces and invisible characters" {
   name = each("New  York", "New\u{a0}York", "New York\u{200b}", "New Yo\u{ad}rk")
-  expect run_on("{us_2020.utf8_lossy()}{name},20215751,1\n", "--table") == (1, "")
+  expect run_on("{us_2020()}{name},20215751,1\n", "--table") == (1, "")
   expect Log.lines.any(line => line.contains("line 52: ") and line.ends_with(" is listed twice"))
 }
 
@@ -354,7 +351,7 @@ test "on any terminal, only neighbors on one side look alike, and the cells matc
   }
 
   states = census_file.parse(house(), 0)
-  made = allocate(states, :huntington_hill, 435) else panic("every state has a seat")
+  made = allocated(states, :huntington_hill, 435)
   for i, state in states.regions {
     balance = Balance {
       seats: made.shares[i].seats,

@@ -1,14 +1,6 @@
-import ./allocation { allocate }
 import ./census { Region }
 import ./method { Method }
-import ./samples { census_of }
-
-fn sure_seats(read: Census, method: Method, size: ChamberSize, region: Size, more: Int) -> Int {
-  var regions = copy read.regions
-  regions[region] = Region { ..regions[region], population: regions[region].population + more }
-  changed = Census.of(regions) else panic("that's too many people")
-  (allocate(changed, method, size) else panic("the minimums fit")).shares[region].seats
-}
+import ./samples { allocated, census_of, with_people }
 
 type Power = Int where 0 <= it <= 8
 type Minimum = Int where 0 <= it <= 300
@@ -24,7 +16,7 @@ test "every margin is exact, however uneven the regions and however large the ch
   populations = rows.map(row => (Int(row.0) + 1) * Int(10).pow(row.1))
   read = census_of(populations, rows.map(row => Int(row.2 else 0)))
   size = max(read.reserved + Int(3).pow(extra) - 1, 1)
-  made = allocate(read, method, size) else panic("the minimums fit")
+  made = allocated(read, method, size)
   for region, share in made.shares {
     found = margin(read, made, size, region) else {
       expect made.open > 0
@@ -33,10 +25,19 @@ test "every margin is exact, however uneven the regions and however large the ch
 
     too_few = found.short.map(people => people - 1) else (max_population - read.population)
     harmless = found.spare else (populations[region] - 1)
-    expect sure_seats(read, method, size, region, too_few) == share.seats
-    expect sure_seats(read, method, size, region, -harmless) == share.seats
-    expect found.short is none or sure_seats(read, method, size, region, too_few + 1) > share.seats
-    expect found.spare is none
-      or sure_seats(read, method, size, region, -harmless - 1) < share.seats
+    for change in [too_few, -harmless] {
+      unmoved = allocated(with_people(read, region, change), method, size)
+      expect unmoved.shares[region].seats == share.seats
+    }
+
+    if found.short is some(people) {
+      grown = allocated(with_people(read, region, people), method, size)
+      expect grown.shares[region].seats > share.seats
+    }
+
+    if found.spare is some(people) {
+      shrunk = allocated(with_people(read, region, -people - 1), method, size)
+      expect shrunk.shares[region].seats < share.seats
+    }
   }
 }

@@ -94,6 +94,11 @@ pub fn seat_range(found: [List<Int>], region: Int) -> (Int, Int) {
   (seats[0], seats[seats.size - 1])
 }
 
+// Returns the seats that a region has however a tie is broken.
+pub fn sure_seats(regions: [Region], method: Method, size: Int, region: Int) -> Int {
+  seat_range(outcomes(regions, method, size), region).0
+}
+
 // Returns each region's mark for what one more seat did to it, in a chamber that's now of this
 // size.
 pub fn change_marks(regions: [Region], method: Method, size: Int) -> List<Text> {
@@ -119,7 +124,7 @@ pub fn near_misses(regions: [Region], method: Method, size: Int) -> List<(Int, I
     var grown = copy regions, more = 1
     while more * 500 * size <= total {
       grown[region].population += 1
-      if seat_range(outcomes(grown, method, size), region).0 > held {
+      if sure_seats(grown, method, size, region) > held {
         found.push((region, more))
         break
       }

@@ -1,12 +1,8 @@
 import random
 import ./allocation { allocate }
 import ./method { Method }
-import ./samples { census_of }
+import ./samples { allocated, census_of, with_people }
 import ./shortfall { Miss, runner_up_miss }
-
-fn allocated(read: Census, method: Method, size: ChamberSize) -> Allocation {
-  allocate(read, method, size) else panic("that size is impossible")
-}
 
 fn closest_at(read: Census, method: Method, size: ChamberSize) -> NearMiss? {
   closest_near_miss(read, allocated(read, method, size), size)
@@ -41,7 +37,7 @@ test "a miss isn't near if the census has no room for the people" {
 }
 
 fn gains(read: Census, made: Allocation, size: ChamberSize, region: Size, people: Size) -> Bool {
-  grown = read.with_more_people(region, people) else panic("the census has room for them")
+  grown = with_people(read, region, people)
   allocated(grown, made.contest.method, size).shares[region].seats > made.shares[region].seats
 }
 

@@ -7,10 +7,9 @@ import ./drawing { near_miss_style }
 import ./last_seat { runner_up }
 import ./method { Method }
 import ./model
-import ./samples { CloseRows, close_census }
+import ./samples { CloseRows, close_census, us_2020 }
 import ./screens { press, rows_after, style_at }
 
-const us_2020: [u8] = embed "../examples/us-2020.csv"
 const wide = (120, 24)
 
 // Opens the file with only this method on the screen.
@@ -20,9 +19,7 @@ fn opened(file: Str, method: Method, size: ChamberSize) -> App {
   app
 }
 
-fn states(method: Method, size: ChamberSize) -> App {
-  opened(us_2020.utf8() else panic("it's text"), method, size)
-}
+fn states(method: Method, size: ChamberSize) -> App { opened(us_2020(), method, size) }
 
 // The size and the region that are selected after these keys.
 fn stop(take app: App, keys: Str) -> (Int, Text) {

@@ -2,7 +2,9 @@ import ./app { App, DivisorMethod, Panels }
 import ./census_file
 import ./method { Method }
 import ./model
-import ./samples { SmallRows, census_of, house, islands, kept, small_census, with_present }
+import ./samples {
+  FewExtraSeats, SmallRows, census_of, house, islands, kept, small_census, with_present,
+}
 import ./screens { press, rows_after }
 
 fn opened(file: Str, method: Method, size: ChamberSize) -> App {
@@ -146,13 +148,11 @@ test "with present seats kept, the House is impossible at 434, and k goes to 435
   expect stop(app, "kk") == (435, "California")
 }
 
-type ExtraSeats = Int where -2 <= it <= 12
-
 test "with present seats kept, the seats are the model's, and nobody is below either floor" (
   rows: SmallRows,
   held: [Held; 6],
   method: Method,
-  extra: ExtraSeats,
+  extra: FewExtraSeats,
 ) {
   read = with_present(small_census(rows), held.map(seats => Int(seats)))
   floors = List.filled_by(rows.size, i => max(Int(rows[i].1), held[i]))

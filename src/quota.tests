@@ -10,9 +10,9 @@ test "raising one region to its minimum can bring another below its own" {
   expect read.regions.map(region => whole_quota(region, rate)) == [3, 3, 4]
 }
 
-test "a rate is found at every size that the minimums allow" (rows: SmallRows, spare: u8) {
+test "a rate is found at every size that the minimums allow" (rows: SmallRows, extra: u8) {
   read = small_census(rows)
-  size = read.reserved + spare
+  size = read.reserved + extra
   rate = fair_rate(read, size)
   expect size - rows.size < read.regions.sum(region => whole_quota(region, rate)) <= size
 }

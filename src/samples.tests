@@ -1,5 +1,7 @@
-// Censuses for tests.
+// Censuses for tests, and their seats.
+import ./allocation { Allocation, allocate }
 import ./census { Census, Region, Seats }
+import ./method { Method }
 
 // Names the regions A, B, C and so on. Those past the end of `minimums` have none.
 pub fn census_of(populations: [Int], minimums: [Int] = []) -> Census {
@@ -26,6 +28,23 @@ pub fn kept(census: Census) -> Census {
   census.keeping_present() else panic("it has no present seats")
 }
 
+// `change` is added to the region's population, so one that's negative takes people away.
+pub fn with_people(census: Census, region: Size, change: Int) -> Census {
+  var regions = copy census.regions
+  regions[region].population += change
+  Census.of(regions) else panic("that's too many people")
+}
+
+pub fn allocated(census: Census, method: Method, size: Seats) -> Allocation {
+  allocate(census, method, size) else panic("that size is impossible")
+}
+
+// How many seats a chamber has beyond those that the minimums take.
+pub type ExtraSeats = Int where 1 <= it <= 30
+
+// The same for a smaller chamber, which may have none to award, or be impossible.
+pub type FewExtraSeats = Int where -2 <= it <= 12
+
 // Populations this small often tie.
 type SmallPopulation = Int where 1 <= it <= 12
 type SmallMinimum = Int where 0 <= it <= 3
@@ -48,7 +67,10 @@ pub fn close_census(rows: CloseRows) -> Census {
 pub const islands =
   "region,population,present\nHighlands,600000,4\nLowlands,600000,4\nIsles,200000,2\n"
 
-const us_2020: [u8] = embed "../examples/us-2020.csv"
+const us_2020_bytes: [u8] = embed "../examples/us-2020.csv"
+
+// The 2020 states, each with a minimum of 1.
+pub fn us_2020() -> Text { us_2020_bytes.utf8() else panic("it's text") }
 
 // The states are in the file's order, which is by name.
 const seats_of_2010 = [
@@ -58,7 +80,7 @@ const seats_of_2010 = [
 
 // A file of the 2020 states, with the seats of 2010 as their present ones.
 pub fn house() -> Text {
-  states = (us_2020.utf8() else panic("it's text")).lines()[1..]
+  states = us_2020().lines()[1..]
   rows = List.filled_by(states.size, i => "{states[i]},{seats_of_2010[i]}\n")
   "region,population,minimum,present\n{rows.join("")}"
 }

@@ -1,6 +1,6 @@
 import ./app { App, DivisorMethod, Panels }
 import ./model
-import ./samples { SmallRows, census_of, small_census }
+import ./samples { SmallRows, allocated, census_of, small_census }
 
 // Returns the size that a search stops at, and the region that it names.
 fn nearest(
@@ -109,16 +109,15 @@ test "under a divisor method alone, w and W answer at once, however far the seat
     }
 
     (first, last) = if direction is :larger { (from + 1, end) } else { (end, from - 1) }
-    gains = sure_seats(app, last, region) - sure_seats(app, first - 1, region)
+    gains = seats_won_by(app, last, region) - seats_won_by(app, first - 1, region)
     expect gains == Int(app.size != from)
-    expect gains == 0 or sure_seats(app, end, region) > sure_seats(app, end - 1, region)
+    expect gains == 0 or seats_won_by(app, end, region) > seats_won_by(app, end - 1, region)
   }
 }
 
-// An impossible size counts as the first possible one.
-fn sure_seats(app: App, size: Int, region: Int) -> Int {
-  made = allocate(app.census, app.divisor, max(size, app.census.reserved))
-  (made else panic("the minimums fit")).shares[region].seats
+// The region's seats under the divisor method. An impossible size counts as the first possible one.
+fn seats_won_by(app: App, size: Int, region: Int) -> Int {
+  allocated(app.census, app.divisor, max(size, app.census.reserved)).shares[region].seats
 }
 
 // Returns the size that a jump for this region's gain ends at.

@@ -1,10 +1,7 @@
-import ./allocation { allocate }
 import ./method { Method }
 import ./model
-import ./samples { CloseRows, SmallRows, census_of, close_census, small_census }
-
-fn allocated(read: Census, method: Method, size: ChamberSize) -> Allocation {
-  allocate(read, method, size) else panic("that size is impossible")
+import ./samples {
+  CloseRows, ExtraSeats, SmallRows, allocated, census_of, close_census, small_census, with_people,
 }
 
 fn miss_at(read: Census, method: Method, size: ChamberSize) -> Miss? {
@@ -19,49 +16,43 @@ test "no number of people outbids a first seat that divides by zero" {
   expect miss_at(census_of([1, 2]), :adams, 2) == Miss { region: 1, people: none }
 }
 
-type Spare = Int where 1 <= it <= 30
-
-fn sure_seats(read: Census, method: Method, size: Int, region: Size, more_people: Int) -> Int {
-  var regions = copy read.regions
-  regions[region].population += more_people
-  model.seat_range(model.outcomes(regions, method, size), region).0
-}
-
 test "the model agrees that the missing people are just enough" (
   rows: SmallRows,
   method: Method,
-  spare: Spare,
+  extra: ExtraSeats,
 ) {
   read = small_census(rows)
-  size = read.reserved + spare
+  size = read.reserved + extra
   miss = miss_at(read, method, size) else return
-  held = sure_seats(read, method, size, miss.region, 0)
-  people = miss.people else {
-    expect sure_seats(read, method, size, miss.region, max_population - read.population) == held
-    return
+  held = model.sure_seats(read.regions, method, size, miss.region)
+  too_few = miss.people.map(people => people - 1) else (max_population - read.population)
+  almost = with_people(read, miss.region, too_few)
+  expect model.sure_seats(almost.regions, method, size, miss.region) == held
+  if miss.people is some(people) {
+    grown = with_people(read, miss.region, people)
+    expect model.sure_seats(grown.regions, method, size, miss.region) > held
   }
-
-  expect sure_seats(read, method, size, miss.region, people) > held
-  expect sure_seats(read, method, size, miss.region, people - 1) == held
 }
 
 test "the model agrees on how many people short every region is" (
   rows: CloseRows,
   method: Method,
-  spare: Spare,
+  extra: ExtraSeats,
 ) {
   read = close_census(rows)
-  size = read.reserved + spare
+  size = read.reserved + extra
   made = allocated(read, method, size)
   if made.open > 0 { return }
   room = max_population - read.population
   for region, share in made.shares {
     short = people_short(read, made, size, region, room)
     too_few = short.map(people => people - 1) else room
-    expect sure_seats(read, method, size, region, too_few) == share.seats
+    almost = with_people(read, region, too_few)
+    expect model.sure_seats(almost.regions, method, size, region) == share.seats
     expect people_short(read, made, size, region, too_few) is none
     if short is some(people) {
-      expect sure_seats(read, method, size, region, people) > share.seats
+      grown = with_people(read, region, people)
+      expect model.sure_seats(grown.regions, method, size, region) > share.seats
     }
   }
 }

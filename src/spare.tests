@@ -1,10 +1,11 @@
-import ./allocation { allocate }
 import ./method { Method }
 import ./model
-import ./samples { CloseRows, SmallRows, census_of, close_census, small_census }
+import ./samples {
+  CloseRows, ExtraSeats, SmallRows, allocated, census_of, close_census, small_census, with_people,
+}
 
 fn spare_at(read: Census, method: Method, size: ChamberSize, region: Size) -> Size? {
-  made = allocate(read, method, size) else panic("that size is impossible")
+  made = allocated(read, method, size)
   people_spare(read, made, size, region)
 }
 
@@ -25,24 +26,18 @@ test "so it is for a first seat that divides by zero, if every region can have o
   expect spare_at(census_of([900, 100, 40]), :adams, 2, 1) == 59
 }
 
-fn sure_seats(read: Census, method: Method, size: Int, region: Size, lost: Int) -> Int {
-  var regions = copy read.regions
-  regions[region].population -= lost
-  model.seat_range(model.outcomes(regions, method, size), region).0
-}
-
-type ExtraSeats = Int where 1 <= it <= 30
-
 fn check_with_model(read: Census, method: Method, extra: ExtraSeats) {
   size = read.reserved + extra
-  made = allocate(read, method, size) else panic("the minimums fit")
+  made = allocated(read, method, size)
   if made.open > 0 { return }
   for region, share in made.shares {
     spare = people_spare(read, made, size, region)
     harmless = spare else (read.regions[region].population - 1)
-    expect sure_seats(read, method, size, region, harmless) == share.seats
+    shrunk = with_people(read, region, -harmless)
+    expect model.sure_seats(shrunk.regions, method, size, region) == share.seats
     if spare is some(people) {
-      expect sure_seats(read, method, size, region, people + 1) < share.seats
+      too_small = with_people(read, region, -people - 1)
+      expect model.sure_seats(too_small.regions, method, size, region) < share.seats
     }
   }
 }

@@ -1,8 +1,8 @@
-import ./samples { census_of }
+import ./samples { allocated, census_of }
 import ./shortfall { runner_up_miss }
 
 fn summary_at(read: Census, method: Method, size: ChamberSize) -> Text {
-  made = allocate(read, method, size) else panic("that size is impossible")
+  made = allocated(read, method, size)
   last_seat_summary(read, made, runner_up_miss(read, made, size))
 }
 
