@@ -1,30 +1,14 @@
 import ./app { DivisorMethod }
-import ./census { ChamberSize }
 import ./census_file
 import ./margin { margin }
 import ./model
 import ./samples {
   FewExtraSeats, SmallRows, allocated, census_of, house, islands, kept, small_census, with_present,
 }
-import ./screens { press, rows_after, style_at }
-
-const up = "\x1b[A"
-const down = "\x1b[B"
-const right = "\x1b[C"
-const left = "\x1b[D"
-const shift_right = "\x1b[1;2C"
-
-fn opened(file: Str, method: Method, size: ChamberSize? = none) -> App {
-  App.new(census_file.parse(file, 0), size, method)
-}
-
-fn after(take app: App, keys: Str) -> App {
-  _ = press(edit app, keys)
-  app
-}
+import ./screens { after, down, left, opened, press, right, rows_after, shift_right, style_at, up }
 
 test "the House opens at 435, and its briefing has each state's change and margins" {
-  rows = rows_after(opened(house(), :huntington_hill), "bvv", (80, 60))
+  rows = rows_after(App.new(census_file.parse(house(), 0), none, :huntington_hill), "bvv", (80, 60))
   expect rows[0].starts_with("435 seats")
   expect rows[1].starts_with("Huntington-Hill gaining 6, losing 7; last seat to Minnesota")
   expect rows[2..5] == [
@@ -54,7 +38,7 @@ test "an impossible size has only the present seats" {
 }
 
 test "the figures line up under their headings, and the chart's title has no changes" {
-  var app = opened(islands, :sainte_lague)
+  var app = opened(islands, :sainte_lague, 10)
   expect rows_after(app, "")[1].starts_with("Largest remainders last seat")
   expect press(edit app, "b").text().lines()[1..12].map(line => "{line.trim_end()}") == [
     "Largest remainders  gaining 0, losing 0; last seat to Isles; Highlands 28,572 p…",
@@ -77,7 +61,7 @@ test "the Isles lose a seat at 11" {
 }
 
 test "whatever the zoom, the arrows move one size or one region, and b goes back to that zoom" {
-  chart = after(opened(islands, :dean), each("", "+", "++", "-----"))
+  chart = after(opened(islands, :dean, 10), each("", "+", "++", "-----"))
   moved = after(chart, "b" + right + right + left + down + down + up)
   expect moved.size == 11 and moved.region == 1
   expect after(moved, shift_right).size == 21
@@ -87,18 +71,18 @@ test "whatever the zoom, the arrows move one size or one region, and b goes back
 }
 
 test "+, - and c do nothing" {
-  briefing = after(opened(islands, :dean), "b")
+  briefing = after(opened(islands, :dean, 10), "b")
   expect after(briefing, each("+", "=", "-", "c")) == briefing
 }
 
 test "jumps, prompts and dialogs leave the briefing open" {
   keys = each("r", "t", "w", "m", "v", "12\r", "/isles\r", "\r\x1b", "?q")
-  expect after(opened(islands, :dean), "b{keys}").is_briefing()
-  expect after(opened(islands, :dean), "br").size == 11
+  expect after(opened(islands, :dean, 10), "b{keys}").is_briefing()
+  expect after(opened(islands, :dean, 10), "br").size == 11
 }
 
 test "a long list scrolls to the selected region" {
-  var app = opened(house(), :huntington_hill)
+  var app = opened(house(), :huntington_hill, 435)
   frame = press(edit app, "b/wyoming\r")
   lines = frame.text().lines()
   expect lines[2].starts_with("43-50 of 50") and lines[10].starts_with("Wyoming")

@@ -2,10 +2,9 @@
 import ./allocation { allocate }
 import ./app { DivisorMethod }
 import ./census { ChamberSize }
-import ./census_file
 import ./model
 import ./samples { SmallRows, census_of, small_census, us_2020 }
-import ./screens { press, rows_after, style_at }
+import ./screens { opened_alone, press, rows_after, style_at }
 import ./shortfall { runner_up_miss }
 
 fn last_seat_words(read: Census, method: Method, size: ChamberSize) -> Text {
@@ -76,8 +75,7 @@ test "only a near miss is highlighted" {
 
 // The row for `size`, in the ledger of just this method.
 fn row_at(file: Str, method: Method, size: ChamberSize, columns: Int) -> Text {
-  var app = App { ..App.new(census_file.parse(file, 0), size, method), zoom: :ledger }
-  if method is not :remainders { app.panels = :divisor_only }
+  app = App { ..opened_alone(file, method, size), zoom: :ledger }
   rows = rows_after(app, "", (columns, 24))
   rows[3..].first_where(row => row.starts_with("{size} ")) else panic("the cursor is on the screen")
 }
@@ -132,8 +130,7 @@ fn uneven_census(rows: NamedRows) -> Census {
 type Columns = Int where 1 <= it <= 130
 
 test "a near miss that doesn't fit leaves an ellipsis, in the title and in the row" {
-  var app = App.new(census_file.parse(us_2020(), 0), 607, :sainte_lague)
-  app.panels = :divisor_only
+  app = opened_alone(us_2020(), :sainte_lague, 607)
   wholes = rows_after(app, "++", (400, 12))
   for columns in 1..=120 {
     for i, shown in rows_after(app, "++", (columns, 12)) { expect abridges(shown, wholes[i]) }

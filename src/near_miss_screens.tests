@@ -1,31 +1,13 @@
 // Near misses that aren't the runner-up's, as they're found and shown.
 import ./allocation { allocate }
 import ./app { App, DivisorMethod, Panels }
-import ./census { ChamberSize }
-import ./census_file
 import ./drawing { near_miss_style }
 import ./last_seat { runner_up }
-import ./method { Method }
 import ./model
 import ./samples { CloseRows, close_census, us_2020 }
-import ./screens { press, rows_after, style_at }
+import ./screens { after, cursor, opened_alone, page_down, press, rows_after, style_at }
 
 const wide = (120, 24)
-
-// Opens the file with only this method on the screen.
-fn opened(file: Str, method: Method, size: ChamberSize) -> App {
-  var app = App.new(census_file.parse(file, 0), size, method)
-  if method is not :remainders { app.panels = :divisor_only }
-  app
-}
-
-fn states(method: Method, size: ChamberSize) -> App { opened(us_2020(), method, size) }
-
-// The size and the region that are selected after these keys.
-fn stop(take app: App, keys: Str) -> (Int, Text) {
-  _ = press(edit app, keys, wide)
-  (Int(app.size), app.census.regions[app.region].name)
-}
 
 fn title(app: App, keys: Str) -> Text { rows_after(app, keys, wide)[1] }
 
@@ -40,17 +22,17 @@ fn details(app: App, keys: Str) -> List<Text> {
 }
 
 test "Maine misses a seat of 607 by 540 people, though Texas is the runner-up" {
-  app = states(:sainte_lague, 600)
-  expect stop(app, "n") == (607, "Maine")
+  app = opened_alone(us_2020(), :sainte_lague, 600)
+  expect cursor(after(app, "n")) == (607, "Maine")
   expect title(app, "n")
     == "Sainte-Laguë last seat to Illinois; Texas 8,904 people short; Maine only 540"
-  expect stop(app, "nn") == (608, "Maine")
+  expect cursor(after(app, "nn")) == (608, "Maine")
   expect title(app, "nn") == "Sainte-Laguë last seat to Texas; Maine 124 people short"
-  expect stop(app, "nnN") == (607, "Maine")
+  expect cursor(after(app, "nnN")) == (607, "Maine")
 }
 
 test "the ledger marks that size, keeps its runner-up and adds Maine" {
-  var app = states(:sainte_lague, 607)
+  var app = opened_alone(us_2020(), :sainte_lague, 607)
   rows = rows_after(app, "++", wide)
   at = rows.find("607 Illinois Texas 8,904 ▲Illinois Maine 540 short") else panic("it has no row")
   frame = press(edit app, "++", wide)
@@ -59,15 +41,15 @@ test "the ledger marks that size, keeps its runner-up and adds Maine" {
 }
 
 test "Rhode Island is one person closer than the runner-up" {
-  app = states(:remainders, 1037)
-  expect stop(app, "n") == (1038, "Rhode Island")
+  app = opened_alone(us_2020(), :remainders, 1037)
+  expect cursor(after(app, "n")) == (1038, "Rhode Island")
   expect title(app, "n").ends_with("; Arizona 528 people short; Rhode Island only 527")
   expect details(app, "n")
     == ["Largest remainders has 2 near misses:", "Rhode Island 527 short", "Arizona 528 short"]
 }
 
 test "a runner-up that's the closest of several is named alone" {
-  rows = rows_after(states(:remainders, 1279), "++", wide)
+  rows = rows_after(opened_alone(us_2020(), :remainders, 1279), "++", wide)
   expect rows[1].ends_with("; Alabama 158 people short")
   expect rows[3..].any(
     row => row.starts_with("1279 ") and row.contains(" Alabama 158 ") and not row.contains("short")
@@ -75,7 +57,7 @@ test "a runner-up that's the closest of several is named alone" {
 }
 
 test "Enter lists them all" {
-  expect details(states(:remainders, 1279), "") == [
+  expect details(opened_alone(us_2020(), :remainders, 1279), "") == [
     "Largest remainders has 3 near misses:",
     "Alabama 158 short",
     "Georgia 316 short",
@@ -85,29 +67,29 @@ test "Enter lists them all" {
 
 test "a list that's longer than the screen can be paged to its end" {
   rows = List.filled_by(100, i => "Region {i},{1_000_000 - i}")
-  app = opened("region,population\n{rows.join("\n")}", :dhondt, 1)
+  app = opened_alone("region,population\n{rows.join("\n")}", :dhondt, 1)
   expect details(app, "")[..2] == ["D'Hondt has 99 near misses:", "Region 1 2 short"]
-  expect rows_after(app, "\r" + "\x1b[6~".repeat(5), wide)
+  expect rows_after(app, "\r" + page_down.repeat(5), wide)
     .any(row => row.contains("Region 99 100 short"))
 }
 
 fn three_regions(north: Int, isles: Int) -> App {
-  opened("region,population\nEast,2000000\nNorth,{north}\nIsles,{isles}", :dhondt, 3)
+  opened_alone("region,population\nEast,2000000\nNorth,{north}\nIsles,{isles}", :dhondt, 3)
 }
 
 test "a miss by exactly the limit is near, and one by a person more isn't" {
   app = three_regions(2_996_000, 997_005)
-  expect stop(app, "n") == (4, "Isles")
+  expect cursor(after(app, "n")) == (4, "Isles")
   expect title(app, "n").ends_with("; North 4,001 people short; Isles only 2,996")
-  expect stop(three_regions(2_996_000, 997_004), "n").0 == 5
+  expect cursor(after(three_regions(2_996_000, 997_004), "n")).0 == 5
 }
 
 test "of two that are equally short, the smaller is the closer, in any order of the rows" {
   var rows: List<Text> = ["East,2000000", "North,2998000", "Isles,998000"]
   rows.swap(2, each(0..3))
   rows.swap(1, each(0..2))
-  app = opened("region,population\n{rows.join("\n")}", :dhondt, 3)
-  expect stop(app, "n") == (4, "Isles")
+  app = opened_alone("region,population\n{rows.join("\n")}", :dhondt, 3)
+  expect cursor(after(app, "n")) == (4, "Isles")
   expect title(app, "n").ends_with("; North 2,001 people short; Isles only 2,001")
   expect details(app, "n")
     == ["D'Hondt has 2 near misses:", "Isles 2,001 short", "North 2,001 short"]

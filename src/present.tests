@@ -5,57 +5,42 @@ import ./model
 import ./samples {
   FewExtraSeats, SmallRows, census_of, house, islands, kept, small_census, with_present,
 }
-import ./screens { press, rows_after }
-
-fn opened(file: Str, method: Method, size: ChamberSize) -> App {
-  App.new(census_file.parse(file, 0), size, method)
-}
-
-// Presses the keys, and lets any search end.
-fn after(take app: App, keys: Str) -> App {
-  _ = press(edit app, keys)
-  while app.search is not none { app.continue_search() }
-  app
-}
-
-fn stop(app: App, keys: Str) -> (Int, Text) {
-  moved = after(app, keys)
-  (Int(moved.size), moved.census.regions[moved.region].name)
-}
+import ./screens { after_search, cursor, opened, press, rows_after }
 
 test "the House turns safe at 454 by Huntington-Hill, and at 467 by largest remainders" {
-  app = after(opened(house(), :huntington_hill, 435), each("", "++", "---", "b"))
-  expect stop(app, "k") == (454, "West Virginia")
-  expect after(app, "k").notice == "Huntington-Hill, at 454: nobody loses a present seat"
-  expect after(app, "kk").notice == "Largest remainders, at 467: nobody loses a present seat"
-  expect stop(app, "kkK") == (454, "West Virginia")
+  app = after_search(opened(house(), :huntington_hill, 435), each("", "++", "---", "b"))
+  expect cursor(after_search(app, "k")) == (454, "West Virginia")
+  expect after_search(app, "k").notice == "Huntington-Hill, at 454: nobody loses a present seat"
+  expect after_search(app, "kk").notice == "Largest remainders, at 467: nobody loses a present seat"
+  expect cursor(after_search(app, "kkK")) == (454, "West Virginia")
 }
 
 test "the islands turn safe twice by largest remainders" {
   app = opened(islands, :remainders, 1)
-  expect stop(app, "k") == (10, "Isles")
-  expect stop(app, "kk") == (12, "Isles")
-  stayed = after(app, "kkk")
+  expect cursor(after_search(app, "k")) == (10, "Isles")
+  expect cursor(after_search(app, "kk")) == (12, "Isles")
+  stayed = after_search(app, "kkk")
   expect stayed.size == 12
   expect stayed.notice
     == "No size that turns safe in any larger chamber, as far as 1,000,000 seats."
 }
 
 test "a region that's only tied for a present seat is losing" {
-  expect stop(opened(islands, :sainte_lague, 1), "vvk") == (12, "Isles")
+  expect cursor(after_search(opened(islands, :sainte_lague, 1), "vvk")) == (12, "Isles")
 }
 
 test "without present seats, they stay put and say why" {
   app = App.new(census_of([5000, 3100, 400], [0, 0, 1]), 4, :dean)
   key = each("k", "K")
-  expect stop(app, key) == (4, "A")
+  expect cursor(after_search(app, key)) == (4, "A")
   expect rows_after(app, key).any(row => row.starts_with("There are no present seats"))
 }
 
 test "the selection stays if nobody was losing" {
   file = "region,population,minimum,present\nA,9,2,1\nB,5,2,1"
-  expect stop(opened(file, :dean, 1), "/B\rk") == (4, "B")
-  expect stop(opened("region,population,present\nA,9,0\nB,5,0", :dean, 5), "/B\rK") == (1, "B")
+  expect cursor(after_search(opened(file, :dean, 1), "/B\rk")) == (4, "B")
+  expect cursor(after_search(opened("region,population,present\nA,9,0\nB,5,0", :dean, 5), "/B\rK"))
+    == (1, "B")
 }
 
 test "a search of the rest of the axis takes only a few batches" {
@@ -109,16 +94,16 @@ test "k and K stop just where the model turns safe, and select its first loser" 
 
   var from = 31
   for turn in turns.reversed() {
-    back = after(App { ..app, size: from }, "K")
+    back = after_search(App { ..app, size: from }, "K")
     expect (Int(back.size), Int(back.region)) == turn
     from = turn.0
   }
 
-  expect after(App { ..app, size: from }, "K").size == from
+  expect after_search(App { ..app, size: from }, "K").size == from
 
   from = 1
   for turn in turns.filter(((size, _)) => size > 1) {
-    forth = after(App { ..app, size: from }, "k")
+    forth = after_search(App { ..app, size: from }, "k")
     expect (Int(forth.size), Int(forth.region)) == turn
     from = turn.0
   }
@@ -144,8 +129,8 @@ test "no size that's leapt over turns safe in the model" (
 test "with present seats kept, the House is impossible at 434, and k goes to 435" {
   app = App.new(kept(census_file.parse(house(), 0)), 434, :huntington_hill)
   expect rows_after(app, "").has("Huntington-Hill impossible: the minimums need 435 seats")
-  expect stop(app, "k") == (435, "California")
-  expect stop(app, "kk") == (435, "California")
+  expect cursor(after_search(app, "k")) == (435, "California")
+  expect cursor(after_search(app, "kk")) == (435, "California")
 }
 
 test "with present seats kept, the seats are the model's, and nobody is below either floor" (

@@ -2,6 +2,7 @@
 import sim
 import ./app { App }
 import ./census_file { BadFile }
+import ./screens { opened }
 
 fn file_of(first: Str, second: Str) -> Text { "region,population\n\"{first}\",2\n\"{second}\",1" }
 
@@ -16,7 +17,7 @@ fn is_listed_twice(first: Str, second: Str) -> Bool {
 
 // Whether typing this selects the name, from the region above it.
 fn finds(typed: Str, name: Str) -> Bool {
-  var app = App { ..App.new(census_file.parse(file_of("0", name), 0), 1, :dean), typed }
+  var app = App { ..opened(file_of("0", name), :dean, 1), typed }
   app.select_typed_region()
   app.region == 1
 }
@@ -79,7 +80,7 @@ test "all white space is a space, and all that Unicode calls invisible is nothin
 }
 
 test "typing only what counts for nothing leaves the selection alone" {
-  app = App.new(census_file.parse(file_of("A", "B"), 0), 1, :dean)
+  app = opened(file_of("A", "B"), :dean, 1)
   var asked = App { ..app, region: 1, typed: each("\u{200b}", "\u{a0}") }
   asked.select_typed_region()
   expect asked.region == 1

@@ -2,25 +2,14 @@ import ./app { Panels, Zoom }
 import ./census { ChamberSize }
 import ./census_file
 import ./samples { census_of, house, kept, with_present }
-import ./screens { press, render, rows_after, style_at }
-
-const up = "\x1b[A"
-const down = "\x1b[B"
-const right = "\x1b[C"
-const left = "\x1b[D"
-const shift_right = "\x1b[1;2C"
-const home = "\x1b[H"
-const end = "\x1b[F"
-const page_down = "\x1b[6~"
+import ./screens {
+  after, down, end, home, left, opened, page_down, press, render, right, rows_after, shift_right,
+  style_at, up,
+}
 
 // C has two seats of ten and one of eleven, by largest remainders.
 fn paradox(size: Int) -> App {
   App.new(census_of([600, 600, 200], [1, 1, 1]), size, :dhondt)
-}
-
-fn after(take app: App, keys: Str) -> App {
-  _ = press(edit app, keys)
-  app
 }
 
 test "the chart has the seats of both methods, with their ties, losses and impossible sizes" {
@@ -176,7 +165,7 @@ test "typing a number goes to that size" {
 
 test "a slash finds a region by its whole name, its start or any part" {
   text = "region,population\nWest Virginia,9\nVirginia Beach,8\nVirginia,7\nÅland,6"
-  app = App.new(census_file.parse(text, 0), none, :dean)
+  app = opened(text, :dean, 1)
   expect after(app, "/virginia\r").region == 2
   expect after(app, "/VIR\r").region == 1
   expect after(app, "/åland\r").region == 3
@@ -186,7 +175,7 @@ test "a slash finds a region by its whole name, its start or any part" {
 
 test "a slash finds a Turkish name in either case, and a name with two spaces from one" {
   text = "region,population\nAnkara,9\nİzmir,8\nNew  York,7\nQuébec,6\nQuebec,5"
-  app = App.new(census_file.parse(text, 0), none, :dean)
+  app = opened(text, :dean, 1)
   (typed, region) = each(("izmir", 1), ("İZMİR", 1), ("new york", 2), ("quebec", 4))
   expect after(app, "/{typed}\r").region == region
 }
@@ -257,7 +246,7 @@ test "the top line of every view says if the present seats are kept" {
   expect rows[0] == "440 seats 50 regions, 331,108,434 people, present seats kept"
   expect rows[21].starts_with("California: ") and rows[21].ends_with(", minimum 53")
 
-  usual = rows_after(App.new(census_file.parse(house(), 0), 440, :huntington_hill), keys)
+  usual = rows_after(opened(house(), :huntington_hill, 440), keys)
   expect usual[0] == "440 seats 50 regions, 331,108,434 people"
   expect usual[21].ends_with(", minimum 1")
 }
@@ -290,7 +279,7 @@ test "in a short window, each method has California's row, or the screen says th
     ("b", "California 53 52"),
   )
 
-  app = App.new(census_file.parse(house(), 0), 435, :huntington_hill)
+  app = opened(house(), :huntington_hill, 435)
   rows = rows_after(app, keys, (80, each(6..=12)))
   expect rows.count(row => row.starts_with(wanted)) == 2 or rows.has(too_short)
   expect not rows.any(row => row.contains("1-0 of 50"))
@@ -298,7 +287,7 @@ test "in a short window, each method has California's row, or the screen says th
 
 test "twelve rows are enough for the colors of both methods, and ten for one" {
   (keys, height, panels) = each(("", 12, 2), ("v", 10, 1))
-  app = App.new(census_file.parse(house(), 0), 435, :huntington_hill)
+  app = opened(house(), :huntington_hill, 435)
   rows = rows_after(app, keys, (80, height))
   expect rows.count(row => row.starts_with("California 52")) == panels and not rows.has(too_short)
 }
