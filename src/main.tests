@@ -7,19 +7,75 @@ import ./balance { Balance, Measure }
 import ./samples { allocated, house, islands, us_2020 }
 import ./screens { style_at }
 
-fn disk_with_census() -> FakeDisk {
+fn disk_with(census: Str) -> FakeDisk {
   var disk = FakeDisk.new()
-  disk.files["census.csv"] = copy "region,population\nNorth,600\nSouth,600\nIsles,200\n".bytes
+  disk.files["census.csv"] = copy census.bytes
   disk
 }
 
-with Env = FakeEnv { vars: Map(), arguments: ["census.csv"] },
-  Fs, Disk = disk_with_census(),
+fn env_with(options: Str) -> FakeEnv {
+  FakeEnv { vars: Map(), arguments: "census.csv {options}".words().map(word => "{word}") }
+}
+
+with Env = env_with(""),
+  Fs, Disk = disk_with("region,population\nNorth,600\nSouth,600\nIsles,200\n"),
   Log = FakeLog.new(),
   Signals = FakeSignals.new(),
   Stdin = FakeStdin { input: [], stays_open: true },
   Stdout, Console = FakeStdout.new(),
   Terminal = FakeTerminal.new()
+
+// Someone who types these keys and then q, on a terminal of 80 columns. `term` is its kind.
+pub data User { keys: Text = "", term: Text? = none, rows: Int = 24 }
+
+// Runs main on this file, with no terminal unless there's a user. Returns its exit code, what it
+// printed and its errors. This brings its own fakes, so that any module's tests can run main.
+fn run_on(file: Str, options: Str, user: User? = none) -> (u8, Text, List<Text>) {
+  run_as_written()
+  with Env = env_with(options),
+      Fs, Disk = disk_with(file),
+      Log = FakeLog.new(),
+      Signals = FakeSignals.new(),
+      Stdin = FakeStdin { input: [], stays_open: true },
+      Stdout, Console = FakeStdout.new(),
+      Terminal = FakeTerminal.new() {
+    Terminal.attached = user is not none
+    if user is some(typing) {
+      if typing.term is some(kind) { Env.vars["TERM"] = kind }
+      Terminal.rows = typing.rows
+      if not typing.keys.is_empty() { Stdin.after(1s, typing.keys) }
+      Stdin.after(2s, "q")
+    }
+
+    code = main()
+    (code, Stdout.out.utf8_lossy(), Log.lines.map(line => "{line}"))
+  }
+}
+
+// What main prints for this file. It has to succeed.
+pub fn output_for(file: Str, options: Str) -> Text {
+  (code, printed, _) = run_on(file, options)
+  expect code == 0
+  printed
+}
+
+// The one error that main gives for this file. It has to exit with 1, and print nothing else.
+pub fn error_for(file: Str, options: Str) -> Text {
+  (code, printed, errors) = run_on(file, options)
+  expect code == 1 and printed == "" and errors.size == 1
+  errors[0]
+}
+
+// The last screen that main shows for this file.
+pub fn screen_for(file: Str, options: Str, user: User = User {}) -> tui.Frame {
+  (code, printed, _) = run_on(file, options, user)
+  expect code == 0
+
+  // The chart is gone once the terminal has been put back, so this plays what came before.
+  var screen = tui.Pane.new(80, user.rows, 0)
+  _ = screen.push(printed.cut_text("\x1b[?1049l").0)
+  screen.frame(0)
+}
 
 test "q quits, and the terminal is put back" {
   // If the q were lost, the program would rightly keep running.
@@ -90,99 +146,65 @@ test "a size that's off the axis is refused" {
 
 const table_header = "region,population,present,seats,tied,change,short,spare\n"
 
-// Runs main on this file with no terminal, and returns its exit code and what it printed.
-fn run_on(file: Str, options: Str) -> (u8, Text) {
-  run_as_written()
-  Terminal.attached = false
-  Fs.files["census.csv"] = copy file.bytes
-  Env.arguments = "census.csv {options}".words().map(word => "{word}")
-  code = main()
-  (code, Stdout.out.utf8_lossy())
-}
-
 test "--table is for today's size under Sainte-Laguë, whatever the order of the rows" {
   var rows = islands.lines()
   rows.swap(1, each(1..=3))
   rows.swap(2, each(2..=3))
-  expect run_on(rows.join("\n"), "--table")
-    == (
-      0,
-      table_header + """
-        Highlands,600000,4,4,yes,0,,
-        Lowlands,600000,4,4,yes,0,,
-        Isles,200000,2,1,yes,-1,,
+  expect output_for(rows.join("\n"), "--table") == table_header + """
+    Highlands,600000,4,4,yes,0,,
+    Lowlands,600000,4,4,yes,0,,
+    Isles,200000,2,1,yes,-1,,
 
-        """,
-    )
+    """
 }
 
 test "--table has each region's change and margins" {
   file = "region,population,present,minimum\nNorth,5000,4,\n\"South, Upper\",3100,4,\nIsles,400,0,1"
-  expect run_on(file, "--table --method dhondt")
-    == (
-      0,
-      table_header + """
-        North,5000,4,4,no,0,167,1899
-        "South, Upper",3100,4,3,no,-1,1901,99
-        Isles,400,0,1,no,1,1667,all
+  expect output_for(file, "--table --method dhondt") == table_header + """
+    North,5000,4,4,no,0,167,1899
+    "South, Upper",3100,4,3,no,-1,1901,99
+    Isles,400,0,1,no,1,1667,all
 
-        """,
-    )
+    """
 }
 
 test "--table needs no present seats" {
   file = "region,population,minimum\nNorth,5000,\n\"South, Upper\",3100,\nIsles,400,1"
-  expect run_on(file, "--table --method adams --size 2")
-    == (
-      0,
-      table_header + """
-        North,5000,,1,no,,out of reach,1899
-        "South, Upper",3100,,0,no,,1901,all
-        Isles,400,,1,no,,out of reach,all
+  expect output_for(file, "--table --method adams --size 2") == table_header + """
+    North,5000,,1,no,,out of reach,1899
+    "South, Upper",3100,,0,no,,1901,all
+    Isles,400,,1,no,,out of reach,all
 
-        """,
-    )
+    """
 }
 
 test "--table can be for largest remainders" {
-  (code, printed) = run_on(islands, "--table --method remainders --size 11")
-  expect code == 0 and printed.ends_with("\nIsles,200000,2,1,no,-1,14286,162499\n")
+  printed = output_for(islands, "--table --method remainders --size 11")
+  expect printed.ends_with("\nIsles,200000,2,1,no,-1,14286,162499\n")
 }
 
 test "--table prints nothing for an impossible size, and gives the smallest possible one" {
-  expect run_on(house(), "--table --size 49") == (1, "")
-  expect Log.lines == ["seats: that size is impossible: the minimums need 50 seats"]
+  expect error_for(house(), "--table --size 49")
+    == "seats: that size is impossible: the minimums need 50 seats"
 }
 
 test "a bad figure for present seats is refused with its line, with or without --table" {
   file = islands.replace("Lowlands,600000,4", "Lowlands,600000,{each("", "4.0", "-1", "1000001")}")
-  expect run_on(file, each("", "--table")) == (1, "")
-  expect Log.lines.any(line => line.contains("line 3: the present"))
-}
-
-// The chart is gone once the terminal has been put back, so this plays what came before.
-fn last_screen() -> tui.Frame {
-  var screen = tui.Pane.new(Terminal.columns, Terminal.rows, 0)
-  _ = screen.push(Stdout.out.cut_bytes("\x1b[?1049l").0)
-  screen.frame(0)
+  error = error_for(file, each("", "--table"))
+  expect error.contains("line 3: the present")
 }
 
 test "--keep-present reaches the screen" {
-  run_as_written()
-  Fs.files["census.csv"] = copy islands.bytes
   is_kept = each(false, true)
-  if is_kept { Env.arguments.push("--keep-present") }
-  Stdin.after(1s, "q")
-  expect main() == 0
-
-  rows = last_screen().text().lines().map(line => "{line.trim()}")
+  screen = screen_for(islands, if is_kept { "--keep-present" } else { "" })
+  rows = screen.text().lines().map(line => "{line.trim()}")
   expect rows[0].ends_with(if is_kept { "people, present seats kept" } else { "people" })
   expect rows[21].ends_with(if is_kept { "4.29 seats, minimum 4" } else { "4.29 seats" })
 }
 
 test "--keep-present gives the House's new seats to those that are next in line" {
-  (code, printed) = run_on(house(), "--keep-present --method huntington-hill --size 440 --table")
-  expect code == 0 and printed.starts_with(table_header)
+  printed = output_for(house(), "--keep-present --method huntington-hill --size 440 --table")
+  expect printed.starts_with(table_header)
   for row in [
     "California,39576757,53,53,no,0,1851214,all",
     "Texas,29183290,36,38,no,2,628150,210549",
@@ -194,85 +216,73 @@ test "--keep-present gives the House's new seats to those that are next in line"
 }
 
 test "--keep-present makes a smaller chamber impossible" {
-  expect run_on(house(), "--keep-present --table --size 434") == (1, "")
-  expect Log.lines == ["seats: that size is impossible: the minimums need 435 seats"]
+  expect error_for(house(), "--keep-present --table --size 434")
+    == "seats: that size is impossible: the minimums need 435 seats"
 }
 
 test "--keep-present leaves no seat to tie for at today's size" {
-  expect run_on(islands, "--keep-present --table")
-    == (
-      0,
-      table_header + """
-        Highlands,600000,4,4,no,0,out of reach,all
-        Lowlands,600000,4,4,no,0,out of reach,all
-        Isles,200000,2,2,no,0,out of reach,all
+  expect output_for(islands, "--keep-present --table") == table_header + """
+    Highlands,600000,4,4,no,0,out of reach,all
+    Lowlands,600000,4,4,no,0,out of reach,all
+    Isles,200000,2,2,no,0,out of reach,all
 
-        """,
-    )
+    """
 }
 
 test "--keep-present saves the Isles' seat at 11, and the others tie" {
-  expect run_on(islands, "--keep-present --table --method remainders --size 11")
-    == (
-      0,
-      table_header + """
-        Highlands,600000,4,4,yes,0,,
-        Lowlands,600000,4,4,yes,0,,
-        Isles,200000,2,2,no,0,,
+  expect output_for(islands, "--keep-present --table --method remainders --size 11")
+    == table_header + """
+      Highlands,600000,4,4,yes,0,,
+      Lowlands,600000,4,4,yes,0,,
+      Isles,200000,2,2,no,0,,
 
-        """,
-    )
+      """
 }
 
 test "--keep-present is refused without present seats, with or without --table" {
   file = "region,population\nHighlands,600000\nLowlands,600000\nIsles,200000\n"
-  expect run_on(file, "--keep-present {each("", "--table")}") == (1, "")
-  expect Log.lines == [`seats: census.csv: --keep-present needs a column named present`]
+  expect error_for(file, "--keep-present {each("", "--table")}")
+    == `seats: census.csv: --keep-present needs a column named present`
 }
 
 test "--keep-present lowers no minimum, from the file or from --minimum" {
   (minimum, option) = each(("3", ""), ("", "--minimum 3"))
   file = "region,population,present,minimum\nNorth,900,4,0\nIsles,1,1,{minimum}"
-  (code, printed) = run_on(file, "--keep-present --table --size 8 {option}")
-  expect code == 0 and printed.contains("\nNorth,900,4,5,") and printed.contains("\nIsles,1,1,3,")
+  printed = output_for(file, "--keep-present --table --size 8 {option}")
+  expect printed.contains("\nNorth,900,4,5,") and printed.contains("\nIsles,1,1,3,")
 }
 
 test "--keep-present opens at today's size, even if a higher minimum makes that impossible" {
   file = "region,population,present,minimum\nNorth,900,4,\nIsles,1,1,3"
-  expect run_on(file, "--keep-present --table") == (1, "")
-  expect Log.lines == ["seats: that size is impossible: the minimums need 7 seats"]
+  expect error_for(file, "--keep-present --table")
+    == "seats: that size is impossible: the minimums need 7 seats"
 }
 
 test "--keep-present doesn't move the opening size when today's is off the axis" {
-  run_as_written()
-  Fs.files["census.csv"] = copy "region,population,present\nA,5,1000000\nB,4,1".bytes
-  Env.arguments = ["census.csv", "--keep-present"]
-  Stdin.after(1s, "q")
-  expect main() == 0 and Stdout.out.contains(" 2 seats ")
-  expect Stdout.out.contains("impossible: the minimums need 1,000,001 seats")
+  screen = screen_for("region,population,present\nA,5,1000000\nB,4,1", "--keep-present").text()
+  expect screen.contains(" 2 seats ")
+  expect screen.contains("impossible: the minimums need 1,000,001 seats")
 }
 
 test "a Turkish name that's repeated in capitals is refused" {
   (name, again) = each(("İzmir", "İZMİR"), ("Aydın", "AYDIN"), ("Işık", "IŞIK"))
   file = "region,population\nAnkara,5700000\n{name},4400000\n"
-  expect run_on("{file}{again},4400000\n", "--table --size 100") == (1, "")
-  expect Log.lines == ["seats: census.csv: line 4: {again} is listed twice"]
+  expect error_for("{file}{again},4400000\n", "--table --size 100")
+    == "seats: census.csv: line 4: {again} is listed twice"
 
-  (code, printed) = run_on(file, "--table --size 100")
-  expect code == 0
+  printed = output_for(file, "--table --size 100")
   expect printed.contains("\nAnkara,5700000,,56,") and printed.contains("\n{name},4400000,,44,")
 }
 
 test "a second New York is refused, whatever its spaces and invisible characters" {
   name = each("New  York", "New\u{a0}York", "New York\u{200b}", "New Yo\u{ad}rk")
-  expect run_on("{us_2020()}{name},20215751,1\n", "--table") == (1, "")
-  expect Log.lines.any(line => line.contains("line 52: ") and line.ends_with(" is listed twice"))
+  error = error_for("{us_2020()}{name},20215751,1\n", "--table")
+  expect error.contains("line 52: ") and error.ends_with(" is listed twice")
 }
 
 test "an accent tells two names apart, and a name is printed as it was read" {
   file = "region,population\nQuébec,600\nQuebec,400\nNew  York,1000\n"
-  (code, printed) = run_on(file, "--table --size 10")
-  expect code == 0
+  printed = output_for(file, "--table --size 10")
   for row in ["\nNew  York,1000,,5,", "\nQuébec,600,,3,", "\nQuebec,400,,2,"] {
     expect printed.contains(row)
   }
@@ -284,28 +294,19 @@ test "a number that its comma splits in two is refused, with its line" {
     ("region,population,present\nA,600000,6\nB,40,050", 3),
   )
 
-  expect run_on(file, "--table --size 110") == (1, "")
-  expect Log.lines.any(text => text.contains("line {line}: ") and text.contains("separators"))
+  error = error_for(file, "--table --size 110")
+  expect error.contains("line {line}: ") and error.contains("separators")
 }
 
 test "a minimum can have three digits, or begin with 0" {
   file = "region,population,minimum\nA,600000,100\nB,400000,01"
-  (code, printed) = run_on(file, "--table --size 110")
-  expect code == 0
+  printed = output_for(file, "--table --size 110")
   expect printed.contains("\nA,600000,,100,") and printed.contains("\nB,400000,,10,")
 }
 
 // The House under Huntington-Hill alone, on this kind of terminal, with a row for every state.
 fn house_on(term: Str, keys: Str) -> tui.Frame {
-  run_as_written()
-  Env.vars["TERM"] = "{term}"
-  Env.arguments = ["census.csv", "--method", "huntington-hill"]
-  Fs.files["census.csv"] = copy house().bytes
-  Terminal.rows = 60
-  Stdin.after(1s, "vv{keys}")
-  Stdin.after(2s, "q")
-  expect main() == 0
-  last_screen()
+  screen_for(house(), "--method huntington-hill", User { keys: "vv{keys}", term, rows: 60 })
 }
 
 // The cursor's cell is a line or a dot in the colors, and is underlined in the counts.
