@@ -1,5 +1,6 @@
 import random
-import ./samples { allocated }
+import ./main { error_for, output_for }
+import ./samples { allocated, islands, us_2020 }
 
 fn problem(text: Str) -> Text {
   _ = parse(text, 0) catch BadFile(bad) { return bad.message }
@@ -47,6 +48,28 @@ test "present seats have to be there, in plain digits, and in range" {
   cell = each("", "4.0", "-1", "+4", "1000001")
   expect problem("region,population,present\nA,1,4\nB,1,{cell}")
     == "line 3: the present \"{cell}\" isn't a number from 0 to 1000000 in plain digits"
+}
+
+test "a bad figure for present seats is refused with its line, with or without --table" {
+  file = islands.replace("Lowlands,600000,4", "Lowlands,600000,{each("", "4.0", "-1", "1000001")}")
+  error = error_for(file, each("", "--table"))
+  expect error.contains("line 3: the present")
+}
+
+test "a number that its comma splits in two is refused, with its line" {
+  (file, line) = each(
+    ("region,population,minimum\nA,600,000\nB,400000,1", 2),
+    ("region,population,present\nA,600000,6\nB,40,050", 3),
+  )
+
+  error = error_for(file, "--table --size 110")
+  expect error.contains("line {line}: ") and error.contains("separators")
+}
+
+test "a minimum can have three digits, or begin with 0" {
+  file = "region,population,minimum\nA,600000,100\nB,400000,01"
+  printed = output_for(file, "--table --size 110")
+  expect printed.contains("\nA,600000,,100,") and printed.contains("\nB,400000,,10,")
 }
 
 type Thousands = Int where 1 <= it <= 999
@@ -103,6 +126,10 @@ fn total_refusal(line: Int, name: Str) -> Text {
 test "a row of totals is refused by its name" {
   name = each("GRAND TOTAL", "totals", "Total:", "Sub-total (north)")
   expect problem(with_third_row(name)) == total_refusal(4, name)
+}
+
+test "the states with their total are refused" {
+  expect error_for("{us_2020()}Total,331108434,\n", "").contains(`line 52: "Total"`)
 }
 
 test "a total is refused as one, even if its population would be refused too" {

@@ -2,6 +2,8 @@
 import sim
 import ./app { App }
 import ./census_file { BadFile }
+import ./main { error_for, output_for }
+import ./samples { us_2020 }
 import ./screens { opened }
 
 fn file_of(first: Str, second: Str) -> Text { "region,population\n\"{first}\",2\n\"{second}\",1" }
@@ -84,4 +86,28 @@ test "typing only what counts for nothing leaves the selection alone" {
   var asked = App { ..app, region: 1, typed: each("\u{200b}", "\u{a0}") }
   asked.select_typed_region()
   expect asked.region == 1
+}
+
+test "a Turkish name that's repeated in capitals is refused" {
+  (name, again) = each(("İzmir", "İZMİR"), ("Aydın", "AYDIN"), ("Işık", "IŞIK"))
+  file = "region,population\nAnkara,5700000\n{name},4400000\n"
+  expect error_for("{file}{again},4400000\n", "--table --size 100")
+    == "seats: census.csv: line 4: {again} is listed twice"
+
+  printed = output_for(file, "--table --size 100")
+  expect printed.contains("\nAnkara,5700000,,56,") and printed.contains("\n{name},4400000,,44,")
+}
+
+test "a second New York is refused, whatever its spaces and invisible characters" {
+  name = each("New  York", "New\u{a0}York", "New York\u{200b}", "New Yo\u{ad}rk")
+  error = error_for("{us_2020()}{name},20215751,1\n", "--table")
+  expect error.contains("line 52: ") and error.ends_with(" is listed twice")
+}
+
+test "an accent tells two names apart, and a name is printed as it was read" {
+  file = "region,population\nQuébec,600\nQuebec,400\nNew  York,1000\n"
+  printed = output_for(file, "--table --size 10")
+  for row in ["\nNew  York,1000,,5,", "\nQuébec,600,,3,", "\nQuebec,400,,2,"] {
+    expect printed.contains(row)
+  }
 }
