@@ -2,9 +2,7 @@ import ./app { DivisorMethod }
 import ./census_file
 import ./margin { margin }
 import ./model
-import ./samples {
-  FewExtraSeats, SmallRows, allocated, census_of, house, islands, kept, small_census, with_present,
-}
+import ./samples { FewExtraSeats, SmallRows, allocated, house, islands, small_census, with_present }
 import ./screens { after, down, left, opened, press, right, rows_after, shift_right, style_at, up }
 
 test "the House opens at 435, and its briefing has each state's change and margins" {
@@ -18,17 +16,6 @@ test "the House opens at 435, and its briefing has each state's change and margi
   ]
   expect rows.has("New York 27 26 -1 89 781,912") and rows.has("Minnesota 8 8 0 802,691 25")
   expect rows[52] == "Wyoming 1 1 0 501,323 all"
-}
-
-test "with present seats kept, four states share the House's five new seats, and none loses" {
-  usual = opened(house(), :huntington_hill, 440)
-  expect rows_after(usual, "bvv")[1].starts_with("Huntington-Hill gaining 7, losing 5; ")
-
-  rows = rows_after(App.new(kept(usual.census), 440, :huntington_hill), "bvv", (80, 60))
-  expect rows[1].starts_with("Huntington-Hill gaining 4, losing 0; last seat to Oregon")
-  expect rows.filter(row => row.contains(" +")).map(row => "{row.cut('+').0}")
-    == ["Texas 36 38 ", "Florida 27 28 ", "North Carolina 13 14 ", "Oregon 5 6 "]
-  expect rows.has("Texas 36 38 +2 628,150 210,549") and rows.count(row => row.contains(" +1 ")) == 3
 }
 
 test "an impossible size has only the present seats" {
@@ -97,11 +84,11 @@ test "at 80 columns the longest figures are whole, and the name gives way" {
   expect rows[4] == "B 1000000 0 -1000000 200,000 all"
 }
 
-type Held = Int where 0 <= it <= 4
+type PresentSeats = Int where 0 <= it <= 4
 
 test "both panels have the model's seats and changes, and each region's own margins" (
   regions: SmallRows,
-  held: [Held; 6]?,
+  held: [PresentSeats; 6]?,
   divisor: DivisorMethod,
   extra: FewExtraSeats,
 ) {

@@ -1,7 +1,7 @@
 import ./app { DivisorMethod }
 import ./model
-import ./samples { SmallRows, allocated, census_of, small_census }
-import ./screens { rows_after }
+import ./samples { SmallRows, allocated, census_of, islands, small_census }
+import ./screens { opened, rows_after }
 import ./shortfall { runner_up_miss }
 
 // The details have seats to show only at a possible size.
@@ -42,4 +42,11 @@ test "at 80 columns and 24 rows, every line of the help is whole" {
   for (key, meaning) in keys { expect rows.any(row => row.contains("│ {key} {meaning} │")) }
   expect rows.any(row => row.contains("│ Esc closes this │"))
   expect not rows.any(row => row.contains("…"))
+}
+
+test "the help lists b and k, and still fits on the screen" {
+  rows = rows_after(opened(islands, :dean, 10), "?")
+  for wanted in ["│ b the briefing", "│ k K next or previous", "│ Esc closes this"] {
+    expect rows.any(row => row.contains(wanted))
+  }
 }

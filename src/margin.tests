@@ -1,4 +1,4 @@
-import ./census { Region }
+import ./census
 import ./method { Method }
 import ./samples { allocated, census_of, with_people }
 

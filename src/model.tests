@@ -135,3 +135,17 @@ pub fn near_misses(regions: [Region], method: Method, size: Int) -> List<(Int, I
 
   found.sorted_by(((region, more)) => (more, regions[region].population, regions[region].name[..]))
 }
+
+// Returns the regions that would have fewer seats than today, by some way of settling a tie.
+pub fn losers(regions: [Region], method: Method, size: Int) -> List<Int> {
+  found = outcomes(regions, method, size)
+  List.filled_by(regions.size, i => i).filter(i => {
+    found.any(seats => seats[i] < (regions[i].present else panic("they all have some")))
+  })
+}
+
+pub fn is_safe(regions: [Region], method: Method, size: Int) -> Bool {
+  size > 0
+    and size >= regions.sum(region => Int(region.minimum))
+    and losers(regions, method, size).is_empty()
+}

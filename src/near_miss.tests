@@ -1,5 +1,5 @@
 import random
-import ./allocation { allocate }
+import ./allocation
 import ./method { Method }
 import ./samples { allocated, census_of, with_people }
 import ./shortfall { Miss, runner_up_miss }

@@ -24,6 +24,10 @@ pub fn with_present(census: Census, seats: [Int]) -> Census {
   Census.of(regions) else panic("it has the same people")
 }
 
+// The present seats of up to six regions.
+type FewSeats = Int where 0 <= it <= 3
+pub type Held = [FewSeats; 6]
+
 pub fn kept(census: Census) -> Census {
   census.keeping_present() else panic("it has no present seats")
 }

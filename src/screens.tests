@@ -6,6 +6,7 @@ import ./census { ChamberSize }
 import ./census_file
 import ./method { Method }
 import ./results { Results }
+import ./samples { census_of }
 import ./view { show }
 
 // What a terminal sends for each key.
@@ -28,6 +29,11 @@ pub fn opened_alone(file: Str, method: Method, size: ChamberSize) -> App {
   var app = opened(file, method, size)
   if method is not :remainders { app.panels = :divisor_only }
   app
+}
+
+// C has two seats of ten and one of eleven, by largest remainders.
+pub fn paradox(size: Int) -> App {
+  App.new(census_of([600, 600, 200], [1, 1, 1]), size, :dhondt)
 }
 
 pub fn render(edit session: ui.Session, edit app: App) -> Frame {

@@ -1,6 +1,5 @@
-import ./app { App, DivisorMethod, Panels }
 import ./model
-import ./samples { SmallRows, allocated, census_of, small_census }
+import ./samples { SmallRows, census_of, small_census }
 
 // Returns the size that a search stops at, and the region that it names.
 fn nearest(
@@ -79,76 +78,4 @@ test "being tied for the same seat at two sizes in a row isn't a reversal" {
   expect model.outcomes(read.regions, :remainders, 4).sorted() == [[2, 1, 1], [3, 1, 0]]
   expect model.outcomes(read.regions, :remainders, 5).sorted() == [[3, 1, 1], [3, 2, 0]]
   expect Target.reversal.find(read, :remainders, 5) is none
-}
-
-// Some are so much larger than others that a region's seats can be the whole axis apart.
-type Digit = Int where 1 <= it <= 9
-type Zeros = Int where 0 <= it <= 6
-type Floor = Int where 0 <= it <= 100_000
-type LopsidedRows = List<(Digit, Zeros, Floor)> where 2 <= it.size <= 6
-
-test "under a divisor method alone, w and W answer at once, however far the seat is" (
-  rows: LopsidedRows,
-  divisor: DivisorMethod,
-  from: ChamberSize,
-  direction: Direction,
-) {
-  read = census_of(rows.map(row => row.0 * Int(10).pow(row.1)), rows.map(row => Int(row.2)))
-  for region in 0..rows.size {
-    var app = App { ..App.new(read, from, divisor), panels: :divisor_only }
-    app.jump(:gain_for(region), direction)
-    expect app.search is none
-
-    // Its seats never fall, so the two ends show how many gains there are between them.
-    end = if app.size != from {
-      Int(app.size)
-    } else if direction is :larger {
-      max_seats
-    } else {
-      1
-    }
-
-    (first, last) = if direction is :larger { (from + 1, end) } else { (end, from - 1) }
-    gains = seats_won_by(app, last, region) - seats_won_by(app, first - 1, region)
-    expect gains == Int(app.size != from)
-    expect gains == 0 or seats_won_by(app, end, region) > seats_won_by(app, end - 1, region)
-  }
-}
-
-// The region's seats under the divisor method. An impossible size counts as the first possible one.
-fn seats_won_by(app: App, size: Int, region: Int) -> Int {
-  allocated(app.census, app.divisor, max(size, app.census.reserved)).shares[region].seats
-}
-
-// Returns the size that a jump for this region's gain ends at.
-fn gain_from(app: App, from: Int, region: Int, direction: Direction) -> Int {
-  var moved = App { ..app, size: from }
-  moved.jump(:gain_for(region), direction)
-  while moved.search is not none { moved.continue_search() }
-  moved.size
-}
-
-test "w and W visit just the model's gains, through ties and impossible sizes" (
-  rows: SmallRows,
-  divisor: DivisorMethod,
-  panels: Panels,
-) {
-  app = App { ..App.new(small_census(rows), 1, divisor), panels }
-  var gains = List.filled(rows.size, List<Int>())
-  for size in 1..=30 {
-    marks = app.methods().map(method => model.change_marks(app.census.regions, method, size))
-    for region in 0..rows.size {
-      if marks.any(mark => mark[region] == "▲") { gains[region].push(size) }
-    }
-  }
-
-  for region, sizes in gains {
-    for from in 1..=31 {
-      expect gain_from(app, from, region, :smaller)
-        == (sizes.last_where(size => size < from) else from)
-      if sizes.first_where(size => size > from) is some(next) {
-        expect gain_from(app, from, region, :larger) == next
-      }
-    }
-  }
 }

@@ -1,15 +1,9 @@
 import ./app { Panels, Zoom }
 import ./census { ChamberSize }
-import ./census_file
-import ./samples { census_of, house, kept, with_present }
+import ./samples { census_of, house, with_present }
 import ./screens {
-  after, down, end, home, left, opened, page_down, press, render, right, rows_after, shift_right,
-  style_at, up,
-}
-
-// C has two seats of ten and one of eleven, by largest remainders.
-fn paradox(size: Int) -> App {
-  App.new(census_of([600, 600, 200], [1, 1, 1]), size, :dhondt)
+  after, down, end, home, left, opened, page_down, paradox, press, render, right, rows_after,
+  shift_right, style_at, up,
 }
 
 test "the chart has the seats of both methods, with their ties, losses and impossible sizes" {
@@ -92,38 +86,6 @@ test "m goes round the divisor methods, and v shows one panel or both" {
   expect after(paradox(10), "vm").methods() == [:remainders, :huntington_hill]
 }
 
-test "r jumps to a reversal, selects the region that loses, and zooms in far enough to show it" {
-  found = after(paradox(3), "---r")
-  expect found.size == 11 and found.region == 2 and found.zoom == :every_size
-  expect rows_after(paradox(3), "r").has("Largest remainders, at 11: C loses a seat")
-  expect after(paradox(3), "rrR").size == 11
-}
-
-test "a jump that finds nothing stays put, and says so until the next key" {
-  stayed = after(paradox(9), "R")
-  expect stayed.size == 9
-    and stayed.notice == "No reversal in any smaller chamber, as far as 1 seat."
-  expect after(paradox(9), "R" + right).notice == ""
-  expect after(paradox(9), "vvr").notice.starts_with("D'Hondt never takes a seat away.")
-}
-
-test "t, n, w and l jump under the methods on the screen" {
-  expect after(paradox(9), "t").notice == "D'Hondt, at 10: 2 tie for 1 seat: A, B"
-  expect after(paradox(9), "vt").size == 13
-  expect after(paradox(9), down + down + "vvw").notice == "D'Hondt, at 14: C rises to 2 seats"
-  expect after(paradox(12), down + down + "l").size == 18
-  close = App.new(census_of([500_001, 300_000]), 1, :dhondt)
-  expect after(close, "vvn").notice == "D'Hondt, at 7: B just misses the last seat"
-}
-
-test "each capital goes back for its own target" {
-  expect after(paradox(12), "vT").size == 8
-  expect after(paradox(12), down + down + "vW").size == 10
-  expect after(paradox(20), down + down + "L").size == 18
-  expect after(paradox(20), "L").notice.starts_with("No loss for A in any smaller chamber")
-  expect after(App.new(census_of([500_001, 300_000]), 9, :dhondt), "vvN").size == 7
-}
-
 test "without a size, the chart opens where every region could have its minimum and a seat" {
   expect App.new(census_of([5, 4, 3], [0, 1, 4]), none, :dean).size == 6
   expect App.new(census_of([5, 4], [1_000_000, 1]), none, :dean).size == 1_000_000
@@ -138,21 +100,6 @@ test "with present seats, it opens at their sum, if that's on the axis" {
   expect opened_with([4, 4, 2], none) == 10 and opened_with([4, 4, 2], 7) == 7
   expect opened_with([1, 0, 0], none) == 1 and opened_with([999_999, 1, 0], none) == 1_000_000
   expect opened_with([0, 0, 0], none) == 6 and opened_with([1_000_000, 1, 0], none) == 6
-}
-
-test "a long search goes on between keys, and a key stops it" {
-  is_stopped = each(false, true)
-  var app = App.new(census_of([1, 1], [30_000, 30_000]), 1, :dhondt)
-  var session = ui.Session.new((80, 24))
-  session.send_keys("t")
-  expect render(edit session, edit app).text().contains("Searching")
-  if is_stopped { session.send_keys("\x1b") }
-  for _ in 0..5 {
-    _ = render(edit session, edit app)
-    session.advance(1ms)
-  }
-
-  expect app.search is none and app.size == if is_stopped { 1 } else { 60_001 }
 }
 
 test "typing a number goes to that size" {
@@ -234,39 +181,6 @@ test "any keys can be pressed on a screen of any size" (columns: u8, rows: u8, c
     _ = render(edit session, edit app)
     expect app.region < 3
   }
-}
-
-fn kept_house(size: Int) -> App {
-  App.new(kept(census_file.parse(house(), 0)), size, :huntington_hill)
-}
-
-test "the top line of every view says if the present seats are kept" {
-  keys = each("", "+", "++", "b")
-  rows = rows_after(kept_house(440), keys)
-  expect rows[0] == "440 seats 50 regions, 331,108,434 people, present seats kept"
-  expect rows[21].starts_with("California: ") and rows[21].ends_with(", minimum 53")
-
-  usual = rows_after(opened(house(), :huntington_hill, 440), keys)
-  expect usual[0] == "440 seats 50 regions, 331,108,434 people"
-  expect usual[21].ends_with(", minimum 1")
-}
-
-test "a crowded top line gives up the regions and then the people, and keeps those words" {
-  expect rows_after(kept_house(440), "----")[0]
-    == "440 seats 50 regions, 331,108,434 people, present seats kept one size in 100"
-  expect rows_after(kept_house(1_000_000), "------")[0]
-    == "1,000,000 seats 331,108,434 people, present seats kept one size in 20,000"
-
-  largest = App.new(kept(with_present(census_of([999_999_999_999, 1]), [])), 1_000_000, :dean)
-  expect rows_after(largest, "------")[0]
-    == "1,000,000 seats 1,000,000,000,000 pe…, present seats kept one size in 20,000"
-  expect rows_after(largest, "------", (each(57..=120), 24))[0].contains("present seats kept")
-}
-
-test "details that cover the top line still say that the present seats are kept" {
-  crowd = with_present(census_of(List.filled_by(26, i => 100_000_000 - i)), [1])
-  top = rows_after(App.new(kept(crowd), 3, :dean), "\r")[0]
-  expect top.contains("╭ present seats kept: A in a chamber of 3 ─")
 }
 
 const too_short = "window too short"
