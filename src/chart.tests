@@ -1,11 +1,11 @@
-// Every cell of both charts, against the textbook model.
+// Every cell of both charts, against the textbook model and in examples.
 import colors { ColorSupport }
 import ./app { DivisorMethod, Zoom }
 import ./balance { Measure }
 import ./census { Census }
 import ./model
 import ./samples { SmallRows, census_of, small_census }
-import ./screens { press, rows_after, style_at }
+import ./screens { page_down, paradox, press, rows_after, style_at }
 
 // On a screen of 100 columns, the cells begin after nine for the name and six for the count.
 const screen = (100, 24)
@@ -126,4 +126,40 @@ test "each number on the scale begins over its own size" {
   for place in [10, 20, 70] {
     expect text_at(frame, left + place - 1, 2, 4) == "{place * app.zoom.stride}"
   }
+}
+
+test "the chart has the seats of both methods, with their ties, losses and impossible sizes" {
+  rows = rows_after(paradox(4), "+")
+  expect rows[1..7] == [
+    "Largest remainders 2 tie for 1 seat: A, B",
+    "1 2 3 4 5 6 7 8 9 10 11 12 13 14 15 16",
+    "─x───x───────?───────?───────?───────────▼───────?───────?──────",
+    "A 1? x x 1 1? 2▲ 2? 3▲ 3? 4▲ 4 5▲ 5 5? 6▲ 6? 7▲",
+    "B 1? x x 1 1? 2▲ 2? 3▲ 3? 4▲ 4 5▲ 5 5? 6▲ 6? 7▲",
+    "C 1 x x 1 1 1 1 1 1 1 2▲ 1▼ 2▲ 2 2 2 2",
+  ]
+  expect rows[8].starts_with("D'Hondt") and rows[13] == "C 1 x x 1 1 1 1 1 1 1 1 1 1? 1? 2▲ 2 2"
+}
+
+test "zoomed out, colors and their glyphs show who is overrepresented" {
+  // Size 1 is in column 14. At size 3, A has a third of the seats for three sevenths of the people.
+  var app = paradox(14)
+  frame = press(edit app, "")
+  expect frame.text().lines()[4].starts_with("A          6  xx=?-? ?+-+-?●")
+  expect frame.text().lines()[6].starts_with("C          2  xx#### ==#▼#+│")
+  expect style_at(frame, 16, 4) == shading.swatch(-3, app.palette).style
+  expect style_at(frame, 16, 6) == shading.swatch(4, app.palette).style
+  expect style_at(frame, 17, 4) == shading.tie_cell
+  expect press(edit app, "c").text().contains("seats under")
+}
+
+test "regions on which the methods disagree are marked" {
+  rows = rows_after(paradox(10), "+")
+  expect rows[4].starts_with("A 4 ≠") and rows[11].starts_with("A 4?≠")
+}
+
+test "a long list scrolls to the selected region" {
+  rows = rows_after(App.new(census_of(List.filled(26, 5)), 26, :dean), page_down.repeat(3))
+  expect rows.count(row => row.starts_with("Z 1")) == 2
+    and not rows.any(row => row.starts_with("A "))
 }

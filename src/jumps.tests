@@ -4,10 +4,12 @@ import ./app { App, DivisorMethod, Panels }
 import ./census { ChamberSize, max_seats }
 import ./model
 import ./samples {
-  Held, SmallRows, allocated, census_of, house, islands, small_census, with_present,
+  CloseRows, Held, SmallRows, allocated, census_of, close_census, house, islands, max_close_size,
+  small_census, us_2020, with_present,
 }
 import ./screens {
-  after, after_search, cursor, down, opened, paradox, press, render, right, rows_after,
+  after, after_search, cursor, down, near_misses_listed, opened, opened_alone, paradox, press,
+  render, right, rows_after, wide,
 }
 import ./search { Direction }
 
@@ -207,4 +209,65 @@ test "k and K stop just where the model turns safe, and select its first loser" 
     expect (Int(forth.size), Int(forth.region)) == turn
     from = turn.0
   }
+}
+
+fn title(app: App, keys: Str) -> Text { rows_after(app, keys, wide)[1] }
+
+test "Maine misses a seat of 607 by 540 people, though Texas is the runner-up" {
+  app = opened_alone(us_2020(), :sainte_lague, 600)
+  expect cursor(after(app, "n")) == (607, "Maine")
+  expect title(app, "n")
+    == "Sainte-Laguë last seat to Illinois; Texas 8,904 people short; Maine only 540"
+  expect cursor(after(app, "nn")) == (608, "Maine")
+  expect title(app, "nn") == "Sainte-Laguë last seat to Texas; Maine 124 people short"
+  expect cursor(after(app, "nnN")) == (607, "Maine")
+}
+
+test "Rhode Island is one person closer than the runner-up" {
+  app = opened_alone(us_2020(), :remainders, 1037)
+  expect cursor(after(app, "n")) == (1038, "Rhode Island")
+  expect title(app, "n").ends_with("; Arizona 528 people short; Rhode Island only 527")
+  expect near_misses_listed(app, "n")
+    == ["Largest remainders has 2 near misses:", "Rhode Island 527 short", "Arizona 528 short"]
+}
+
+fn three_regions(north: Int, isles: Int) -> App {
+  opened_alone("region,population\nEast,2000000\nNorth,{north}\nIsles,{isles}", :dhondt, 3)
+}
+
+test "a miss by exactly the limit is near, and one by a person more isn't" {
+  app = three_regions(2_996_000, 997_005)
+  expect cursor(after(app, "n")) == (4, "Isles")
+  expect title(app, "n").ends_with("; North 4,001 people short; Isles only 2,996")
+  expect cursor(after(three_regions(2_996_000, 997_004), "n")).0 == 5
+}
+
+test "of two that are equally short, the smaller is the closer, in any order of the rows" {
+  var rows: List<Text> = ["East,2000000", "North,2998000", "Isles,998000"]
+  rows.swap(2, each(0..3))
+  rows.swap(1, each(0..2))
+  app = opened_alone("region,population\n{rows.join("\n")}", :dhondt, 3)
+  expect cursor(after(app, "n")) == (4, "Isles")
+  expect title(app, "n").ends_with("; North 2,001 people short; Isles only 2,001")
+  expect near_misses_listed(app, "n")
+    == ["D'Hondt has 2 near misses:", "Isles 2,001 short", "North 2,001 short"]
+}
+
+test "jumps stop at just the model's near misses, and select the closest region" (
+  regions: CloseRows,
+  divisor: DivisorMethod,
+) {
+  read = close_census(regions)
+  var app = App.new(read, max_close_size + 1, divisor)
+  app.panels = each(Panels.all)
+  for size in reverse 1..=max_close_size {
+    // If both methods have one, it goes by the upper.
+    misses = app.methods().flat_map(method => model.near_misses(read.regions, method, size))
+    (closest, _) = misses.first() else continue
+    app.jump(:near_miss, :smaller)
+    expect (Int(app.size), Int(app.region)) == (size, closest)
+  }
+
+  app.jump(:near_miss, :smaller)
+  expect app.notice.starts_with("No near miss")
 }

@@ -1,11 +1,38 @@
-// The winner, the runner-up and people short are proved. These check that they reach the screen.
+// The last seat, people short and near misses are proved. These check that they reach the screen.
 import ./allocation { allocate }
 import ./app { DivisorMethod }
 import ./census { ChamberSize }
+import ./last_seat { runner_up }
 import ./model
-import ./samples { SmallRows, census_of, small_census, us_2020 }
-import ./screens { opened_alone, press, rows_after, style_at }
+import ./samples {
+  CloseRows, SmallRows, census_of, close_census, max_close_size, small_census, us_2020,
+}
+import ./screens { after, down, opened_alone, paradox, press, rows_after, style_at, up, wide }
 import ./shortfall { runner_up_miss }
+
+test "the ledger has each seat's winner and runner-up" {
+  rows = rows_after(paradox(6), "++v")
+  expect rows[2..15] == [
+    "size last seat to runner-up people short change",
+    "1 impossible: the minimums need 3 seats",
+    "2 impossible: the minimums need 3 seats",
+    "3 the minimums take every seat",
+    "4 2 tie for 1 seat: A, B",
+    "5 A, B C 401 ▲A ▲B",
+    "6 2 tie for 1 seat: A, B",
+    "7 A, B C 176 ▲A ▲B",
+    "8 2 tie for 1 seat: A, B",
+    "9 A, B C 73 ▲A ▲B",
+    "10 C A, B 29 ▲C",
+    "11 A, B C 15 ▼C ▲A ▲B",
+    "12 C A, B 101 ▲C",
+  ]
+}
+
+test "in the ledger, the rows are sizes" {
+  moved = after(paradox(6), "++" + down + down + up)
+  expect moved.size == 7 and moved.region == 0
+}
 
 fn last_seat_words(read: Census, method: Method, size: ChamberSize) -> Text {
   made = allocate(read, method, size) else return wording.impossible(read)
@@ -71,6 +98,51 @@ test "only a near miss is highlighted" {
   frame = press(edit app, "++vv")
   column = frame.text().lines()[3].find_bytes(" {needed} ") else panic("it's in the first row")
   expect style_at(frame, column + 1, 3) == if needed == 20 { near_miss_style } else { plain }
+}
+
+test "the ledger marks that size, keeps its runner-up and adds Maine" {
+  var app = opened_alone(us_2020(), :sainte_lague, 607)
+  rows = rows_after(app, "++", wide)
+  at = rows.find("607 Illinois Texas 8,904 ▲Illinois Maine 540 short") else panic("it has no row")
+  frame = press(edit app, "++", wide)
+  before = frame.text().lines()[at].cut_text(each("Texas", "8,904", "Maine")).0
+  expect style_at(frame, before.char_count(), at) == near_miss_style
+}
+
+test "a runner-up that's the closest of several is named alone" {
+  rows = rows_after(opened_alone(us_2020(), :remainders, 1279), "++", wide)
+  expect rows[1].ends_with("; Alabama 158 people short")
+  expect rows[3..].any(
+    row => row.starts_with("1279 ") and row.contains(" Alabama 158 ") and not row.contains("short")
+  )
+}
+
+test "the ledger and the titles have just the model's near misses" (
+  regions: CloseRows,
+  divisor: DivisorMethod,
+) {
+  read = close_census(regions)
+  for size in 1..=max_close_size {
+    var app = App { ..App.new(read, size, divisor), zoom: :ledger }
+    frame = press(edit app, "", (160, 16))
+    lines = frame.text().lines()
+    for method in app.methods() {
+      top = lines.find_where(line => line.starts_with(method.title)) else panic("it has a panel")
+      row = top
+        + (lines[top..].find_where(line => line.trim().starts_with("{size} "))
+          else panic("the cursor is on the screen"))
+      misses = model.near_misses(read.regions, method, size)
+      expect frame.runs()[row].any(run => run.style == near_miss_style) == not misses.is_empty()
+
+      named = allocate(read, method, size).map(made => runner_up(read, made)) else none
+      if misses.first() is some((closest, people)) and named != closest {
+        expect lines[top].trim().ends_with("; {read.regions[closest].name} only {people}")
+        expect lines[row].trim().ends_with(" {read.regions[closest].name} {people} short")
+      } else {
+        expect not lines[top].contains("only") and not lines[row].contains("short")
+      }
+    }
+  }
 }
 
 // The row for `size`, in the ledger of just this method.

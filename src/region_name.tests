@@ -4,7 +4,7 @@ import ./app { App }
 import ./census_file { BadFile }
 import ./main { error_for, output_for }
 import ./samples { us_2020 }
-import ./screens { opened }
+import ./screens { after, opened }
 
 fn file_of(first: Str, second: Str) -> Text { "region,population\n\"{first}\",2\n\"{second}\",1" }
 
@@ -86,6 +86,23 @@ test "typing only what counts for nothing leaves the selection alone" {
   var asked = App { ..app, region: 1, typed: each("\u{200b}", "\u{a0}") }
   asked.select_typed_region()
   expect asked.region == 1
+}
+
+test "a slash finds a region by its whole name, its start or any part" {
+  text = "region,population\nWest Virginia,9\nVirginia Beach,8\nVirginia,7\nÅland,6"
+  app = opened(text, :dean, 1)
+  expect after(app, "/virginia\r").region == 2
+  expect after(app, "/VIR\r").region == 1
+  expect after(app, "/åland\r").region == 3
+  expect after(app, "/beach\r").region == 1
+  expect after(app, "/Kent\r").notice == "No region is called Kent."
+}
+
+test "a slash finds a Turkish name in either case, and a name with two spaces from one" {
+  text = "region,population\nAnkara,9\nİzmir,8\nNew  York,7\nQuébec,6\nQuebec,5"
+  app = opened(text, :dean, 1)
+  (typed, region) = each(("izmir", 1), ("İZMİR", 1), ("new york", 2), ("quebec", 4))
+  expect after(app, "/{typed}\r").region == region
 }
 
 test "a Turkish name that's repeated in capitals is refused" {

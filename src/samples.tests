@@ -68,6 +68,9 @@ pub fn close_census(rows: CloseRows) -> Census {
   census_of(rows.map(row => row.0 * 6000 + row.2), rows.map(row => Int(row.1)))
 }
 
+// The model is slow to find near misses, so it's only asked as far as this size.
+pub const max_close_size = 16
+
 pub const islands =
   "region,population,present\nHighlands,600000,4\nLowlands,600000,4\nIsles,200000,2\n"
 

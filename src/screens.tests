@@ -19,6 +19,9 @@ pub const home = "\x1b[H"
 pub const end = "\x1b[F"
 pub const page_down = "\x1b[6~"
 
+// A screen with room for the longest titles.
+pub const wide = (120, 24)
+
 // Opens the file as `--method` and `--size` would.
 pub fn opened(file: Str, method: Method, size: ChamberSize) -> App {
   App.new(census_file.parse(file, 0), size, method)
@@ -71,4 +74,14 @@ pub fn rows_after(take app: App, keys: Str, screen: (Int, Int) = (80, 24)) -> Li
 
 pub fn style_at(frame: Frame, column: Int, row: Int) -> Style {
   frame.runs()[row].flat_map(run => List.filled(run.text.char_count(), run.style))[column]
+}
+
+// The rows of the details that list near misses, and their headings. The ledger is behind them,
+// since a chart's cursor looks like the edge of their box.
+pub fn near_misses_listed(app: App, keys: Str) -> List<Text> {
+  rows_after(app, "{keys}++\r", (120, 40))
+    .filter_map(
+      row => row.replace("┃", "│").split_text("│").get(1).map(inside => "{inside.trim()}")
+    )
+    .filter(inside => inside.ends_with(" short") or inside.contains(" near miss"))
 }

@@ -1,46 +1,10 @@
+// What the views share: moving about, the lines around the panels, and short windows.
 import ./app { Panels, Zoom }
 import ./census { ChamberSize }
 import ./samples { census_of, house, with_present }
 import ./screens {
   after, down, end, home, left, opened, page_down, paradox, press, render, right, rows_after,
-  shift_right, style_at, up,
-}
-
-test "the chart has the seats of both methods, with their ties, losses and impossible sizes" {
-  rows = rows_after(paradox(4), "+")
-  expect rows[1..7] == [
-    "Largest remainders 2 tie for 1 seat: A, B",
-    "1 2 3 4 5 6 7 8 9 10 11 12 13 14 15 16",
-    "─x───x───────?───────?───────?───────────▼───────?───────?──────",
-    "A 1? x x 1 1? 2▲ 2? 3▲ 3? 4▲ 4 5▲ 5 5? 6▲ 6? 7▲",
-    "B 1? x x 1 1? 2▲ 2? 3▲ 3? 4▲ 4 5▲ 5 5? 6▲ 6? 7▲",
-    "C 1 x x 1 1 1 1 1 1 1 2▲ 1▼ 2▲ 2 2 2 2",
-  ]
-  expect rows[8].starts_with("D'Hondt") and rows[13] == "C 1 x x 1 1 1 1 1 1 1 1 1 1? 1? 2▲ 2 2"
-}
-
-test "the ledger has each seat's winner and runner-up" {
-  rows = rows_after(paradox(6), "++v")
-  expect rows[2..15] == [
-    "size last seat to runner-up people short change",
-    "1 impossible: the minimums need 3 seats",
-    "2 impossible: the minimums need 3 seats",
-    "3 the minimums take every seat",
-    "4 2 tie for 1 seat: A, B",
-    "5 A, B C 401 ▲A ▲B",
-    "6 2 tie for 1 seat: A, B",
-    "7 A, B C 176 ▲A ▲B",
-    "8 2 tie for 1 seat: A, B",
-    "9 A, B C 73 ▲A ▲B",
-    "10 C A, B 29 ▲C",
-    "11 A, B C 15 ▼C ▲A ▲B",
-    "12 C A, B 101 ▲C",
-  ]
-}
-
-test "in the ledger, the rows are sizes" {
-  moved = after(paradox(6), "++" + down + down + up)
-  expect moved.size == 7 and moved.region == 0
+  shift_right, up,
 }
 
 test "an impossible size is marked at every zoom" {
@@ -54,18 +18,6 @@ test "zoomed out, the cursor keeps its size, and then moves a column at a time" 
   expect after(paradox(13), "--" + right).size == 20
   expect after(paradox(13), "--" + left).size == 10
   expect after(paradox(13), "-".repeat(20) + shift_right.repeat(6)).size == 1_000_000
-}
-
-test "zoomed out, colors and their glyphs show who is overrepresented" {
-  // Size 1 is in column 14. At size 3, A has a third of the seats for three sevenths of the people.
-  var app = paradox(14)
-  frame = press(edit app, "")
-  expect frame.text().lines()[4].starts_with("A          6  xx=?-? ?+-+-?●")
-  expect frame.text().lines()[6].starts_with("C          2  xx#### ==#▼#+│")
-  expect style_at(frame, 16, 4) == shading.swatch(-3, app.palette).style
-  expect style_at(frame, 16, 6) == shading.swatch(4, app.palette).style
-  expect style_at(frame, 17, 4) == shading.tie_cell
-  expect press(edit app, "c").text().contains("seats under")
 }
 
 test "the arrows move along the axis and the regions, and stop at their ends" {
@@ -108,53 +60,6 @@ test "typing a number goes to that size" {
   expect after(paradox(3), "650\x1b").size == 3
   refused = after(paradox(3), each("1000001\r", "12q\r", "9".repeat(30) + "\r"))
   expect refused.size == 3 and refused.notice == "A size is a number from 1 to 1000000."
-}
-
-test "a slash finds a region by its whole name, its start or any part" {
-  text = "region,population\nWest Virginia,9\nVirginia Beach,8\nVirginia,7\nÅland,6"
-  app = opened(text, :dean, 1)
-  expect after(app, "/virginia\r").region == 2
-  expect after(app, "/VIR\r").region == 1
-  expect after(app, "/åland\r").region == 3
-  expect after(app, "/beach\r").region == 1
-  expect after(app, "/Kent\r").notice == "No region is called Kent."
-}
-
-test "a slash finds a Turkish name in either case, and a name with two spaces from one" {
-  text = "region,population\nAnkara,9\nİzmir,8\nNew  York,7\nQuébec,6\nQuebec,5"
-  app = opened(text, :dean, 1)
-  (typed, region) = each(("izmir", 1), ("İZMİR", 1), ("new york", 2), ("quebec", 4))
-  expect after(app, "/{typed}\r").region == region
-}
-
-test "Enter shows the selected region under every method, with its ties" {
-  rows = rows_after(paradox(12), down + down + "\r")
-  for wanted in [
-    "C: 200 people, exact share 1.71 seats, minimum 1",
-    "Largest remainders 2 100",
-    "D'Hondt 1 or 2 200 or 100",
-    "D'Hondt: 3 tie for 1 seat: A, B, C.",
-  ] {
-    expect rows.any(row => row.contains("│ {wanted} │"))
-  }
-
-  expect rows_after(paradox(2), "\r").any(row => row.contains("This size is impossible"))
-}
-
-test "a dialog closes without quitting" {
-  expect after(paradox(12), each("?", "\r") + each("\x1b", "\r", "q")).mode == :chart
-  expect rows_after(paradox(12), "?").any(row => row.contains("1/500"))
-}
-
-test "regions on which the methods disagree are marked" {
-  rows = rows_after(paradox(10), "+")
-  expect rows[4].starts_with("A 4 ≠") and rows[11].starts_with("A 4?≠")
-}
-
-test "a long list scrolls to the selected region" {
-  rows = rows_after(App.new(census_of(List.filled(26, 5)), none, :dean), page_down.repeat(3))
-  expect rows.count(row => row.starts_with("Z 1")) == 2
-    and not rows.any(row => row.starts_with("A "))
 }
 
 test "the legend and the keys fit in 80 columns" {
