@@ -74,20 +74,15 @@ pub const max_close_size = 16
 pub const islands =
   "region,population,present\nHighlands,600000,4\nLowlands,600000,4\nIsles,200000,2\n"
 
-const us_2020_bytes: [u8] = embed "../examples/us-2020.csv"
+const examples = embed "../examples/"
+
+pub fn example(name: Str) -> Text {
+  (_, bytes) = examples.first_where(file => file.0 == name) else panic("there's no such example")
+  bytes.utf8() else panic("it's text")
+}
 
 // The 2020 states, each with a minimum of 1.
-pub fn us_2020() -> Text { us_2020_bytes.utf8() else panic("it's text") }
+pub fn us_2020() -> Text { example("us-2020.csv") }
 
-// The states are in the file's order, which is by name.
-const seats_of_2010 = [
-  7, 1, 9, 4, 53, 7, 5, 1, 27, 14, 2, 2, 18, 9, 4, 4, 6, 6, 2, 8, 9, 14, 8, 4, 8,
-  1, 3, 4, 2, 12, 3, 27, 13, 1, 16, 5, 5, 18, 2, 7, 1, 9, 36, 4, 1, 11, 10, 3, 8, 1,
-]
-
-// A file of the 2020 states, with the seats of 2010 as their present ones.
-pub fn house() -> Text {
-  states = us_2020().lines()[1..]
-  rows = List.filled_by(states.size, i => "{states[i]},{seats_of_2010[i]}\n")
-  "region,population,minimum,present\n{rows.join("")}"
-}
+// The same, with the seats of 2010 as their present ones.
+pub fn house() -> Text { example("house.csv") }
