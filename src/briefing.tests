@@ -3,7 +3,10 @@ import ./census_file
 import ./margin { margin }
 import ./model
 import ./samples { FewExtraSeats, SmallRows, allocated, house, islands, small_census, with_present }
-import ./screens { after, down, left, opened, press, right, rows_after, shift_right, style_at, up }
+import ./screens {
+  after, cursor, down, left, opened, opened_alone, page_down, page_up, press, right, rows_after,
+  shift_left, shift_right, style_at, up, wide,
+}
 
 test "the House opens at 435, and its briefing has each state's change and margins" {
   rows = rows_after(App.new(census_file.parse(house(), 0), none, :huntington_hill), "bvv", (80, 60))
@@ -42,6 +45,14 @@ test "the figures line up under their headings, and the chart's title has no cha
   ]
 }
 
+test "the title has the gains and losses, the last seat, the runner-up and a closer near miss" {
+  app = after(opened_alone(house(), :sainte_lague, 607), "b/maine\r")
+  rows = rows_after(app, "", wide)
+  expect rows[1]
+    == "Sainte-Laguë gaining 43, losing 0; last seat to Illinois; Texas 8,904 people short; Maine only 540"
+  expect rows.has("Maine 2 2 0 540 545,358")
+}
+
 test "the Isles lose a seat at 11" {
   rows = rows_after(opened(islands, :remainders, 11), "b")
   expect rows[1].contains("gaining 2, losing 1; ") and rows[5] == "Isles 2 1 -1 14,286 162,499"
@@ -55,6 +66,16 @@ test "whatever the zoom, the arrows move one size or one region, and b goes back
   expect not rows_after(moved, "")[0].contains("one size in")
   expect rows_after(after(chart, "b"), "b") == rows_after(chart, "")
   expect after(chart, "brb").zoom == chart.zoom
+}
+
+test "over the ledger, the page keys move among regions, and b brings both moves back to it" {
+  ledger = after(opened(house(), :sainte_lague, 435), "==" + page_up)
+  expect ledger.zoom == :ledger and cursor(ledger) == (425, "California")
+
+  briefing = after(ledger, "b" + page_down + page_down + page_up)
+  expect cursor(briefing) == (425, "New Jersey")
+  expect cursor(after(briefing, shift_left)) == (415, "New Jersey")
+  expect after(briefing, shift_left + "b") == App { ..ledger, size: 415, region: briefing.region }
 }
 
 test "+, - and c do nothing" {

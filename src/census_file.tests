@@ -117,6 +117,16 @@ expect problem("region,population,Population\nA,1,2").starts_with("line 1: ")
 expect problem("region,population\nA,1\n,\n\n,7") == "line 5: the region has no name"
 expect problem("region,population\n\"A,1").starts_with("line 2: ")
 
+test "of several faults, the header's comes first, then broken CSV, and then the first bad row" {
+  (file, fault) = each(
+    ("region,population,seats\nA,many,1\nB,5,1\n\"C,3,1", `the column "seats"`),
+    ("region,population\nA,many\nB,5\n\"C,3", "line 4: a quote isn't closed"),
+    ("region,population\nA,many\nB,5\nC,0", "line 2: the population"),
+  )
+
+  expect error_for(file, "").contains(fault)
+}
+
 fn with_third_row(name: Str) -> Text { "region,population\nNorth,600\nSouth,300\n{name},50" }
 
 fn total_refusal(line: Int, name: Str) -> Text {

@@ -3,8 +3,9 @@ import colors { ColorSupport }
 import ./app { DivisorMethod, Zoom }
 import ./balance { Measure }
 import ./census { Census }
+import ./main { screen_for }
 import ./model
-import ./samples { SmallRows, census_of, small_census }
+import ./samples { SmallRows, census_of, example, small_census }
 import ./screens { page_down, paradox, press, rows_after, style_at }
 
 // On a screen of 100 columns, the cells begin after nine for the name and six for the count.
@@ -156,6 +157,14 @@ test "zoomed out, colors and their glyphs show who is overrepresented" {
 test "regions on which the methods disagree are marked" {
   rows = rows_after(paradox(10), "+")
   expect rows[4].starts_with("A 4 ≠") and rows[11].starts_with("A 4?≠")
+}
+
+test "a method that's alone on the screen is still compared with the hidden one" {
+  // Sainte-Laguë has all three regions tied at 10.
+  (size, marks) = each((10, 3), (12, 0))
+  shown = screen_for(example("paradox.csv"), "--method remainders --size {size}").text()
+  expect shown.contains("Largest remainders") and not shown.contains("Sainte-Laguë")
+  expect shown.count("≠") == marks
 }
 
 test "a long list scrolls to the selected region" {

@@ -9,7 +9,7 @@ import ./printout { table_header }
 import ./samples {
   FewExtraSeats, Held, SmallRows, census_of, house, islands, kept, small_census, with_present,
 }
-import ./screens { after_search, cursor, opened, rows_after }
+import ./screens { after, after_search, cursor, opened, rows_after }
 
 test "--keep-present reaches the screen" {
   is_kept = each(false, true)
@@ -81,11 +81,25 @@ test "--keep-present doesn't move the opening size when today's is off the axis"
   expect screen.contains("impossible: the minimums need 1,000,001 seats")
 }
 
+fn kept_house(size: Int) -> App {
+  App.new(kept(census_file.parse(house(), 0)), size, :huntington_hill)
+}
+
 test "with present seats kept, the House is impossible at 434, and k goes to 435" {
-  app = App.new(kept(census_file.parse(house(), 0)), 434, :huntington_hill)
+  app = kept_house(434)
   expect rows_after(app, "").has("Huntington-Hill impossible: the minimums need 435 seats")
   expect cursor(after_search(app, "k")) == (435, "California")
   expect cursor(after_search(app, "kk")) == (435, "California")
+}
+
+test "with present seats kept, w crosses the impossible sizes, and W finds no gain among them" {
+  gained = after(kept_house(1), "vv/montana\rw")
+  expect cursor(gained) == (442, "Montana")
+  expect gained.notice == "Huntington-Hill, at 442: Montana rises to 2 seats"
+
+  stayed = after(gained, "W")
+  expect cursor(stayed) == (442, "Montana")
+  expect stayed.notice == "No gain for Montana in any smaller chamber, as far as 1 seat."
 }
 
 test "with present seats kept, the seats are the model's, and nobody is below either floor" (
@@ -116,10 +130,6 @@ test "with present seats kept, four states share the House's five new seats, and
   expect rows.filter(row => row.contains(" +")).map(row => "{row.cut('+').0}")
     == ["Texas 36 38 ", "Florida 27 28 ", "North Carolina 13 14 ", "Oregon 5 6 "]
   expect rows.has("Texas 36 38 +2 628,150 210,549") and rows.count(row => row.contains(" +1 ")) == 3
-}
-
-fn kept_house(size: Int) -> App {
-  App.new(kept(census_file.parse(house(), 0)), size, :huntington_hill)
 }
 
 test "the top line of every view says if the present seats are kept" {

@@ -60,6 +60,26 @@ test "--table can be for largest remainders" {
   expect printed.ends_with("\nIsles,200000,2,1,no,-1,14286,162499\n")
 }
 
+test "--table doesn't call joint winners a tie" {
+  file = "region,population\nA,200\nB,100\nC,10"
+  expect output_for(file, "--table --method dhondt --size 3") == table_header + """
+    A,200,,2,no,,101,99
+    B,100,,1,no,,101,33
+    C,10,,0,no,,91,all
+
+    """
+}
+
+test "without present seats, --table is for the first size with a seat and a minimum for all" {
+  file = "region,population,minimum\nNorth,5000,\nSouth,3100,\nIsles,400,3"
+  expect output_for(file, "--table --method remainders") == table_header + """
+    North,5000,,1,no,,4301,3966
+    South,3100,,1,no,,11901,1433
+    Isles,400,,3,no,,19501,all
+
+    """
+}
+
 test "--table prints nothing for an impossible size, and gives the smallest possible one" {
   expect error_for(house(), "--table --size 49")
     == "seats: that size is impossible: the minimums need 50 seats"

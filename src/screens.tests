@@ -14,9 +14,11 @@ pub const up = "\x1b[A"
 pub const down = "\x1b[B"
 pub const right = "\x1b[C"
 pub const left = "\x1b[D"
+pub const shift_left = "\x1b[1;2D"
 pub const shift_right = "\x1b[1;2C"
 pub const home = "\x1b[H"
 pub const end = "\x1b[F"
+pub const page_up = "\x1b[5~"
 pub const page_down = "\x1b[6~"
 
 // A screen with room for the longest titles.

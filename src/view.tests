@@ -111,6 +111,18 @@ test "twelve rows are enough for the colors of both methods, and ten for one" {
   expect rows.count(row => row.starts_with("California 52")) == panels and not rows.has(too_short)
 }
 
+test "eleven rows are enough for the briefing, but not for the colors behind it" {
+  app = opened(house(), :sainte_lague, 435)
+  expect rows_after(app, each("", "bb"), (80, 11))[1..3]
+    == [too_short, "This view needs 1 more row."]
+
+  rows = rows_after(app, "b", (80, 11))
+  expect not rows.has(too_short)
+  for top in [1, 4] {
+    expect rows[top + 1].starts_with("1-1 of 50 ") and rows[top + 2].starts_with("California ")
+  }
+}
+
 test "the keys work in a window that's too short, which says how much room it needs" {
   expect rows_after(paradox(3), "", (80, 10))[1..3] == [too_short, "This view needs 2 more rows."]
   rows = rows_after(paradox(3), "r" + right + up, (80, 6))
