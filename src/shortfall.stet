@@ -1,13 +1,12 @@
 // How many more people a region would need for another seat.
 import ./allocation { Allocation, Share }
 import ./award { Contest }
-import ./census { Census, ChamberSize, Region, Seats, max_population, max_seats }
-import ./comparison {
-  defends_against, keeps_what_it_defends, more_people_never_hurt, only_its_quota_grows,
-}
+import ./census { Census, ChamberSize, Region, Seats, max_population }
+import ./comparison { defends_against, keeps_what_it_defends, more_people_never_hurt }
 import ./last_seat { last_bid, last_winners, runner_up }
 import ./method { Bid, bids_fall, people_count }
-import ./quota { Rate, fair_rate, grows, scaled_quota }
+import ./quota { Rate, fair_rate, scaled_quota }
+import ./room { has_room, room_gives_seats, room_stays, seats_alongside, seats_need_room }
 import ./threshold { guess_population, max_guesses }
 
 part proofs/shortfall
@@ -217,13 +216,4 @@ pub fn would_gain(
   }
 
   false
-}
-
-// Under largest remainders, the seats that `other` must have before `own` can be sure of `seats`.
-pub fn seats_alongside(other: Region, own: Region, seats: Int, rate: Rate) -> Int {
-  require 1 <= seats <= max_seats + 1
-  claim never panics
-
-  lead = (other.population - own.population) * rate.seats
-  max(other.minimum, seats + lead.floor_div(rate.people))
 }

@@ -4,9 +4,8 @@ import ./census { Census, ChamberSize, Population, max_population }
 import ./comparison { defends_against, keeps_what_it_defends, more_people_never_hurt }
 import ./method { bids_are_ranked, people_count }
 import ./quota { Rate, fair_rate, scaled_quota }
-import ./shortfall {
-  agrees, has_room, next_try, room_gives_seats, room_stays, seats_alongside, seats_need_room,
-}
+import ./room { has_room, room_gives_seats, room_stays, seats_alongside, seats_need_room }
+import ./shortfall { agrees, next_try }
 import ./threshold { guess_population, max_guesses }
 
 part proofs/spare

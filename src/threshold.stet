@@ -4,11 +4,15 @@
 import sorted
 import ./census { Census, ChamberSize, Population, Seats, max_population, max_seats }
 import ./quota { fair_rate }
-import ./shortfall { seats_alongside }
+import ./room { seats_alongside }
 
 // A guess is nearly always right by the second. After this many, a search just halves.
 pub const max_guesses = 6
 
+// The region is sure of its seats once it outbids enough rivals to leave room for them (room.stet).
+// So this finds the population at which it would pass each rival, and picks out the one that just
+// makes room.
+//
 // The guess is right if, on the way there from the region's population in `near`, no quota crosses
 // its minimum and the region doesn't pass two bids of the same rival.
 pub fn guess_population(near: Census, size: ChamberSize, region: Size, seats: Int) -> Population {
@@ -28,7 +32,16 @@ pub fn guess_population(near: Census, size: ChamberSize, region: Size, seats: In
   excess = taken.sum(count => i128(count)) - size
   is_short = excess > 0
 
-  // For each rival, the population that would just outbid it for the nearest of its seats.
+  // For each rival, the population that would just outbid it for the nearest of its seats. That's
+  // the last that it takes alongside if the region is short, and otherwise the next.
+  //
+  // With a population of p, the region would share `rate.seats` among `others + p` people. It
+  // outbids the rival if its quota is ahead by more than the `lead` in seats that it already holds:
+  //
+  //     (p - rival.population) * rate.seats / (others + p) > lead
+  //     p > (rival.population * rate.seats + lead * others) / (rate.seats - lead)
+  //
+  // No population is enough if the lead is all of `rate.seats`.
   others = max(rate.people - own.population, 0)
   var thresholds = List<Int>()
   for i, rival in near.regions {
@@ -40,8 +53,9 @@ pub fn guess_population(near: Census, size: ChamberSize, region: Size, seats: In
 
   if thresholds.is_empty() { return own.population }
 
-  // It has to rise past the bids that are in excess, or can fall behind as many as there's room
-  // for.
+  // Each rival that it passes frees a seat, and each that it falls behind takes one. So it has to
+  // rise past the lowest `excess` thresholds, or can fall below as many of the highest as there are
+  // seats left over.
   rank = if is_short { excess - 1 } else { thresholds.size - 1 + excess }
   at = Int(rank.clamp(0, thresholds.size - 1))
   sorted.select_nth(edit thresholds, at, (a, b) => a < b)
