@@ -4,11 +4,12 @@ import ./allocation { Allocation, Share }
 import ./award { Contest }
 import ./census { Census, ChamberSize, Region, max_population }
 import ./comparison { minimums_take_all, only_its_quota_grows }
+import ./halving { next_try }
 import ./last_seat { last_bid, last_winners, runner_up }
 import ./method { Bid }
 import ./quota { Rate, scaled_quota }
 import ./shortfall {
-  gain_is_from_a_rival, is_enough, is_rerun, is_too_few, more_still_outbid, next_bid, next_try,
+  gain_is_from_a_rival, is_enough, is_rerun, is_too_few, more_still_outbid, next_bid,
   none_is_too_few, outbids, outbids_any, people_short, would_gain,
 }
 

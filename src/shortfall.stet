@@ -3,11 +3,12 @@ import ./allocation { Allocation, Share }
 import ./award { Contest }
 import ./census { Census, ChamberSize, Region, Seats, max_population }
 import ./comparison { defends_against, keeps_what_it_defends, more_people_never_hurt }
+import ./halving { agrees, fewest_that_tip }
 import ./last_seat { last_bid, last_winners, runner_up }
 import ./method { Bid, bids_fall, people_count }
 import ./quota { Rate, fair_rate, scaled_quota }
 import ./room { has_room, room_gives_seats, room_stays, seats_alongside, seats_need_room }
-import ./threshold { guess_population, max_guesses }
+import ./threshold { guess_population }
 
 part proofs/shortfall
 
@@ -59,37 +60,42 @@ pub fn people_short(
   }
 
   proof none_is_too_few(census, made, size, region)
-  var guess = estimate(census, made, region, most), guesses = 1
-  var too_few = 0, enough = most + 1
-  while enough - too_few > 1 {
-    invariant 0 <= too_few < enough <= most + 1
+  short = fewest_that_tip(
+    most,
+    tried => guess_short(census, made, size, region, most, tried),
+    people => would_gain(census, made, size, region, people),
+  )
 
-    // The answer is above `too_few`, and no more than `enough`.
-    invariant is_too_few(census, made, size, region, too_few)
-      and (enough > most or is_enough(census, made, size, region, enough))
-
-    tried = next_try(guess, too_few, enough)
-    if would_gain(census, made, size, region, tried) { enough = tried } else { too_few = tried }
-    if made.contest.method is :remainders
-        and guesses < max_guesses
-        and not too_few < guess <= enough {
-      near = census.with_more_people(region, tried) else panic("the census has room for them")
-      needed = guess_population(near, size, region, made.shares[region].seats + 1)
-      guess = (needed - census.regions[region].population).clamp(0, most + 1)
-      guesses += 1
-    }
+  // The search ends between two tries, whose claims say the rest.
+  spec too_few = if short is some(people) { people - 1 } else { most }
+  prove too_few == 0 or not would_gain(census, made, size, region, too_few)
+  prove is_too_few(census, made, size, region, too_few)
+  prove if short is some(people) {
+    would_gain(census, made, size, region, people) and is_enough(census, made, size, region, people)
   }
 
-  if enough <= most { enough } else { none }
+  short
 }
 
-// A guess that's right takes two tries to confirm. After those, each try halves what's left.
-pub fn next_try(guess: Size, too_few: Size, enough: Size) -> Size {
-  require enough - too_few > 1
+// Guesses how many people short the region is, after `tried` more were the last to be tried.
+fn guess_short(
+  census: Census,
+  made: Allocation,
+  size: ChamberSize,
+  region: Size,
+  most: Size,
+  tried: Size,
+) -> Int? {
+  proved require made.is_for(census, size), region < census.regions.size
+  proved require tried <= most, census.population + most <= max_population
   claim never panics
-  claim too_few < result < enough
+  claim terminates
 
-  [guess, guess - 1].first_where(people => too_few < people < enough) else ((too_few + enough) / 2)
+  if tried == 0 { return estimate(census, made, region, most) }
+  if made.contest.method is not :remainders { return none }
+  near = census.with_more_people(region, tried) else panic("the census has room for them")
+  needed = guess_population(near, size, region, made.shares[region].seats + 1)
+  needed - census.regions[region].population
 }
 
 // Returns how many more people would outbid the last seat's winner, or more than `most`. That's

@@ -2,11 +2,11 @@
 import ./allocation { Allocation }
 import ./census { Census, ChamberSize, Population, max_population }
 import ./comparison { defends_against, keeps_what_it_defends, more_people_never_hurt }
+import ./halving { agrees, fewest_that_tip }
 import ./method { bids_are_ranked, people_count }
 import ./quota { Rate, fair_rate, scaled_quota }
 import ./room { has_room, room_gives_seats, room_stays, seats_alongside, seats_need_room }
-import ./shortfall { agrees, next_try }
-import ./threshold { guess_population, max_guesses }
+import ./threshold { guess_population }
 
 part proofs/spare
 
@@ -18,32 +18,46 @@ pub fn people_spare(census: Census, made: Allocation, size: ChamberSize, region:
   claim terminates
   claim is_spare(result, census, made, size, region)
 
-  population = census.regions[region].population
-  held = made.shares[region].seats
-  if held == census.regions[region].minimum { return none }
+  if made.shares[region].seats == census.regions[region].minimum { return none }
 
   proof can_lose_nobody(census, made, size, region)
+  most = census.regions[region].population - 1
+  too_many = fewest_that_tip(
+    most,
+    tried => guess_too_many(census, made, size, region, tried),
+    people => not would_keep(census, made, size, region, people),
+  )
 
-  // `guess` is at the fewest that would cost it a seat.
-  var harmless = 0, too_many = Int(population), tried = 0, guess = 0, guesses = 0
-  while too_many - harmless > 1 {
-    invariant 0 <= harmless < too_many <= population and 0 <= tried < population
-    invariant can_lose(census, made, size, region, harmless)
-      and (too_many == population or cannot_lose(census, made, size, region, too_many))
-
-    if made.contest.method is :remainders
-        and guesses < max_guesses
-        and not harmless < guess <= too_many {
-      needed = guess_population(census.with_fewer_people(region, tried), size, region, held)
-      guess = (population - needed + 1).clamp(0, population)
-      guesses += 1
-    }
-
-    tried = next_try(guess, harmless, too_many)
-    if would_keep(census, made, size, region, tried) { harmless = tried } else { too_many = tried }
+  // The search ends between two tries, whose claims say the rest.
+  spec harmless = if too_many is some(people) { people - 1 } else { most }
+  prove harmless == 0 or would_keep(census, made, size, region, harmless)
+  prove can_lose(census, made, size, region, harmless)
+  prove if too_many is some(people) {
+    not would_keep(census, made, size, region, people)
+      and cannot_lose(census, made, size, region, people)
   }
 
-  if too_many < population { harmless } else { none }
+  (try too_many) - 1
+}
+
+// Guesses the fewest people whose loss would cost the region a seat, after `tried` fewer were the
+// last to be tried. Under a divisor method each try is quick, so halving will do.
+fn guess_too_many(
+  census: Census,
+  made: Allocation,
+  size: ChamberSize,
+  region: Size,
+  tried: Size,
+) -> Int? {
+  proved require made.is_for(census, size), region < census.regions.size
+  proved require made.shares[region].seats > 0, tried < census.regions[region].population
+  claim never panics
+  claim terminates
+
+  if made.contest.method is not :remainders { return none }
+  near = census.with_fewer_people(region, tried)
+  needed = guess_population(near, size, region, made.shares[region].seats)
+  census.regions[region].population - needed + 1
 }
 
 // It can lose just so many people and no more, or if that's none, all but one.

@@ -6,9 +6,6 @@ import ./census { Census, ChamberSize, Population, Seats, max_population, max_se
 import ./quota { fair_rate }
 import ./room { seats_alongside }
 
-// A guess is nearly always right by the second. After this many, a search just halves.
-pub const max_guesses = 6
-
 // The region is sure of its seats once it outbids enough rivals to leave room for them (room.stet).
 // So this finds the population at which it would pass each rival, and picks out the one that just
 // makes room.

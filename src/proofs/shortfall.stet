@@ -187,16 +187,6 @@ proof fn outbidding_decides(
   }
 }
 
-// More than enough is still enough, and fewer than too few is too few. So one try settles half of
-// the range.
-pub spec fn agrees(gains: Bool, people: Int, other_gains: Bool, other_people: Int) -> Bool {
-  if gains {
-    other_people < people or other_gains
-  } else {
-    other_people > people or not other_gains
-  }
-}
-
 proof fn outbidding_agrees(
   census: Census,
   made: Allocation,
