@@ -3,7 +3,7 @@ import ./allocation { Allocation, allocate }
 import ./census { Census, ChamberSize, max_population }
 import ./comparison { more_people_never_hurt }
 import ./method { Method }
-import ./shortfall { is_enough, is_too_few, people_short }
+import ./shortfall { is_short, people_short }
 import ./spare { is_spare, people_spare }
 
 // `short` is none if another seat is out of reach, and `spare` if one person left would do.
@@ -16,12 +16,8 @@ pub spec fn Margin.is_exact(
   size: ChamberSize,
   region: Size,
 ) -> Bool {
-  is_spare(@spare, census, made, size, region) and match @short {
-    some(people) => 1 <= people <= max_population - census.population
-      and is_enough(census, made, size, region, people)
-      and is_too_few(census, made, size, region, people - 1)
-    none => is_too_few(census, made, size, region, max_population - census.population)
-  }
+  is_spare(@spare, census, made, size, region)
+    and is_short(@short, census, made, size, region, max_population - census.population)
 }
 
 // Returns none if there's a tie for the last seat.

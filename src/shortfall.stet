@@ -15,7 +15,7 @@ part proofs/shortfall
 // `people` is the fewest more that would make the region sure of another seat, if no other region
 // changed. It's none if no number that the census has room for would do, as against a bid that
 // divides by zero.
-pub data Miss { region: Size, people: Int? }
+pub data Miss { region: Size, people: Size? }
 
 // Returns how far the runner-up fell short.
 pub fn runner_up_miss(census: Census, made: Allocation, size: ChamberSize) -> Miss? {
@@ -23,15 +23,8 @@ pub fn runner_up_miss(census: Census, made: Allocation, size: ChamberSize) -> Mi
   claim never panics
   claim terminates
   claim result?.region == runner_up(census, made)
-
-  // So many more people would do, and no fewer.
   claim if result is some(miss) {
-    match miss.people {
-      some(short) => 1 <= short <= max_population - census.population
-        and is_enough(census, made, size, miss.region, short)
-        and is_too_few(census, made, size, miss.region, short - 1)
-      none => is_too_few(census, made, size, miss.region, max_population - census.population)
-    }
+    is_short(miss.people, census, made, size, miss.region, max_population - census.population)
   }
 
   region = try runner_up(census, made)
@@ -52,12 +45,7 @@ pub fn people_short(
   proved require census.population + most <= max_population
   claim never panics
   claim terminates
-  claim match result {
-    some(short) => 1 <= short <= most
-      and is_enough(census, made, size, region, short)
-      and is_too_few(census, made, size, region, short - 1)
-    none => is_too_few(census, made, size, region, most)
-  }
+  claim is_short(result, census, made, size, region, most)
 
   proof none_is_too_few(census, made, size, region)
   short = fewest_that_tip(
@@ -128,6 +116,23 @@ pub fn next_bid(contest: Contest, region: Region, held: Seats, people: Size) -> 
   claim never panics
 
   contest.method.bid(contest.rate, region.population + people, held)
+}
+
+// Just so many more people would do and no fewer, or if that's none, not even `most` would.
+pub spec fn is_short(
+  short: Size?,
+  census: Census,
+  made: Allocation,
+  size: ChamberSize,
+  region: Size,
+  most: Int,
+) -> Bool {
+  match short {
+    some(people) => 1 <= people <= most
+      and is_enough(census, made, size, region, people)
+      and is_too_few(census, made, size, region, people - 1)
+    none => is_too_few(census, made, size, region, most)
+  }
 }
 
 // With at least so many more people, and no other change, the region would be sure of another seat.
