@@ -77,7 +77,7 @@ fn every_method(app: App, edit results: Results) {
     is_shown = app.methods().has(method)
     table_row(method.title, seats, people, if is_shown { strong } else { plain })
     if is_shown or made.open > 0 {
-      summary = wording.last_seat_summary(app.census, made, results.miss(method, app.size))
+      summary = wording.last_seat_summary(app.census, made, results.shortfall(method, app.size))
       summaries.push("{method.title}: {summary}.")
     }
   }

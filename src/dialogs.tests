@@ -7,7 +7,7 @@ import ./samples {
 import ./screens {
   after, down, near_misses_listed, opened, opened_alone, page_down, paradox, rows_after, wide,
 }
-import ./shortfall { runner_up_miss }
+import ./shortfall { runner_up_shortfall }
 
 // The details have seats to show only at a possible size.
 type PossibleExtraSeats = Int where 0 <= it <= 12
@@ -36,7 +36,7 @@ test "the details have the model's seats under every method, and each method's o
 
     // A method that isn't on the chart only gets a sentence for a tie.
     made = allocated(read, method, size)
-    summary = wording.last_seat_summary(read, made, runner_up_miss(read, made, size))
+    summary = wording.last_seat_summary(read, made, runner_up_shortfall(read, made, size))
     expect rows.any(row => row.contains("│ {method.title}: {summary}. │"))
       == (method is :remainders or method == divisor or made.open > 0)
   }

@@ -2,7 +2,7 @@
 import ./census { Region }
 import ./census_file
 import ./samples { allocated, house, us_2020 }
-import ./shortfall { runner_up_miss }
+import ./shortfall { runner_up_shortfall }
 import ./wording
 
 test "the United States House after the 2020 census" {
@@ -13,7 +13,7 @@ test "the United States House after the 2020 census" {
     52, 38, 28, 26, 17, 17, 15, 14, 14, 13, 12, 11, 10, 9, 9, 9, 9, 8, 8, 8, 8, 8, 7, 7, 6,
     6, 6, 5, 5, 4, 4, 4, 4, 4, 4, 3, 3, 2, 2, 2, 2, 2, 2, 2, 1, 1, 1, 1, 1, 1,
   ]
-  expect wording.last_seat_summary(states, made, runner_up_miss(states, made, 435))
+  expect wording.last_seat_summary(states, made, runner_up_shortfall(states, made, 435))
     == "last seat to Minnesota; New York 89 people short"
 }
 

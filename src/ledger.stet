@@ -11,7 +11,7 @@ import ./drawing {
 import ./last_seat { last_seat }
 import ./method { Method }
 import ./results { Results }
-import ./shortfall { Miss }
+import ./shortfall { Shortfall }
 import ./wording
 
 // The longest figure for people short is three columns wider than its heading, and takes those
@@ -25,7 +25,7 @@ data Layout {
   winner: Int,
   runner_up: Int,
   name_width: Int,
-  miss_end: Int,
+  short_end: Int,
   changes: Int,
 }
 
@@ -34,7 +34,7 @@ pub fn draw(edit frame: Frame, app: App, edit results: Results, method: Method) 
   put_right(edit frame, layout.size_end, 0, "size", muted)
   put_within(edit frame, layout.winner, 0, layout.name_width, "last seat to", muted)
   put_within(edit frame, layout.runner_up, 0, layout.name_width, "runner-up", muted)
-  put_right(edit frame, layout.miss_end, 0, "people short", muted)
+  put_right(edit frame, layout.short_end, 0, "people short", muted)
   put_text(edit frame, layout.changes, 0, "change", muted)
 
   shown = frame.rows - 1
@@ -49,8 +49,16 @@ pub fn draw(edit frame: Frame, app: App, edit results: Results, method: Method) 
       continue
     }
 
-    is_near = results.closest_miss(method, size) is not none
-    draw_last_seat(edit frame, layout, row, app.census, made, results.miss(method, size), is_near)
+    is_near = results.closest_near_miss(method, size) is not none
+    draw_last_seat(
+      edit frame,
+      layout,
+      row,
+      app.census,
+      made,
+      results.shortfall(method, size),
+      is_near,
+    )
     steps = results.changes(method, size) else []
     end = draw_changes(edit frame, layout.changes, row, app.census, steps)
     if results.closer_than_runner_up(method, size) is some(miss) {
@@ -61,13 +69,13 @@ pub fn draw(edit frame: Frame, app: App, edit results: Results, method: Method) 
 
 fn lay_out(frame: Frame, app: App) -> Layout {
   size_end = max("{app.size + frame.rows}".size, 4)
-  miss_width = "people short".size
-  quarter = (frame.columns - size_end - miss_width) / 4
+  short_width = "people short".size
+  quarter = (frame.columns - size_end - short_width) / 4
   name_width = (quarter - 1).clamp(min_name_width, max_name_width)
   winner = size_end + 2
   runner_up = winner + name_width + 1
-  miss_end = runner_up + name_width + 1 + miss_width
-  Layout { size_end, winner, runner_up, name_width, miss_end, changes: miss_end + 2 }
+  short_end = runner_up + name_width + 1 + short_width
+  Layout { size_end, winner, runner_up, name_width, short_end, changes: short_end + 2 }
 }
 
 fn draw_last_seat(
@@ -76,10 +84,10 @@ fn draw_last_seat(
   row: Int,
   census: Census,
   made: Allocation,
-  shortfall: Miss?,
+  shortfall: Shortfall?,
   has_near_miss: Bool,
 ) {
-  whole_width = layout.miss_end - layout.winner
+  whole_width = layout.short_end - layout.winner
   match last_seat(census, made) {
     :reserved =>
       put_within(edit frame, layout.winner, row, whole_width, wording.all_reserved, muted)
@@ -88,15 +96,15 @@ fn draw_last_seat(
     :won(winners, runners_up) => {
       seated = wording.names(census, winners)
       put_within(edit frame, layout.winner, row, layout.name_width, seated, plain)
-      miss = shortfall else return
+      next = shortfall else return
       style = if has_near_miss { near_miss_style } else { plain }
 
       // The number of people is for one runner-up, which is named first.
-      rivals = wording.names(census, [miss.region] + runners_up.filter(i => i != miss.region))
-      people = miss.people.map(count => count.with_commas()) else wording.out_of_reach
-      room = min(layout.name_width, layout.miss_end - people.size - 1 - layout.runner_up)
+      rivals = wording.names(census, [next.region] + runners_up.filter(i => i != next.region))
+      people = next.people.map(count => count.with_commas()) else wording.out_of_reach
+      room = min(layout.name_width, layout.short_end - people.size - 1 - layout.runner_up)
       put_within(edit frame, layout.runner_up, row, room, rivals, style)
-      put_right(edit frame, layout.miss_end, row, people, style)
+      put_right(edit frame, layout.short_end, row, people, style)
     }
   }
 }

@@ -8,7 +8,7 @@ import ./samples {
   CloseRows, SmallRows, census_of, close_census, max_close_size, small_census, us_2020,
 }
 import ./screens { after, down, opened_alone, paradox, press, rows_after, style_at, up, wide }
-import ./shortfall { runner_up_miss }
+import ./shortfall { runner_up_shortfall }
 
 test "the ledger has each seat's winner and runner-up" {
   rows = rows_after(paradox(6), "++v")
@@ -40,9 +40,9 @@ fn last_seat_words(read: Census, method: Method, size: ChamberSize) -> Text {
     :reserved => wording.all_reserved
     :tied(_) => wording.tie(read, made)
     :won(winners, runners_up) => {
-      miss = runner_up_miss(read, made, size) else return wording.names(read, winners)
-      rivals = runners_up.sorted_by(region => region != miss.region)
-      people = miss.people.map(count => count.with_commas()) else "out of reach"
+      next = runner_up_shortfall(read, made, size) else return wording.names(read, winners)
+      rivals = runners_up.sorted_by(region => region != next.region)
+      people = next.people.map(count => count.with_commas()) else "out of reach"
       "{wording.names(read, winners)} {wording.names(read, rivals)} {people}"
     }
   }
@@ -70,7 +70,7 @@ test "each panel has its own method's figures, in its title and in every row" (
   for method in [Method.remainders, divisor] {
     top = rows.find_where(row => row.starts_with(method.title)) else panic("it has a panel")
     if allocate(read, method, cursor) is some(made) {
-      summary = wording.last_seat_summary(read, made, runner_up_miss(read, made, cursor))
+      summary = wording.last_seat_summary(read, made, runner_up_shortfall(read, made, cursor))
       expect rows[top] == "{method.title} {summary}"
     }
 

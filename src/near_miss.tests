@@ -2,7 +2,7 @@ import random
 import ./allocation
 import ./method { Method }
 import ./samples { allocated, census_of, with_people }
-import ./shortfall { Miss, runner_up_miss }
+import ./shortfall { Shortfall, runner_up_shortfall }
 
 fn closest_at(read: Census, method: Method, size: ChamberSize) -> NearMiss? {
   closest_near_miss(read, allocated(read, method, size), size)
@@ -12,8 +12,8 @@ test "a miss is near up to one in 500 of the people per seat" {
   for needed in [19, 20, 21] {
     // There are just over 10,000 people per seat, so the limit is 20.
     read = census_of([5000 + needed - 1, 5000])
-    expect runner_up_miss(read, allocated(read, :dhondt, 1), 1)
-      == Miss { region: 1, people: needed }
+    expect runner_up_shortfall(read, allocated(read, :dhondt, 1), 1)
+      == Shortfall { region: 1, people: needed }
     expect closest_at(read, :dhondt, 1)
       == if needed <= 20 { some(NearMiss { region: 1, people: needed }) } else { none }
   }

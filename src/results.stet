@@ -6,7 +6,7 @@ import ./change { Change, changes }
 import ./margin { Margin, margin }
 import ./method { Method }
 import ./near_miss { NearMiss, closest_near_miss, near_misses }
-import ./shortfall { Miss, runner_up_miss }
+import ./shortfall { Shortfall, runner_up_shortfall }
 
 // What has been asked for in this frame, and what's left from the one before.
 type Recent<K: Key, V> { current: Map<K, V> = Map(), previous: Map<K, V> = Map() }
@@ -27,24 +27,24 @@ type Chamber = (Method, Seats)
 pub type Results {
   pub readonly census: Frozen<Census>,
   allocations: Recent<Chamber, Frozen<Allocation>?> = Recent {},
-  misses: Recent<Chamber, Miss?> = Recent {},
-  closest_misses: Recent<Chamber, NearMiss?> = Recent {},
-  miss_lists: Recent<Chamber, List<NearMiss>> = Recent {},
+  shortfalls: Recent<Chamber, Shortfall?> = Recent {},
+  closest_near_misses: Recent<Chamber, NearMiss?> = Recent {},
+  near_miss_lists: Recent<Chamber, List<NearMiss>> = Recent {},
   margins: Recent<(Method, Seats, Size), Margin?> = Recent {},
 }
   // Nothing that's remembered differs from what would be worked out.
   claim @allocations.all_hold(((method, size), kept) => is_allocation(kept, @census, method, size))
-  claim @misses.all_hold(((method, size), kept) => {
+  claim @shortfalls.all_hold(((method, size), kept) => {
     size > 0
       and allocate(@census, method, size) is some(made)
-      and kept == runner_up_miss(@census, made, size)
+      and kept == runner_up_shortfall(@census, made, size)
   })
-  claim @closest_misses.all_hold(((method, size), kept) => {
+  claim @closest_near_misses.all_hold(((method, size), kept) => {
     size > 0
       and allocate(@census, method, size) is some(made)
       and kept == closest_near_miss(@census, made, size)
   })
-  claim @miss_lists.all_hold(((method, size), kept) => {
+  claim @near_miss_lists.all_hold(((method, size), kept) => {
     size > 0
       and allocate(@census, method, size) is some(made)
       and kept == near_misses(@census, made, size)
@@ -77,9 +77,9 @@ pub fn Results.new(census: Frozen<Census>) -> Results {
 // Forgets whatever the last frame didn't ask for.
 pub fn Results.next_frame(edit self) {
   @allocations.next_frame()
-  @misses.next_frame()
-  @closest_misses.next_frame()
-  @miss_lists.next_frame()
+  @shortfalls.next_frame()
+  @closest_near_misses.next_frame()
+  @near_miss_lists.next_frame()
   @margins.next_frame()
 }
 
@@ -90,20 +90,20 @@ pub fn Results.allocation(edit self, method: Method, size: Seats) -> Frozen<Allo
   @allocations.get((method, size), () => Frozen.of(try allocate(@census, method, size)))
 }
 
-pub fn Results.miss(edit self, method: Method, size: ChamberSize) -> Miss? {
+pub fn Results.shortfall(edit self, method: Method, size: ChamberSize) -> Shortfall? {
   claim @census == old @census
   claim result
     == if allocate(@census, method, size) is some(made) {
-      runner_up_miss(@census, made, size)
+      runner_up_shortfall(@census, made, size)
     } else {
       none
     }
 
   made = try @allocation(method, size)
-  @misses.get((method, size), () => runner_up_miss(@census, made, size))
+  @shortfalls.get((method, size), () => runner_up_shortfall(@census, made, size))
 }
 
-pub fn Results.closest_miss(edit self, method: Method, size: ChamberSize) -> NearMiss? {
+pub fn Results.closest_near_miss(edit self, method: Method, size: ChamberSize) -> NearMiss? {
   claim @census == old @census
   claim result
     == if allocate(@census, method, size) is some(made) {
@@ -113,13 +113,13 @@ pub fn Results.closest_miss(edit self, method: Method, size: ChamberSize) -> Nea
     }
 
   made = try @allocation(method, size)
-  @closest_misses.get((method, size), () => closest_near_miss(@census, made, size))
+  @closest_near_misses.get((method, size), () => closest_near_miss(@census, made, size))
 }
 
 // Returns the closest near miss, unless it's the runner-up's, which is shown anyway.
 pub fn Results.closer_than_runner_up(edit self, method: Method, size: ChamberSize) -> NearMiss? {
-  closest = try @closest_miss(method, size)
-  if @miss(method, size)?.region == closest.region { none } else { closest }
+  closest = try @closest_near_miss(method, size)
+  if @shortfall(method, size)?.region == closest.region { none } else { closest }
 }
 
 pub fn Results.near_misses(edit self, method: Method, size: ChamberSize) -> List<NearMiss> {
@@ -131,7 +131,7 @@ pub fn Results.near_misses(edit self, method: Method, size: ChamberSize) -> List
   }
 
   made = @allocation(method, size) else return []
-  @miss_lists.get((method, size), () => near_misses(@census, made, size))
+  @near_miss_lists.get((method, size), () => near_misses(@census, made, size))
 }
 
 // Returns none if the size is impossible, or has a tie for the last seat.

@@ -15,7 +15,7 @@ test "what's remembered is what would be worked out" (rows: SmallRows, steps: Li
     fresh = allocate(read, method, size)
     expect results.allocation(method, size) == fresh.map(made => Frozen.of(made))
     if fresh is some(made) {
-      expect results.miss(method, size) == runner_up_miss(read, made, size)
+      expect results.shortfall(method, size) == runner_up_shortfall(read, made, size)
     }
   }
 }
@@ -30,7 +30,7 @@ test "so are the near misses" (rows: CloseRows, steps: List<Step>) {
     }
 
     made = allocate(read, method, size) else continue
-    expect results.closest_miss(method, size) == closest_near_miss(read, made, size)
+    expect results.closest_near_miss(method, size) == closest_near_miss(read, made, size)
     expect results.near_misses(method, size) == near_misses(read, made, size)
   }
 }

@@ -12,24 +12,31 @@ import ./threshold { guess_population }
 
 part proofs/shortfall
 
-// `people` is the fewest more that would make the region sure of another seat, if no other region
-// changed. It's none if no number that the census has room for would do, as against a bid that
-// divides by zero.
-pub data Miss { region: Size, people: Size? }
+// How far a region is from another seat, however far that is. `people` is the fewest more that
+// would make it sure of one, if no other region changed. It's none if no number that the census has
+// room for would do, as against a bid that divides by zero.
+pub data Shortfall { region: Size, people: Size? }
 
 // Returns how far the runner-up fell short.
-pub fn runner_up_miss(census: Census, made: Allocation, size: ChamberSize) -> Miss? {
+pub fn runner_up_shortfall(census: Census, made: Allocation, size: ChamberSize) -> Shortfall? {
   proved require made.is_for(census, size)
   claim never panics
   claim terminates
   claim result?.region == runner_up(census, made)
-  claim if result is some(miss) {
-    is_short(miss.people, census, made, size, miss.region, max_population - census.population)
+  claim if result is some(shortfall) {
+    is_short(
+      shortfall.people,
+      census,
+      made,
+      size,
+      shortfall.region,
+      max_population - census.population,
+    )
   }
 
   region = try runner_up(census, made)
   people = people_short(census, made, size, region, max_population - census.population)
-  Miss { region, people }
+  Shortfall { region, people }
 }
 
 // Returns the fewest more people that would make the region sure of another seat, or none if that's

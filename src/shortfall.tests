@@ -4,16 +4,18 @@ import ./samples {
   CloseRows, ExtraSeats, SmallRows, allocated, census_of, close_census, small_census, with_people,
 }
 
-fn miss_at(read: Census, method: Method, size: ChamberSize) -> Miss? {
-  runner_up_miss(read, allocated(read, method, size), size)
+fn shortfall_at(read: Census, method: Method, size: ChamberSize) -> Shortfall? {
+  runner_up_shortfall(read, allocated(read, method, size), size)
 }
 
-expect miss_at(census_of([1000, 150, 100]), :dhondt, 2) == Miss { region: 1, people: 351 }
-expect miss_at(census_of([200, 100, 10]), :dhondt, 2) is none
-expect miss_at(census_of([999_999_999_999, 1]), :dhondt, 1) == Miss { region: 1, people: none }
+expect shortfall_at(census_of([1000, 150, 100]), :dhondt, 2) == Shortfall { region: 1, people: 351 }
+expect shortfall_at(census_of([200, 100, 10]), :dhondt, 2) is none
+
+expect shortfall_at(census_of([999_999_999_999, 1]), :dhondt, 1)
+  == Shortfall { region: 1, people: none }
 
 test "no number of people outbids a first seat that divides by zero" {
-  expect miss_at(census_of([1, 2]), :adams, 2) == Miss { region: 1, people: none }
+  expect shortfall_at(census_of([1, 2]), :adams, 2) == Shortfall { region: 1, people: none }
 }
 
 test "the model agrees that the missing people are just enough" (
@@ -23,14 +25,14 @@ test "the model agrees that the missing people are just enough" (
 ) {
   read = small_census(rows)
   size = read.reserved + extra
-  miss = miss_at(read, method, size) else return
-  held = model.sure_seats(read.regions, method, size, miss.region)
-  too_few = miss.people.map(people => people - 1) else (max_population - read.population)
-  almost = with_people(read, miss.region, too_few)
-  expect model.sure_seats(almost.regions, method, size, miss.region) == held
-  if miss.people is some(people) {
-    grown = with_people(read, miss.region, people)
-    expect model.sure_seats(grown.regions, method, size, miss.region) > held
+  shortfall = shortfall_at(read, method, size) else return
+  held = model.sure_seats(read.regions, method, size, shortfall.region)
+  too_few = shortfall.people.map(people => people - 1) else (max_population - read.population)
+  almost = with_people(read, shortfall.region, too_few)
+  expect model.sure_seats(almost.regions, method, size, shortfall.region) == held
+  if shortfall.people is some(people) {
+    grown = with_people(read, shortfall.region, people)
+    expect model.sure_seats(grown.regions, method, size, shortfall.region) > held
   }
 }
 

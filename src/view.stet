@@ -150,7 +150,7 @@ fn draw_title(edit frame: Frame, row: Int, app: App, edit results: Results, meth
   var (summary, style) = match results.allocation(method, app.size) {
     none => (wording.impossible(app.census), reversal_style)
     some(made) => (
-      wording.last_seat_summary(app.census, made, results.miss(method, app.size)),
+      wording.last_seat_summary(app.census, made, results.shortfall(method, app.size)),
       if made.open > 0 { tie_style } else { plain },
     )
   }
@@ -160,7 +160,7 @@ fn draw_title(edit frame: Frame, row: Int, app: App, edit results: Results, meth
   }
 
   if results.closer_than_runner_up(method, app.size) is some(miss) {
-    summary.add(wording.closer_miss(app.census, miss))
+    summary.add(wording.closer_near_miss(app.census, miss))
   }
 
   put_text(edit frame, 0, row, method.title, Style { color: :cyan, bold: true })

@@ -8,7 +8,7 @@ import ./method { Method }
 import ./near_miss { NearMiss }
 import ./present { net_gain }
 import ./search { Search, changes_at }
-import ./shortfall { Miss }
+import ./shortfall { Shortfall }
 
 pub const all_reserved = "the minimums take every seat"
 pub const out_of_reach = "out of reach"
@@ -55,7 +55,7 @@ pub fn tie(census: Census, made: Allocation) -> Text {
   "{rivals.size.with_commas()} tie for {made.open.with_noun("seat")}: {names(census, rivals)}"
 }
 
-pub fn last_seat_summary(census: Census, made: Allocation, shortfall: Miss?) -> Text {
+pub fn last_seat_summary(census: Census, made: Allocation, shortfall: Shortfall?) -> Text {
   match last_seat(census, made) {
     :reserved => all_reserved
     :tied(_) => tie(census, made)
@@ -67,9 +67,9 @@ pub fn last_seat_summary(census: Census, made: Allocation, shortfall: Miss?) -> 
       }
 
       won = "{seats} to {names(census, winners)}"
-      miss = shortfall else return won
-      rival = census.regions[miss.region].name
-      people = miss.people else return "{won}; {rival} is next"
+      next = shortfall else return won
+      rival = census.regions[next.region].name
+      people = next.people else return "{won}; {rival} is next"
       "{won}; {rival} {people.with_noun("person", "people")} short"
     }
   }
@@ -80,7 +80,7 @@ pub fn near_miss(census: Census, miss: NearMiss) -> Text {
 }
 
 // This follows the runner-up's figure.
-pub fn closer_miss(census: Census, miss: NearMiss) -> Text {
+pub fn closer_near_miss(census: Census, miss: NearMiss) -> Text {
   "; {census.regions[miss.region].name} only {miss.people.with_commas()}"
 }
 

@@ -1,9 +1,9 @@
 import ./samples { allocated, census_of }
-import ./shortfall { runner_up_miss }
+import ./shortfall { runner_up_shortfall }
 
 fn summary_at(read: Census, method: Method, size: ChamberSize) -> Text {
   made = allocated(read, method, size)
-  last_seat_summary(read, made, runner_up_miss(read, made, size))
+  last_seat_summary(read, made, runner_up_shortfall(read, made, size))
 }
 
 test "the last seat is described in each of the ways that it can go" {
