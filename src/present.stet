@@ -22,8 +22,12 @@ pub spec fn is_safe(census: Census, method: Method, size: Seats) -> Bool {
   }
 }
 
-// It's 0, or it's impossible, or a region is losing.
-pub spec fn is_unsafe(census: Census, method: Method, size: Seats) -> Bool {
+// The size is 0 or impossible, or a region is losing. With present seats, those are the only ways
+// not to be safe. Without them, a possible size is neither this nor safe.
+//
+// `not is_safe(…)` won't do in its place, since to the prover that's also true if `allocate` never
+// returns.
+pub spec fn is_impossible_or_losing(census: Census, method: Method, size: Seats) -> Bool {
   size == 0
     or size < census.regions.sum(region => region.minimum)
     or (allocate(census, method, size) is some(made)
@@ -31,7 +35,7 @@ pub spec fn is_unsafe(census: Census, method: Method, size: Seats) -> Bool {
 }
 
 pub spec fn turns_safe(census: Census, method: Method, size: ChamberSize) -> Bool {
-  is_safe(census, method, size) and is_unsafe(census, method, size - 1)
+  is_safe(census, method, size) and is_impossible_or_losing(census, method, size - 1)
 }
 
 // `chosen` is the first region that's losing at this size, or `otherwise` if none is.
@@ -82,9 +86,14 @@ fn first_loser(census: Census, made: Allocation) -> Size? {
   none
 }
 
-// If `made` is safe and the size before isn't, returns the first region that was losing there, or
-// `otherwise` if none was.
-pub fn last_loser(census: Census, made: Allocation, size: ChamberSize, otherwise: Size) -> Size? {
+// Returns none unless this size turns safe. If it does, returns the first region that was losing at
+// the size before, or `otherwise` if none was.
+pub fn loser_before_turning_safe(
+  census: Census,
+  made: Allocation,
+  size: ChamberSize,
+  otherwise: Size,
+) -> Size? {
   spec method = made.contest.method
   claim if allocate(census, method, size) == some(made) {
     (result is not none) == turns_safe(census, method, size)
@@ -107,10 +116,10 @@ pub fn cannot_turn_safe(census: Census, method: Method, smaller: Seats, larger: 
     if result and smaller < size <= larger { not turns_safe(census, method, size) }
   }
 
-  is_unsafe_up_to(census, method, larger) or is_safe_from(census, method, smaller)
+  is_never_safe_up_to(census, method, larger) or is_safe_from(census, method, smaller)
 }
 
-fn is_unsafe_up_to(census: Census, method: Method, size: Seats) -> Bool {
+fn is_never_safe_up_to(census: Census, method: Method, size: Seats) -> Bool {
   claim every smaller: Seats {
     if result and smaller <= size { not is_safe(census, method, smaller) }
   }
@@ -128,7 +137,9 @@ fn is_unsafe_up_to(census: Census, method: Method, size: Seats) -> Bool {
   prove every smaller: Seats {
     if loser is not none and smaller <= size { not is_safe(census, method, smaller) }
   } by {
-    if loser is some(i) and smaller <= size { smaller_is_unsafe(census, method, size, smaller, i) }
+    if loser is some(i) and smaller <= size {
+      smaller_is_not_safe(census, method, size, smaller, i)
+    }
   }
 
   loser is not none
@@ -136,7 +147,7 @@ fn is_unsafe_up_to(census: Census, method: Method, size: Seats) -> Bool {
 
 fn is_safe_from(census: Census, method: Method, size: Seats) -> Bool {
   claim every larger: Seats {
-    if result and larger >= size { not is_unsafe(census, method, larger) }
+    if result and larger >= size { not is_impossible_or_losing(census, method, larger) }
   } by {
     if result and larger >= size { larger_is_safe(census, method, size, larger) }
   }

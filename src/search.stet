@@ -6,7 +6,7 @@ import ./change { Change, changes }
 import ./comparison { divisors_take_nothing_back }
 import ./method { Method }
 import ./near_miss { closest_near_miss }
-import ./present { cannot_turn_safe, is_first_loser, last_loser, turns_safe }
+import ./present { cannot_turn_safe, is_first_loser, loser_before_turning_safe, turns_safe }
 
 // A region is given by its place in the census. `turns_safe` has the one to select if nobody was
 // losing at the size before.
@@ -172,7 +172,7 @@ pub fn Target.find(self, census: Census, method: Method, size: ChamberSize) -> S
     :reversal => (try changes_at(census, made, size)).find_where(step => step.is_reversal())
     :tie => made.shares.find_where(share => share.is_tied)
     :near_miss => closest_near_miss(census, made, size)?.region
-    :turns_safe(otherwise) => last_loser(census, made, size, otherwise)
+    :turns_safe(otherwise) => loser_before_turning_safe(census, made, size, otherwise)
     :gain_for(region) => if (try changes_at(census, made, size))[region] is :gains {
       region
     } else {

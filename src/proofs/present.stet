@@ -54,7 +54,7 @@ proof fn larger_is_safe(census: Census, method: Method, size: ChamberSize, large
     fewest_from(made, region, made.shares[i]) >= (region.present else 0)
   }
 
-  claim not is_unsafe(census, method, larger)
+  claim not is_impossible_or_losing(census, method, larger)
 
   if allocate(census, method, larger) is some(after) {
     prove every i, region in census.regions { not is_losing(region, after.shares[i]) } by {
@@ -63,7 +63,7 @@ proof fn larger_is_safe(census: Census, method: Method, size: ChamberSize, large
   }
 }
 
-proof fn smaller_is_unsafe(census: Census, method: Method, size: Seats, smaller: Seats, i: Size) {
+proof fn smaller_is_not_safe(census: Census, method: Method, size: Seats, smaller: Seats, i: Size) {
   require smaller <= size, i < census.regions.size
   require allocate(census, method, size) is some(made)
     and most_up_to(made, census.regions[i], made.shares[i]) < (census.regions[i].present else 0)
