@@ -4,7 +4,8 @@ import ./balance { Measure }
 import ./census { Census, ChamberSize, max_seats }
 import ./method { Method }
 import ./region_name
-import ./search { Direction, Search, Target }
+import ./search { Direction, Search }
+import ./target { Target }
 import ./wording
 
 // A search allocates about this many regions' seats between one look at the keyboard and the next.

@@ -1,5 +1,6 @@
 // What happens to a region when the chamber grows by one seat.
-import ./allocation { Allocation, Share }
+import ./allocation { Allocation, Share, allocate }
+import ./census { Census, ChamberSize }
 
 // `may_lose` is a loss that depends on how a tie is settled, at either size.
 pub type Change = gains | keeps | may_lose | loses
@@ -23,6 +24,11 @@ pub fn changes(before: Allocation, after: Allocation) -> List<Change> {
   claim every i, step in result { step == change(before.shares[i], after.shares[i]) }
 
   List.filled_by(after.shares.size, i => change(before.shares[i], after.shares[i]))
+}
+
+// Returns none at the first possible size, where there's nothing to compare with.
+pub fn changes_at(census: Census, made: Allocation, size: ChamberSize) -> List<Change>? {
+  changes(try allocate(census, made.contest.method, size - 1), made)
 }
 
 expect change(Share { seats: 2 }, Share { seats: 3 }) == :gains

@@ -38,24 +38,6 @@ pub spec fn turns_safe(census: Census, method: Method, size: ChamberSize) -> Boo
   is_safe(census, method, size) and is_impossible_or_losing(census, method, size - 1)
 }
 
-// `chosen` is the first region that's losing at this size, or `otherwise` if none is.
-pub spec fn is_first_loser(
-  chosen: Size,
-  census: Census,
-  method: Method,
-  size: Seats,
-  otherwise: Size,
-) -> Bool {
-  made = allocate(census, method, size) else return chosen == otherwise
-  if every i, region in census.regions { not is_losing(region, made.shares[i]) } {
-    return chosen == otherwise
-  }
-
-  chosen < census.regions.size
-    and is_losing(census.regions[chosen], made.shares[chosen])
-    and every i in 0..chosen { not is_losing(census.regions[i], made.shares[i]) }
-}
-
 // With the present seats kept, every possible size gives each region those, and the minimum that it
 // had before, however a tie is settled.
 pub proof fn keeping_costs_nobody_a_seat(census: Census, method: Method, size: Seats) {
@@ -69,7 +51,7 @@ pub proof fn keeping_costs_nobody_a_seat(census: Census, method: Method, size: S
 }
 
 // Returns the first region that's sure of fewer seats than it has today.
-fn first_loser(census: Census, made: Allocation) -> Size? {
+pub fn first_loser(census: Census, made: Allocation) -> Size? {
   require made.shares.size == census.regions.size
   claim if result is some(i) {
     i < census.regions.size and is_losing(census.regions[i], made.shares[i])
@@ -84,28 +66,6 @@ fn first_loser(census: Census, made: Allocation) -> Size? {
   }
 
   none
-}
-
-// Returns none unless this size turns safe. If it does, returns the first region that was losing at
-// the size before, or `otherwise` if none was.
-pub fn loser_before_turning_safe(
-  census: Census,
-  made: Allocation,
-  size: ChamberSize,
-  otherwise: Size,
-) -> Size? {
-  spec method = made.contest.method
-  claim if allocate(census, method, size) == some(made) {
-    (result is not none) == turns_safe(census, method, size)
-      and if result is some(chosen) { is_first_loser(chosen, census, method, size - 1, otherwise) }
-  }
-
-  if not census.has_present_seats() or first_loser(census, made) is not none { return none }
-  before = allocate(census, made.contest.method, size - 1) else return otherwise
-  if first_loser(census, before) is some(loser) { return loser }
-
-  // Size 0 is never safe.
-  if size == 1 { otherwise } else { none }
 }
 
 // Whether it's plain from these two sizes alone that none past `smaller`, as far as `larger`, turns

@@ -10,8 +10,8 @@ import ./drawing { muted, plain, put_text, reversal_style, selected, strong, tie
 import ./ledger
 import ./method { Method }
 import ./results { Results }
-import ./search { Target }
 import ./shading
+import ./target { Target }
 import ./wording
 
 // How far Page Up, Page Down and Shift with an arrow go.

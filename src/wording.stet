@@ -2,12 +2,13 @@
 import extra/tui
 import ./allocation { Allocation, allocate }
 import ./census { Census, ChamberSize, Population }
+import ./change { changes_at }
 import ./last_seat { last_seat }
 import ./margin { Margin }
 import ./method { Method }
 import ./near_miss { NearMiss }
 import ./present { net_gain }
-import ./search { Search, changes_at }
+import ./search { Search }
 import ./shortfall { Shortfall }
 
 pub const all_reserved = "the minimums take every seat"
