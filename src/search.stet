@@ -1,10 +1,8 @@
 // Looks along the axis for the nearest size at which something happens. The answer may be a million
 // sizes away, so a search goes a few at a time, and the screen stays live.
-import ./allocation { allocate }
-import ./census { Census, ChamberSize, Seats, max_seats }
-import ./comparison { divisors_take_nothing_back }
+import ./census { Census, ChamberSize, max_seats }
+import ./leap { cannot_happen }
 import ./method { Method }
-import ./present { cannot_turn_safe, turns_safe }
 import ./target { Target }
 
 pub table Direction | step: Int {
@@ -76,51 +74,16 @@ pub fn Search.leap(edit self, census: Census) {
 }
 
 fn Search.can_leap_to(self, census: Census, far: ChamberSize) -> Bool {
+  require far != @reached
   claim every size: ChamberSize {
     if result and is_between(@reached, size, far) {
       every method in @methods { @target.find(census, method, size) is none }
     }
   }
 
-  (smaller, larger) = if far > @reached {
-    (Int(@reached), Int(far))
-  } else {
-    (far - 1, @reached - 1)
-  }
-
-  match @target {
-    :turns_safe(_) => @methods.all(method => cannot_turn_safe(census, method, smaller, larger))
-    :gain_for(region) =>
-      @methods.all(method => cannot_gain(census, method, region, smaller, larger))
-    :reversal | :tie | :near_miss | :loss_for(_) => false
-  }
-}
-
-// Whether it's plain from these two sizes alone that the region gains at none past `smaller`, as
-// far as `larger`. A divisor method takes no seat back, so a gain on the way would still show at
-// the end.
-fn cannot_gain(
-  census: Census,
-  method: Method,
-  region: Size,
-  smaller: Seats,
-  larger: Seats,
-) -> Bool {
-  claim every size: ChamberSize {
-    if result and smaller < size <= larger {
-      Target.gain_for(region).find(census, method, size) is none
-    }
-  } by {
-    if result and smaller < size <= larger and size > census.reserved {
-      divisors_take_nothing_back(census, method, max(smaller, census.reserved), size - 1, region)
-      divisors_take_nothing_back(census, method, size, larger, region)
-    }
-  }
-
-  if method is :remainders { return false }
-  after = allocate(census, method, larger) else return true
-  before = allocate(census, method, max(smaller, census.reserved)) else panic("the minimums fit")
-  before.shares[region].seats == after.shares[region].seats
+  // A leap passes over `far`, but not the size that it starts from.
+  (first, last) = if far > @reached { (@reached + 1, Int(far)) } else { (Int(far), @reached - 1) }
+  @methods.all(method => cannot_happen(@target, census, method, first, last))
 }
 
 // Whether `size` is past `from`, and no further than `to`.

@@ -1,5 +1,5 @@
 // Why one size can say that all those above it are safe, or that none below it is.
-part of present
+part of leap
 
 // The two bounds on a region's seats that never fall as the chamber grows.
 spec fn fewest_from(made: Allocation, region: Region, share: Share) -> Int {

@@ -1,4 +1,3 @@
-import ./method { Method }
 import ./model
 import ./samples { Held, SmallRows, small_census, with_present }
 
