@@ -19,6 +19,9 @@ pub type Panels = both | remainders_only | divisor_only
 // What the keys are for at the moment.
 pub type Mode = chart | asking_size | asking_region | details | help
 
+// What the panels show. The chart has the counts or the colors, by its zoom.
+pub type View = chart | ledger | briefing
+
 // From the closest view to the widest. `stride` is how many sizes a column stands for.
 pub table Zoom | stride: Int {
   ledger       | 1
@@ -33,8 +36,7 @@ pub table Zoom | stride: Int {
 }
 
 // `region` is the selected region's place in the census. `notice` says how the last key turned out.
-// The briefing moves as the counts do, so it takes their zoom, and `zoom_behind` is the one that it
-// will go back to.
+// The briefing covers the chart or the ledger, and leaves `zoom` as it is.
 pub data App {
   census: Frozen<Census>,
   size: ChamberSize,
@@ -42,7 +44,7 @@ pub data App {
   region: Size = 0,
   panels: Panels = :both,
   zoom: Zoom = :every_size,
-  zoom_behind: Zoom? = none,
+  is_briefing: Bool = false,
   measure: Measure = :percent,
   palette: ColorSupport = :ansi256,
   search: Search? = none,
@@ -77,14 +79,23 @@ pub fn App.methods(self) -> List<Method> {
   }
 }
 
-// Columns are counted from 0, and each covers the sizes up to a multiple of the stride.
-pub fn App.cursor_column(self) -> Int { (@size - 1) / @zoom.stride }
+pub fn App.view(self) -> View {
+  if @is_briefing { :briefing } else if @zoom is :ledger { :ledger } else { :chart }
+}
 
-pub fn App.column_count(self) -> Int { max_seats / @zoom.stride }
+// How many sizes a step along the axis covers. The briefing goes one at a time, whatever the zoom.
+pub fn App.stride(self) -> Int {
+  if @is_briefing { 1 } else { @zoom.stride }
+}
+
+// Columns are counted from 0, and each covers the sizes up to a multiple of the stride.
+pub fn App.cursor_column(self) -> Int { (@size - 1) / @stride() }
+
+pub fn App.column_count(self) -> Int { max_seats / @stride() }
 
 // The one size that a column shows, which is its last unless the cursor is on another.
 pub fn App.size_in_column(self, column: Int) -> ChamberSize {
-  if column == @cursor_column() { @size } else { (column + 1) * @zoom.stride }
+  if column == @cursor_column() { @size } else { (column + 1) * @stride() }
 }
 
 // Stops at the ends of the axis.
@@ -92,27 +103,21 @@ pub fn App.scroll(edit self, columns: Int) {
   @size = @size_in_column((@cursor_column() + columns).clamp(0, @column_count() - 1))
 }
 
-// Stops at the closest view and the widest.
+// Stops at the closest view and the widest. The briefing doesn't zoom.
 pub fn App.zoom_out(edit self, levels: Int) {
+  if @is_briefing { return }
   @zoom = Zoom.all[(Int(@zoom) + levels).clamp(0, Zoom.all.size - 1)]
 }
 
-pub fn App.is_briefing(self) -> Bool { @zoom_behind is not none }
-
-pub fn App.switch_briefing(edit self) {
-  match @zoom_behind.take() {
-    some(zoom) => @zoom = zoom
-    none => @zoom_behind = replace(edit @zoom, :counts)
-  }
-}
-
+// The briefing has no colors to change.
 pub fn App.next_measure(edit self) {
+  if @is_briefing { return }
   @measure = if @measure is :percent { :seats } else { :percent }
 }
 
 // The rows are sizes in the ledger, and regions everywhere else. Stops at their ends.
 pub fn App.move_down(edit self, rows: Int) {
-  if @zoom is :ledger { return @scroll(rows) }
+  if @view() is :ledger { return @scroll(rows) }
   @region = (@region + rows).clamp(0, @census.regions.size - 1)
 }
 
@@ -175,7 +180,7 @@ pub fn App.continue_search(edit self) {
       @notice = wording.finding(@census, search, method, region)
 
       // A view that skips sizes wouldn't show what was found.
-      if @zoom.stride > 1 { @zoom = :every_size }
+      if @stride() > 1 { @zoom = :every_size }
     }
   }
 }

@@ -20,12 +20,14 @@ table Column | heading: Str | width: Int {
   spare      | "spare"      | 12
 }
 
+pub const heading_rows = 1
+
 const gap = 2
 const min_name_width = 4
 
 pub fn draw(edit frame: Frame, app: App, edit results: Results, method: Method) {
   regions = app.census.regions
-  shown = (frame.rows - 1).clamp(0, regions.size)
+  shown = (frame.rows - heading_rows).clamp(0, regions.size)
   first = window_start(app.region, regions.size, shown)
   var rows: List<List<Run>> = [Column.all.map(column => Run { text: column.heading, style: muted })]
   for region in first..first + shown { rows.push(figures(app, edit results, method, region)) }
@@ -56,6 +58,10 @@ pub fn draw(edit frame: Frame, app: App, edit results: Results, method: Method) 
       if not cell.text.is_empty() { put_right(edit frame, end, y, cell.text, cell.style) }
     }
   }
+}
+
+pub fn legend() -> List<Run> {
+  [Run { text: "short: people needed for another seat  spare: people it could lose  ? tie" }]
 }
 
 // The region's cells, in the order of the columns. Seats are followed by a tie's mark or a space.

@@ -85,7 +85,7 @@ test "+, - and c do nothing" {
 
 test "jumps, prompts and dialogs leave the briefing open" {
   keys = each("r", "t", "w", "m", "v", "12\r", "/isles\r", "\r\x1b", "?q")
-  expect after(opened(islands, :dean, 10), "b{keys}").is_briefing()
+  expect after(opened(islands, :dean, 10), "b{keys}").is_briefing
   expect after(opened(islands, :dean, 10), "br").size == 11
 }
 

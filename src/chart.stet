@@ -65,7 +65,7 @@ fn Layout.row_of(self, region: Int) -> Int { axis_rows + region - @first_region 
 
 fn column_at(app: App, edit results: Results, method: Method, size: ChamberSize) -> Column {
   made = results.allocation(method, size)
-  if app.zoom.stride > 1 { return Column { size, made, changes: [] } }
+  if app.stride() > 1 { return Column { size, made, changes: [] } }
   Column { size, made, changes: results.changes(method, size) else [] }
 }
 

@@ -1,5 +1,5 @@
 // The closest view of one method: a row for each size, with its last seat's winner and runner-up.
-import extra/tui { Frame }
+import extra/tui { Frame, Run }
 import ./allocation { Allocation }
 import ./app { App }
 import ./census { Census, max_seats }
@@ -13,6 +13,8 @@ import ./method { Method }
 import ./results { Results }
 import ./shortfall { Shortfall }
 import ./wording
+
+pub const heading_rows = 1
 
 // The longest figure for people short is three columns wider than its heading, and takes those
 // from the runner-up's name. This leaves room for an ellipsis.
@@ -37,11 +39,11 @@ pub fn draw(edit frame: Frame, app: App, edit results: Results, method: Method) 
   put_right(edit frame, layout.short_end, 0, "people short", muted)
   put_text(edit frame, layout.changes, 0, "change", muted)
 
-  shown = frame.rows - 1
+  shown = frame.rows - heading_rows
   first = window_start(app.size - 1, max_seats, shown)
   for place in 0..min(shown, max_seats - first) {
     size = first + place + 1
-    row = place + 1
+    row = heading_rows + place
     style = if size == app.size { selected } else { plain }
     put_right(edit frame, layout.size_end, row, "{size}", style)
     made = results.allocation(method, size) else {
@@ -65,6 +67,14 @@ pub fn draw(edit frame: Frame, app: App, edit results: Results, method: Method) 
       put_text(edit frame, end, row, wording.near_miss(app.census, miss), near_miss_style)
     }
   }
+}
+
+pub fn legend() -> List<Run> {
+  [
+    Run { text: "▲ gains a seat  " },
+    Run { text: "▼ loses one  ▽ may lose one, by a tie  ", style: reversal_style },
+    Run { text: "near miss", style: near_miss_style },
+  ]
 }
 
 fn lay_out(frame: Frame, app: App) -> Layout {

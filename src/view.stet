@@ -17,18 +17,61 @@ import ./wording
 // How far Page Up, Page Down and Shift with an arrow go.
 const long_step = 10
 
+// The ledger has these too.
 const chart_keys =
   "←→ size  ↑↓ region  +- zoom  m method  r reversal  Enter details  ? help  q quit"
 
 const briefing_keys = "←→ size  ↑↓ region  b back  m method  Enter details  ? help  q quit"
 
+// All that differs from one view to another. Each method has a panel, and `draw` fills the part of
+// it that's below the title. A panel with no `max_rows` takes all the room that there is.
+data Look {
+  draw: fn(edit Frame, App, edit Results, Method),
+  heading_rows: Int,
+  max_rows: Int?,
+  title_has_gains: Bool = false,
+  legend: List<tui.Run>,
+  keys: Text,
+}
+
+fn look_of(app: App) -> Look {
+  // A chart's title, axis and regions, and a blank row below them. The briefing keeps that height,
+  // so that its titles are where the chart's were.
+  chart_rows = 1 + chart.axis_rows + app.census.regions.size + 1
+  match app.view() {
+    :chart => Look {
+      draw: chart.draw,
+      heading_rows: chart.axis_rows,
+      max_rows: chart_rows,
+      legend: shading.legend(app.measure, app.palette),
+      keys: chart_keys,
+    }
+    :ledger => Look {
+      draw: ledger.draw,
+      heading_rows: ledger.heading_rows,
+      max_rows: none,
+      legend: ledger.legend(),
+      keys: chart_keys,
+    }
+    :briefing => Look {
+      draw: briefing.draw,
+      heading_rows: briefing.heading_rows,
+      max_rows: chart_rows,
+      title_has_gains: true,
+      legend: briefing.legend(),
+      keys: briefing_keys,
+    }
+  }
+}
+
 // This runs again after every key or timer, so change the state only inside a handler, such as
 // `if ui.is_pressed(…)` or `if ui.every(…)`.
 pub fn show(edit app: App, edit results: Results) {
+  look = look_of(app)
   heading(app)
-  ui.canvas((edit frame) => draw_panels(edit frame, app, edit results))
+  ui.canvas((edit frame) => draw_panels(edit frame, app, edit results, look))
   status_line(edit app)
-  ui.styled_text(legend(app), wraps: false)
+  ui.styled_text(look.legend, wraps: false)
   ui.intercept_keys(_ => {
     app.begin_key()
     false
@@ -36,7 +79,7 @@ pub fn show(edit app: App, edit results: Results) {
 
   match app.mode {
     :chart => {
-      ui.label(if app.is_briefing() { briefing_keys } else { chart_keys }, style: muted)
+      ui.label(look.keys, style: muted)
       handle_keys(edit app)
     }
     :asking_size => if prompt(edit app, "Go to size:") { app.go_to_typed_size() }
@@ -61,11 +104,7 @@ fn prompt(edit app: App, question: Str) -> Bool {
 fn heading(app: App) {
   gap = 2
   size = " {app.size.with_noun("seat", "seats")} "
-  stride: Text? = if app.zoom.stride > 1 {
-    "one size in {app.zoom.stride.with_commas()}"
-  } else {
-    none
-  }
+  stride: Text? = if app.stride() > 1 { "one size in {app.stride().with_commas()}" } else { none }
 
   taken = size.size + gap + (stride.map(note => gap + note.size) else 0)
   ui.with_size(height: :fixed(1), (columns, _) => ui.row(gap: gap, () => {
@@ -85,27 +124,13 @@ fn status_line(edit app: App) {
   ui.label(wording.region_summary(app.census, app.region, app.size))
 }
 
-fn legend(app: App) -> List<tui.Run> {
-  if app.is_briefing() {
-    return [
-      tui.Run { text: "short: people needed for another seat  spare: people it could lose  ? tie" },
-    ]
-  }
-
-  if app.zoom is not :ledger { return shading.legend(app.measure, app.palette) }
-  [
-    tui.Run { text: "▲ gains a seat  " },
-    tui.Run { text: "▼ loses one  ▽ may lose one, by a tie  ", style: reversal_style },
-    tui.Run { text: "near miss", style: drawing.near_miss_style },
-  ]
-}
-
-// The panels are one above the other, so that their axes line up. A chart needs a row for its
-// title, and has a blank one below it if there's room.
-fn draw_panels(edit frame: Frame, app: App, edit results: Results) {
+// The panels are one above the other, so that their axes line up.
+fn draw_panels(edit frame: Frame, app: App, edit results: Results, look: Look) {
   results.next_frame()
   methods = app.methods()
-  missing = methods.size * min_panel_rows(app) - frame.rows
+
+  // Each needs its title, its headings and the cursor's row.
+  missing = methods.size * (1 + look.heading_rows + 1) - frame.rows
   if missing > 0 {
     put_text(edit frame, 0, 0, "window too short", strong)
     put_text(
@@ -119,34 +144,24 @@ fn draw_panels(edit frame: Frame, app: App, edit results: Results) {
   }
 
   room = frame.rows / methods.size
-  height = if app.zoom is :ledger {
-    room
-  } else {
-    min(room, app.census.regions.size + chart.axis_rows + 2)
-  }
-
+  height = min(room, look.max_rows else room)
   for place, method in methods {
-    draw_title(edit frame, place * height, app, edit results, method)
+    draw_title(edit frame, place * height, app, edit results, method, look)
     var body = Frame.new((frame.columns, height - 1))
-    if app.is_briefing() {
-      briefing.draw(edit body, app, edit results, method)
-    } else if app.zoom is :ledger {
-      ledger.draw(edit body, app, edit results, method)
-    } else {
-      chart.draw(edit body, app, edit results, method)
-    }
-
+    look.draw(edit body, app, edit results, method)
     frame.put_frame(0, place * height + 1, body)
   }
 }
 
-// The title, a row of headings or the chart's axis, and the cursor's row.
-fn min_panel_rows(app: App) -> Int {
-  if app.is_briefing() or app.zoom is :ledger { 3 } else { chart.axis_rows + 2 }
-}
-
 // The method's name, and what became of the last seat at the cursor.
-fn draw_title(edit frame: Frame, row: Int, app: App, edit results: Results, method: Method) {
+fn draw_title(
+  edit frame: Frame,
+  row: Int,
+  app: App,
+  edit results: Results,
+  method: Method,
+  look: Look,
+) {
   var (summary, style) = match results.allocation(method, app.size) {
     none => (wording.impossible(app.census), reversal_style)
     some(made) => (
@@ -155,7 +170,7 @@ fn draw_title(edit frame: Frame, row: Int, app: App, edit results: Results, meth
     )
   }
 
-  if app.is_briefing() and results.allocation(method, app.size) is some(made) {
+  if look.title_has_gains and results.allocation(method, app.size) is some(made) {
     summary.insert(0, wording.gains_and_losses(app.census, made))
   }
 
@@ -179,13 +194,10 @@ fn handle_keys(edit app: App) {
   if ui.is_pressed(:down) { app.move_down(1) }
   if ui.is_pressed(:page_up) { app.move_down(-long_step) }
   if ui.is_pressed(:page_down) { app.move_down(long_step) }
-  if not app.is_briefing() {
-    if ui.is_pressed(:char('+')) or ui.is_pressed(:char('=')) { app.zoom_out(-1) }
-    if ui.is_pressed(:char('-')) { app.zoom_out(1) }
-    if ui.is_pressed(:char('c')) { app.next_measure() }
-  }
-
-  if ui.is_pressed(:char('b')) { app.switch_briefing() }
+  if ui.is_pressed(:char('+')) or ui.is_pressed(:char('=')) { app.zoom_out(-1) }
+  if ui.is_pressed(:char('-')) { app.zoom_out(1) }
+  if ui.is_pressed(:char('c')) { app.next_measure() }
+  if ui.is_pressed(:char('b')) { app.is_briefing = not app.is_briefing }
   if ui.is_pressed(:char('m')) { app.next_divisor() }
   if ui.is_pressed(:char('v')) { app.next_panels() }
   if ui.is_pressed(:char('q')) { ui.quit() }

@@ -141,10 +141,20 @@ test "at every height, each method has the cursor's row, unless there's no room 
   is_asking: Bool,
 ) {
   read = census_of(List.filled_by(regions, i => 100 - i), [3])
-  var app = App { ..App.new(read, size, :dean), region: choice % regions, zoom, panels }
-  if is_briefing { app.switch_briefing() }
+  var app = App {
+    ..App.new(read, size, :dean),
+    region: choice % regions,
+    zoom,
+    panels,
+    is_briefing,
+  }
+
   if is_asking { app.enter(:asking_region) }
-  label: Text = if app.zoom is :ledger { "{size}" } else { read.regions[app.region].name }
+  label: Text = if zoom is :ledger and not is_briefing {
+    "{size}"
+  } else {
+    read.regions[app.region].name
+  }
 
   // Four rows are outside the panels. Each has a title, headings or an axis of two, and the cursor.
   needed = 4 + app.methods().size * if is_briefing or zoom is :ledger { 3 } else { 4 }
