@@ -1,6 +1,6 @@
 // What the screen shows, and what each key does.
 import extra/term_ui as ui
-import extra/tui { Frame, Style }
+import extra/tui { Frame, Run, Style }
 import ./app { App }
 import ./briefing
 import ./census { max_seats }
@@ -30,7 +30,7 @@ data Look {
   heading_rows: Int,
   max_rows: Int?,
   title_has_gains: Bool = false,
-  legend: List<tui.Run>,
+  legend: List<Run>,
   keys: Text,
 }
 
@@ -146,40 +146,33 @@ fn draw_panels(edit frame: Frame, app: App, edit results: Results, look: Look) {
   room = frame.rows / methods.size
   height = min(room, look.max_rows else room)
   for place, method in methods {
-    draw_title(edit frame, place * height, app, edit results, method, look)
+    summary = title_summary(app, edit results, method, look.title_has_gains)
+    draw_title(edit frame, place * height, method, summary)
     var body = Frame.new((frame.columns, height - 1))
     look.draw(edit body, app, edit results, method)
     frame.put_frame(0, place * height + 1, body)
   }
 }
 
-// The method's name, and what became of the last seat at the cursor.
-fn draw_title(
-  edit frame: Frame,
-  row: Int,
-  app: App,
-  edit results: Results,
-  method: Method,
-  look: Look,
-) {
-  var (summary, style) = match results.allocation(method, app.size) {
-    none => (wording.impossible(app.census), reversal_style)
-    some(made) => (
-      wording.last_seat_summary(app.census, made, results.shortfall(method, app.size)),
-      if made.open > 0 { tie_style } else { plain },
-    )
-  }
-
-  if look.title_has_gains and results.allocation(method, app.size) is some(made) {
-    summary.insert(0, wording.gains_and_losses(app.census, made))
-  }
-
-  if results.closer_than_runner_up(method, app.size) is some(miss) {
-    summary.add(wording.closer_near_miss(app.census, miss))
-  }
-
+fn draw_title(edit frame: Frame, row: Int, method: Method, summary: Run) {
   put_text(edit frame, 0, row, method.title, Style { color: :cyan, bold: true })
-  put_text(edit frame, tui.display_width(method.title) + 2, row, summary, style)
+  put_text(edit frame, tui.display_width(method.title) + 2, row, summary.text, summary.style)
+}
+
+// What follows the method's name in its title: what became of the last seat at the cursor.
+fn title_summary(app: App, edit results: Results, method: Method, has_gains: Bool) -> Run {
+  census = app.census
+  made = results.allocation(method, app.size)
+    else return Run { text: wording.impossible(census), style: reversal_style }
+
+  var clauses = List<Text>()
+  if has_gains and wording.gains_and_losses(census, made) is some(counts) { clauses.push(counts) }
+  clauses.push(wording.last_seat_summary(census, made, results.shortfall(method, app.size)))
+  if results.closer_than_runner_up(method, app.size) is some(miss) {
+    clauses.push(wording.closer_near_miss(census, miss))
+  }
+
+  Run { text: clauses.join("; "), style: if made.open > 0 { tie_style } else { plain } }
 }
 
 fn handle_keys(edit app: App) {

@@ -80,21 +80,21 @@ pub fn near_miss(census: Census, miss: NearMiss) -> Text {
   "{census.regions[miss.region].name} {miss.people.with_commas()} short"
 }
 
-// This follows the runner-up's figure.
+// For a near miss that's closer than the runner-up, whose figure has just been given.
 pub fn closer_near_miss(census: Census, miss: NearMiss) -> Text {
-  "; {census.regions[miss.region].name} only {miss.people.with_commas()}"
+  "{census.regions[miss.region].name} only {miss.people.with_commas()}"
 }
 
-// This goes before the last seat's summary. It's empty if there are no present seats.
-pub fn gains_and_losses(census: Census, made: Allocation) -> Text {
+// Returns none if there are no present seats.
+pub fn gains_and_losses(census: Census, made: Allocation) -> Text? {
   var gaining = 0, losing = 0
   for i, region in census.regions {
-    gain = net_gain(region, made.shares[i]) else return ""
+    gain = try net_gain(region, made.shares[i])
     gaining += Int(gain > 0)
     losing += Int(gain < 0)
   }
 
-  "gaining {gaining.with_commas()}, losing {losing.with_commas()}; "
+  "gaining {gaining.with_commas()}, losing {losing.with_commas()}"
 }
 
 // The briefing's short and spare, with each number written by `figure`.
