@@ -2,11 +2,11 @@
 import extra/tui { Frame, Run }
 import ./app { App }
 import ./drawing {
-  impossible_mark, muted, plain, put_right, put_within, reversal_style, selected, strong, tie_mark,
-  tie_style, window_start,
+  impossible_mark, muted, plain, put_right, reversal_style, strong, tie_mark, tie_style,
 }
 import ./method { Method }
 import ./present { net_gain }
+import ./region_list { RegionList, longest_label, longest_name }
 import ./results { Results }
 import ./wording
 
@@ -26,30 +26,18 @@ const gap = 2
 const min_name_width = 4
 
 pub fn draw(edit frame: Frame, app: App, edit results: Results, method: Method) {
-  regions = app.census.regions
-  shown = (frame.rows - heading_rows).clamp(0, regions.size)
-  first = window_start(app.region, regions.size, shown)
+  list = RegionList.new(app, frame, heading_rows)
   var rows: List<List<Run>> = [Column.all.map(column => Run { text: column.heading, style: muted })]
-  for region in first..first + shown { rows.push(figures(app, edit results, method, region)) }
+  for region in list.first..list.end { rows.push(figures(app, edit results, method, region)) }
 
   widths = Column.all.map(column => {
     max(column.width, rows.map(row => row[Int(column)].text.size).max() else 0)
   })
 
-  range: Text = if shown < regions.size {
-    "{first + 1}-{first + shown} of {regions.size}"
-  } else {
-    ""
-  }
-
-  longest = regions.map(region => tui.display_width(region.name)).max() else 0
+  // The label shares the names' column, so that's wide enough for it wherever the list scrolls to.
   room = frame.columns - widths.sum(width => gap + width)
-  name_width = min(max(longest, "{regions.size}".size * 3 + 5), max(room, min_name_width))
-  put_within(edit frame, 0, 0, name_width, range, muted)
-  for region in first..first + shown {
-    style = if region == app.region { selected } else { plain }
-    put_within(edit frame, 0, region - first + 1, name_width, regions[region].name, style)
-  }
+  name_width = min(max(longest_name(app), longest_label(app)), max(room, min_name_width))
+  list.draw(edit frame, app, name_width, label_width: name_width)
 
   for y, row in rows {
     var end = name_width

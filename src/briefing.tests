@@ -1,5 +1,6 @@
 import ./app { DivisorMethod }
 import ./census_file
+import ./drawing { selected }
 import ./margin { margin }
 import ./model
 import ./samples { FewExtraSeats, SmallRows, allocated, house, islands, small_census, with_present }

@@ -6,18 +6,23 @@ import ./balance { Balance, Shade }
 import ./census { ChamberSize }
 import ./change { Change }
 import ./drawing {
-  change_mark, impossible_mark, muted, plain, put_right, put_within, reversal_style, selected,
-  strong, tie_mark, tie_style, window_start,
+  change_mark, impossible_mark, muted, put_right, reversal_style, selected, strong, tie_mark,
+  tie_style, window_start,
 }
 import ./method { Method }
+import ./region_list { RegionList, longest_name }
 import ./results { Results }
 import ./shading
 
 // The sizes, and then a ruler that marks what happens at each.
 pub const axis_rows = 2
 
-// `first_region` to `end_region` are on the screen. The cells begin at column `left`.
-data Layout { name_width: Int, left: Int, cell_width: Int, first_region: Int, end_region: Int }
+// Even short names leave room for a typical label above them. A longer label runs on above the
+// seats at the cursor.
+const min_name_width = "1-8 of 50".size
+
+// The cells begin at column `left`.
+data Layout { list: RegionList, name_width: Int, left: Int, cell_width: Int }
 
 // `made` is none if the size is impossible. `changes` is empty if there's nothing to compare with,
 // and in a view that skips sizes, where marking some reversals would suggest that there are no
@@ -44,24 +49,17 @@ pub fn draw(edit frame: Frame, app: App, edit results: Results, method: Method) 
 }
 
 fn lay_out(frame: Frame, app: App) -> Layout {
-  regions = app.census.regions
-  longest = regions.map(region => tui.display_width(region.name)).max() else 0
-  name_width = min(max(longest, 9), frame.columns / 4)
-  rows = max(frame.rows - axis_rows, 0)
-  first_region = window_start(app.region, regions.size, rows)
+  name_width = min(max(longest_name(app), min_name_width), frame.columns / 4)
 
   // No count on the screen is for a size more than the screen's width past the cursor.
   digits = "{app.size + frame.columns}".size
   Layout {
+    list: RegionList.new(app, frame, axis_rows),
     name_width,
-    left: name_width + digits + 3,
+    left: name_width + digits + 3,  // A space, the seats at the cursor, and their two marks.
     cell_width: if app.zoom is :counts { digits + 2 } else { 1 },
-    first_region,
-    end_region: min(first_region + rows, regions.size),
   }
 }
-
-fn Layout.row_of(self, region: Int) -> Int { axis_rows + region - @first_region }
 
 fn column_at(app: App, edit results: Results, method: Method, size: ChamberSize) -> Column {
   made = results.allocation(method, size)
@@ -71,26 +69,17 @@ fn column_at(app: App, edit results: Results, method: Method, size: ChamberSize)
 
 // Each region's name, and its seats at the cursor's size, marked if the other method disagrees.
 fn draw_labels(edit frame: Frame, app: App, edit results: Results, method: Method, layout: Layout) {
-  regions = app.census.regions
-  if layout.end_region - layout.first_region < regions.size {
-    range = "{layout.first_region + 1}-{layout.end_region} of {regions.size}"
-    put_within(edit frame, 0, 1, layout.left - 1, range, muted)
-  }
-
-  made = results.allocation(method, app.size)
+  layout.list.draw(edit frame, app, layout.name_width, label_width: layout.left - 1)
+  made = results.allocation(method, app.size) else return
   other =
     results.allocation(if method is :remainders { app.divisor } else { :remainders }, app.size)
-  for index in layout.first_region..layout.end_region {
-    row = layout.row_of(index)
-    style = if index == app.region { selected } else { plain }
-    put_within(edit frame, 0, row, layout.name_width, regions[index].name, style)
-    if made is some(possible) {
-      share = possible.shares[index]
-      put_right(edit frame, layout.left - 2, row, "{share.seats}", strong)
-      if share.is_tied { frame.put(layout.left - 2, row, tie_mark, tie_style) }
-      if other is some(compared) and compared.shares[index] != share {
-        frame.put(layout.left - 1, row, "≠", strong)
-      }
+  for index in layout.list.first..layout.list.end {
+    row = layout.list.row_of(index)
+    share = made.shares[index]
+    put_right(edit frame, layout.left - 2, row, "{share.seats}", strong)
+    if share.is_tied { frame.put(layout.left - 2, row, tie_mark, tie_style) }
+    if other is some(compared) and compared.shares[index] != share {
+      frame.put(layout.left - 1, row, "≠", strong)
     }
   }
 }
@@ -103,8 +92,8 @@ fn draw_counts(edit frame: Frame, app: App, layout: Layout, column: Column, x: I
   frame.put(x, 1, "─".repeat(layout.cell_width), muted)
   if column.mark() is some((mark, style)) { put_right(edit frame, end, 1, mark, style) }
 
-  for region in layout.first_region..layout.end_region {
-    row = layout.row_of(region)
+  for region in layout.list.first..layout.list.end {
+    row = layout.list.row_of(region)
     made = column.made else {
       put_right(edit frame, end, row, impossible_mark, muted)
       continue
@@ -128,9 +117,9 @@ fn draw_shades(edit frame: Frame, app: App, layout: Layout, column: Column, x: I
   (mark, mark_style) = column.mark() else ("─", muted)
   frame.put(x, 1, mark, mark_style)
 
-  for region in layout.first_region..layout.end_region {
+  for region in layout.list.first..layout.list.end {
     cell = shade_cell(app, column, region)
-    frame.put(x, layout.row_of(region), cell.text, cell.style)
+    frame.put(x, layout.list.row_of(region), cell.text, cell.style)
   }
 }
 
