@@ -60,11 +60,10 @@ pub fn opening_size(census: Census) -> ChamberSize {
 }
 
 // Largest remainders is compared with `method`, or shown alone if that's what `method` is.
-pub fn App.new(take census: Census, size: ChamberSize?, method: Method) -> App {
-  first = size else opening_size(census)
+pub fn App.new(take census: Census, size: ChamberSize, method: Method) -> App {
   App {
     census: Frozen.of(census),
-    size: first,
+    size,
     divisor: if method is :remainders { :sainte_lague } else { method },
     panels: if method is :remainders { :remainders_only } else { :both },
   }

@@ -1,5 +1,4 @@
 import ./app { DivisorMethod }
-import ./census_file
 import ./drawing { selected }
 import ./margin { margin }
 import ./model
@@ -9,8 +8,8 @@ import ./screens {
   shift_left, shift_right, style_at, up, wide,
 }
 
-test "the House opens at 435, and its briefing has each state's change and margins" {
-  rows = rows_after(App.new(census_file.parse(house(), 0), none, :huntington_hill), "bvv", (80, 60))
+test "at 435, the House's briefing has each state's change and margins" {
+  rows = rows_after(opened(house(), :huntington_hill, 435), "bvv", (80, 60))
   expect rows[0].starts_with("435 seats")
   expect rows[1].starts_with("Huntington-Hill gaining 6, losing 7; last seat to Minnesota")
   expect rows[2..5] == [

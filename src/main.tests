@@ -3,6 +3,7 @@ import sockets { FakeSignals }
 import system { FakeDisk, FakeEnv, FakeLog, FakeStdin, FakeStdout }
 import unix { FakeTerminal }
 import extra/tui
+import ./samples { house }
 
 fn disk_with(census: Str) -> FakeDisk {
   var disk = FakeDisk.new()
@@ -126,6 +127,30 @@ test "--method remainders shows that method alone" {
   Stdin.after(1s, "q")
   expect main() == 0 and Stdout.out.contains("Largest remainders")
   expect not Stdout.out.contains("Sainte")
+}
+
+// The size on the top line when main opens this file.
+fn size_at_start(file: Str, options: Str = "") -> Text {
+  screen_for(file, options).text().trim().cut(' ').0
+}
+
+test "without a size, the chart opens where every region could have its minimum and a seat" {
+  expect size_at_start("region,population,minimum\nA,5,0\nB,4,1\nC,3,4") == "6"
+  expect size_at_start("region,population,minimum\nA,5,1000000\nB,4,1") == "1,000,000"
+}
+
+fn file_with_present(a: Int, b: Int, c: Int) -> Text {
+  "region,population,minimum,present\nA,5,0,{a}\nB,4,1,{b}\nC,3,4,{c}"
+}
+
+test "with present seats, it opens at their sum, if that's on the axis" {
+  expect size_at_start(house()) == "435"
+  expect size_at_start(file_with_present(4, 4, 2)) == "10"
+  expect size_at_start(file_with_present(4, 4, 2), "--size 7") == "7"
+  expect size_at_start(file_with_present(1, 0, 0)) == "1"
+  expect size_at_start(file_with_present(999_999, 1, 0)) == "1,000,000"
+  expect size_at_start(file_with_present(0, 0, 0)) == "6"
+  expect size_at_start(file_with_present(1_000_000, 1, 0)) == "6"
 }
 
 test "a size that's off the axis is refused" {

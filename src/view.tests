@@ -1,7 +1,7 @@
 // What the views share: moving about, the lines around the panels, and short windows.
 import ./app { Panels, Zoom }
 import ./census { ChamberSize }
-import ./samples { census_of, house, with_present }
+import ./samples { census_of, house }
 import ./screens {
   after, down, end, home, left, opened, page_down, paradox, press, render, right, rows_after,
   shift_right, up,
@@ -36,22 +36,6 @@ test "m goes round the divisor methods, and v shows one panel or both" {
   expect after(paradox(10), "vv").methods() == [:dhondt]
   expect after(paradox(10), "vvv").methods() == [:remainders, :dhondt]
   expect after(paradox(10), "vm").methods() == [:remainders, :huntington_hill]
-}
-
-test "without a size, the chart opens where every region could have its minimum and a seat" {
-  expect App.new(census_of([5, 4, 3], [0, 1, 4]), none, :dean).size == 6
-  expect App.new(census_of([5, 4], [1_000_000, 1]), none, :dean).size == 1_000_000
-}
-
-fn opened_with(present: [Int], size: Int?) -> Int {
-  read = with_present(census_of([5, 4, 3], [0, 1, 4]), present)
-  App.new(read, size.map(seats => census.ChamberSize(seats)), :dean).size
-}
-
-test "with present seats, it opens at their sum, if that's on the axis" {
-  expect opened_with([4, 4, 2], none) == 10 and opened_with([4, 4, 2], 7) == 7
-  expect opened_with([1, 0, 0], none) == 1 and opened_with([999_999, 1, 0], none) == 1_000_000
-  expect opened_with([0, 0, 0], none) == 6 and opened_with([1_000_000, 1, 0], none) == 6
 }
 
 test "typing a number goes to that size" {
