@@ -4,35 +4,46 @@ import extra/tui { Run, Style }
 import ./balance { Measure, Shade }
 import ./drawing { change_mark, impossible_mark, muted, reversal_style, tie_mark }
 
-// Orange to blue, which colorblind readers can tell apart too.
-const full_colors: [u8; 9] = [166, 208, 215, 223, 254, 153, 117, 75, 33]
-
-// Rounding those to 16 colors would put them out of order. These are red, yellow, white, cyan and
-// blue, paired as the glyphs are, since some terminals show a bright background as the plain one.
-const basic_colors: [u8; 9] = [9, 9, 11, 11, 15, 14, 14, 12, 12]
-const glyphs = ["=", "=", "-", "-", " ", "+", "+", "#", "#"]
-const ink: u8 = 16
-
-// The basic blue can be too dark for black text.
-const basic_blue = tui.Color.numbered(12)
+const dark_ink: u8 = 16
 const light_ink: u8 = 15
 
-pub const tie_cell = Style { color: :numbered(ink), background: :numbered(177) }
+pub const tie_cell = Style { color: :numbered(dark_ink), background: :numbered(177) }
 
-fn color_of(shade: Shade, palette: ColorSupport) -> tui.Color {
-  :numbered(if palette is :ansi16 { basic_colors[shade + 4] } else { full_colors[shade + 4] })
+// A shade's color with 256 colors and with 16, the color of text on the latter, and its glyph.
+data Paint { full: u8, basic: u8, basic_ink: u8 = dark_ink, glyph: Str }
+
+// The full colors run from orange to blue, which colorblind readers can tell apart too. Rounding
+// them to 16 colors would put them out of order. So the basic ones are red, yellow, white, cyan and
+// blue, paired as the glyphs are, since some terminals show a bright background as the plain one.
+// That blue can be too dark for black text.
+table paint_of(shade: Shade) -> Paint {
+  -4 => Paint { full: 166, basic: 9, glyph: "=" }
+  -3 => Paint { full: 208, basic: 9, glyph: "=" }
+  -2 => Paint { full: 215, basic: 11, glyph: "-" }
+  -1 => Paint { full: 223, basic: 11, glyph: "-" }
+  0  => Paint { full: 254, basic: 15, glyph: " " }
+  1  => Paint { full: 153, basic: 14, glyph: "+" }
+  2  => Paint { full: 117, basic: 14, glyph: "+" }
+  3  => Paint { full: 75, basic: 12, glyph: "#", basic_ink: light_ink }
+  4  => Paint { full: 33, basic: 12, glyph: "#", basic_ink: light_ink }
 }
 
 // For text that's to be read against the shade.
 pub fn text_style(shade: Shade, palette: ColorSupport) -> Style {
-  background = color_of(shade, palette)
-  Style { color: :numbered(if background == basic_blue { light_ink } else { ink }), background }
+  paint = paint_of(shade)
+  (ink, color) = if palette is :ansi16 {
+    (paint.basic_ink, paint.basic)
+  } else {
+    (dark_ink, paint.full)
+  }
+
+  Style { color: :numbered(ink), background: :numbered(color) }
 }
 
 // The glyph is the color of its background, so it only shows on a terminal that has no colors.
 pub fn swatch(shade: Shade, palette: ColorSupport) -> Run {
-  color = color_of(shade, palette)
-  Run { text: glyphs[shade + 4], style: Style { color, background: color } }
+  color = text_style(shade, palette).background
+  Run { text: paint_of(shade).glyph, style: Style { color, background: color } }
 }
 
 table step_labels(measure: Measure) -> [Str; 4] {
