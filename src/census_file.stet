@@ -108,7 +108,6 @@ pub fn read_regions(sheet: Sheet, usual_minimum: Seats) -> List<Region> {
   claim if succeeds {
     result.size == sheet.rows.size
       and (every i, region in result { sheet.says(sheet.rows[i].cells, usual_minimum, region) })
-      and result.all_distinct(region => region.name)
       and result.all_distinct(region => region_name.key(region.name))
   }
 
