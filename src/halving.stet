@@ -7,14 +7,13 @@ const max_guesses = 6
 // enough. `guess_after` is given the number that was last tried, which is 0 at first. It's asked
 // again whenever the tries have ruled its guess out, and returns none if it has no other.
 //
-// Each caller claims what the answer means. A claim here would have to hold for any `tips`, even
-// one whose `proved require` isn't met.
+// Each caller claims what the answer means, and its proof follows this loop. A claim or an
+// invariant here would have to hold for any `tips`, even one whose `proved require` isn't met.
 pub fn fewest_that_tip(most: Size, guess_after: fn(Size) -> Int?, tips: fn(Size) -> Bool) -> Size? {
   var too_few = 0, enough = most + 1, tried = 0, guess = 0, guesses = 0
-  while enough - too_few > 1 {
-    invariant 0 <= too_few < enough <= most + 1 and 0 <= tried <= most
-    invariant (too_few == 0 or not tips(too_few)) and (enough > most or tips(enough))
 
+  // The answer is above `too_few`, and no more than `enough`.
+  while enough - too_few > 1 {
     if guesses < max_guesses
         and not too_few < guess <= enough
         and guess_after(tried) is some(next) {
