@@ -1,18 +1,58 @@
 # Seats at Every Size
 
-A terminal chart of how a chamber's seats would be shared among regions at every size from 1 to
-1,000,000. It sets largest remainders above a method that awards seats one at a time (Sainte-Laguë,
-D'Hondt, Huntington-Hill, Dean or Adams), and shows their reversals, ties and near misses. A
-briefing gives each region's gain or loss against today's seats, and its margins.
+Members keep asking a parliamentary library, **"What would my region get in a larger chamber?"**
+This program is for the library's statistician, who has to answer them. It reads the regions'
+populations from a file, and shows in a terminal how the seats would be shared at every size of
+chamber from 1 to 1,000,000.
+
+## A first answer
+
+Say that a member from Ohio asks about a United States House of 500 seats. examples/house.csv has
+the states' populations in 2020, with the 435 seats that they were given in 2010 as their present
+ones. The House shares its seats by a method called Huntington-Hill. From the top of the project,
+build the program and ask it:
 
     stet release
-    out/main examples/us-2020.csv --size 435 --method huntington-hill
+    out/main examples/house.csv --size 500 --method huntington-hill --table | grep -E '^(region|Ohio),'
+
+The second command prints:
+
+    region,population,present,seats,tied,change,short,spare
+    Ohio,11808848,16,18,no,2,492470,197316
+
+So Ohio would get 18 seats, which is 2 more than its present 16, and no tie puts that in doubt.
+With 492,470 more people it would get another, and it could lose 197,316 and still keep its 18.
+
+To look at other sizes, leave out `--table`, and the program fills the terminal with a chart:
+
+    out/main examples/house.csv --method huntington-hill
+
+It opens at today's 435 seats, where New York misses the last seat by 89 people. Try these keys:
+
+1. `←` and `→` change the size of the chamber.
+2. `b` opens the briefing, which has each state's gain or loss against its present seats.
+3. `k` jumps to the next size at which the states stop losing seats. From 435, that's 454, where
+   Huntington-Hill gives every state at least its present ones.
+4. `?` lists the other keys, and `q` quits.
+
+The answer depends on the method, so the screen compares two. The upper one is largest remainders,
+which gives each region the whole seats in its share, and the rest to the largest fractions. The
+lower one is a divisor method, which awards seats one at a time by dividing populations. `--method`
+chooses it from `sainte-lague` (the default), `dhondt`, `huntington-hill`, `dean` and `adams`, and
+`--method remainders` shows largest remainders alone.
+
+Under largest remainders, adding a seat to the chamber can cost a region one. That's called a
+reversal. Run this and press `r`, to see the Isles lose a seat as the chamber grows from 10 to 11:
+
     out/main examples/paradox.csv --minimum 1
 
-In the first, New York misses the last seat by 89 people. In the second, press `r` to see the Isles
-lose a seat as the chamber grows from 10 to 11.
+The rules for sharing seats are proved, and so are the figures that get quoted. How they reach the
+screen is only tested. [What's proved](#whats-proved) and [What's only tested](#whats-only-tested)
+say just where that line is.
 
 ## The file
+
+The file has a row of headings, and then a row for each region:
 
     region,population,minimum,present
     Highlands,600000,,4
@@ -46,11 +86,13 @@ spelling still tell names apart, so Québec and Quebec are read as two regions, 
 
 ## The chart
 
-There are three ways to look, and `+` and `-` zoom between them.
+The regions are listed largest first, and then by name. There are three ways to look at them, and
+`+` and `-` zoom between them.
 
 - **Colors** show who is overrepresented (blue) or underrepresented (orange) against their exact
   share. Further out, a column shows one size in 2, 5, 20 and so on. On a terminal with 16 colors,
-  neighboring shades share one: red and yellow for under, white for even, and cyan and blue for over.
+  neighboring shades share one: red and yellow for under, white for even, and cyan and blue for
+  over. With 256 colors, all nine shades differ.
 - **Counts** show each region's seats. `▲` is a gain on the size before, `▼` a loss, and `▽` a loss
   that depends on a tie. `4?` is sure of four seats and tied for a fifth, and `x` is an impossible
   size. `≠` marks a region on which the two methods disagree.
@@ -79,9 +121,9 @@ ledger's row name it too, as in "Texas 8,904 people short; Maine only 540".
 | `c` | Colors by seats in place of percent, which suits large chambers |
 | `?`, `q` | Lists the keys, or quits |
 
-While largest remainders is on the screen, `w` and `W` can take minutes among thousands of regions,
-and any key stops them. It's quicker to hide it with `v`: under a divisor method alone, they answer
-within two seconds among 3,000 regions, however far they go.
+A jump looks at the methods on the screen. If both have what it's looking for at the same size, it
+goes by the upper one. Any key stops a jump that's still searching, and then does what it usually
+does.
 
 ## The briefing
 
@@ -101,10 +143,9 @@ seat. The title counts the regions that are gaining and losing.
 
 A size is **safe** if it's possible and every region is sure of its present seats, and it **turns
 safe** if the size before isn't. `k` and `K` stop at those sizes in any view, and select the largest
-region that was losing at the size before. Among thousands of regions, that can take a while under
-largest remainders. Any key stops it.
+region that was losing at the size before.
 
-    out/main examples/us-2020.csv --table --size 435 --method huntington-hill
+    out/main examples/house.csv --table --size 435 --method huntington-hill
 
 `--table` prints the briefing as CSV, and needs no terminal. It's for the size that the chart would
 open at, and the method that `--method` names, or Sainte-Laguë. Its `seats` are the sure ones, and
@@ -112,7 +153,7 @@ open at, and the method that `--method` names, or Sainte-Laguë. Its `seats` are
 
 ## Keeping the present seats
 
-    out/main FILE --keep-present --size 440
+    out/main examples/house.csv --keep-present --size 440 --method huntington-hill
 
 `--keep-present` shows who would get the new seats if no region could lose one. It makes each
 region's present seats its minimum, unless the file or `--minimum` gives it a higher one. Seats, ties,
@@ -125,7 +166,28 @@ columns, and no such mark. A file with no `present` column is refused, with exit
 
 [NOTES.md](NOTES.md) has the rules for minimums and other fine points.
 
+## How long it takes
+
+These limits hold for 3,000 regions.
+
+- Moving, zooming and paging the ledger answer within a second, and so does moving about the
+  briefing.
+- `--table` answers within ten seconds.
+- With a divisor method alone on the screen, `w` and `W` answer within two seconds, however far they
+  go and even if they find nothing.
+
+Other jumps have no limit, since any key stops them. Most look at one size at a time, so a long one
+can take minutes among thousands of regions. That includes `w` and `W` while largest remainders is
+on the screen, so it's quicker to hide it with `v`. `k` and `K` first leap over the sizes that
+plainly don't turn safe, but can still take a while under largest remainders.
+
+The wait after Enter grows with the number of regions times the number of near misses. If nearly
+every region has one, as in a chamber of a few seats, that's half a second for 3,000 regions, and
+minutes for 35,000.
+
 ## What's proved
+
+Stet's compiler proves each of these for every input, and won't release the program otherwise.
 
 **The seats,** for every census, method and size:
 
@@ -204,40 +266,55 @@ trillion in all.
 
 ## What's only tested
 
-- Splitting the file into cells: its separator, quotes and header, and skipping empty rows.
-  Generated files are written and read back. A library trims the cells.
-- Which names are the same, in a file and to `/`. That's tested on generated spellings, and on every
-  small letter, space and default ignorable character in Unicode.
-- Which names are like a total's, on generated names.
-- That the proved figures reach the screen, in the right place and under the right method. For small
-  generated censuses, the counts, colors, ledgers and details of both panels are compared with the
-  model and with those figures. So are the near misses that they mark, name and list.
-- The briefing's rows, its changes and its counts of gaining and losing regions, against the model.
-  What `--table` prints, and the size that a file opens at, on examples.
-- That a jump prefers the upper method where both have what it's looking for, and that `k` and `K`
-  keep the selection if nobody was losing.
-- That text which doesn't fit leaves an ellipsis, in the ledger at any width.
-- That the cursor's row shows under each method, or else that the window is too short.
-- Which shades look alike with 16 colors, and that none do with 256.
-- The wording, the legend, and the rounding of exact shares and people per seat.
-- That the present seats are kept with `--keep-present` and only then, and that the screen says so.
-- The options, and what each key does: which methods it shows, which jump it starts and which way,
-  and that any key stops one.
-- The largest inputs, and the speed of the ledger, the briefing, `w` and `W` with 3,000 regions, on a
-  real terminal, and of `--table`.
+Tests try these on examples and on generated inputs, so they could miss a case.
+
+- Splitting the file into cells is tested by writing generated files and reading them back. That
+  covers the separator, quotes, the header and skipping empty rows. A library trims the cells.
+- The rule for which names are the same, in a file and to `/`, is tested on generated spellings, and
+  on every small letter, space and default ignorable character in Unicode. The rule for which names
+  are like a total's is tested on generated names.
+- Tests check that the proved figures reach the screen, in the right place and under the right
+  method. For small generated censuses, they compare the counts, colors, ledgers and details of both
+  panels with the slow model and with those figures. They do the same for the near misses that are
+  marked, named and listed.
+- The briefing's rows, its changes and its counts of gaining and losing regions are compared with
+  the model too. What `--table` prints, and the size that a file opens at, are tested on examples.
+- Tests check that a jump prefers the upper method where both have what it's looking for, and that
+  `k` and `K` keep the selection if nobody was losing.
+- Tests check that text which doesn't fit leaves an ellipsis, and they try the ledger at any width.
+  They also check that the cursor's row shows under each method, or else that the screen says that
+  the window is too short.
+- Tests check which shades look alike with 16 colors, and that none do with 256.
+- The wording, the legend, and the rounding of exact shares and people per seat are tested on
+  examples.
+- Tests check that the present seats are kept with `--keep-present` and only then, and that the
+  screen says so.
+- The options are tested, and so is what each key does: which methods it shows, which jump it starts
+  and which way, and that any key stops one.
+- Scripts run the built program on the largest inputs. With 3,000 regions, they time `--table`, and
+  time the ledger, the briefing, `w` and `W` on a real terminal.
 
 ## The code
 
 | In src/ | What it has |
 |-|-|
+| main | The options, and running on the terminal |
 | census, census_file, region_name | The regions, reading them, telling their names apart, and keeping their present seats |
 | quota, method, award, allocation | Quotas, bids, awarding the seats and opening the ties |
 | textbook, proportion, comparison | Only claims: the methods' definitions, seats against quotas, and one allocation against another |
-| last_seat, shortfall, near_miss | The last seat, how many people short a region is, and which misses are near |
-| margin, spare, threshold | A region's margins, the people that it could spare, and guesses that make both quick |
-| present | Gains and losses against today's seats, and safe sizes |
-| change, balance, search | Reversals, overrepresentation and jumps |
+| last_seat, near_miss | The last seat, and which misses are near |
+| margin, shortfall, spare | A region's margins: how many people short it is, and how many it could spare |
+| halving, room, threshold | What both margins use: the search, and its test and its guess under largest remainders |
+| present, change, balance | Gains and losses against today's seats, safe sizes, reversals and overrepresentation |
+| target, search, leap | Jumps: what each looks for, going along the axis, and the sizes that it can pass over |
 | app, results | Where the user is, and the results on the screen |
-| view, chart, ledger, briefing, dialogs, shading, drawing, wording | The screen and its keys |
+| view, chart, ledger, briefing, dialogs | The screen and its keys |
+| region_list, shading, drawing, wording | What the parts of the screen share |
 | printout | The briefing as CSV |
 | proofs/ | The lemmas behind the claims |
+
+A module's tests are in the .tests file of the same name. jumps.tests, keep_present.tests and
+examples.tests are for subjects that span several modules. The tests share censuses from
+samples.tests, keys and screens from screens.tests, runs of the whole program from main.tests, and
+the slow model in model.tests. The scripts in test/ run the built program. A change has to pass
+`stet prove --thorough` and `stet test --thorough --scripts`.

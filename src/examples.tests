@@ -1,6 +1,7 @@
 // The files in examples/, against what's known about them from elsewhere.
 import ./census { Region }
 import ./census_file
+import ./main { output_for }
 import ./samples { allocated, house, us_2020 }
 import ./shortfall { runner_up_shortfall }
 import ./wording
@@ -26,4 +27,10 @@ test "house.csv is the same states, with the 435 seats of 2010" {
     6, 5, 5, 5, 4, 4, 4, 4, 4, 4, 3, 3, 2, 3, 2, 2, 2, 2, 1, 1, 1, 1, 1, 1, 1,
   ]
   expect states.present_size() == 435
+}
+
+test "README.md's first answer is what the program prints" {
+  printed = output_for(house(), "--size 500 --method huntington-hill --table").lines()
+  expect printed[0] == "region,population,present,seats,tied,change,short,spare"
+  expect printed.has("Ohio,11808848,16,18,no,2,492470,197316")
 }
