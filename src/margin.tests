@@ -1,4 +1,3 @@
-import ./census
 import ./method { Method }
 import ./samples { allocated, census_of, with_people }
 

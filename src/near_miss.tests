@@ -1,5 +1,4 @@
 import random
-import ./allocation
 import ./method { Method }
 import ./samples { allocated, census_of, with_people }
 import ./shortfall { Shortfall, runner_up_shortfall }
